@@ -1,0 +1,22 @@
+# Notes
+An *opening* is what a reader sees between two page turns: two facing pages, or a lone page at
+either end of the story.
+
+## Open questions
+- May a request for a large picture be turned down? Here only if the caller marks it optional.
+  Otherwise the picture is placed, or the book is refused.
+- Does the page count include the title and copyright pages? Here it counts the story's pages alone,
+  and the caller gives the number of the first.
+- What does a refrain ask of the layout? Here it should stay whole, and sit in the same place each
+  time, which the author chooses.
+- How far should an explanation go? Here it says what was wanted, what the plan does instead, and
+  where. It doesn't describe the plans that lost.
+
+## Rules that must always hold
+1. Every line of my story is printed once, and in order.
+2. The plan has exactly the pages that I asked for.
+3. A reader has to turn a page between a setup and its surprise, and no picture gives it away.
+4. A picture that spans two pages lands on facing pages.
+5. No page gets more text than it can hold.
+6. Nothing that I asked for is given up without my being told.
+7. My book is refused only if it can't be laid out.
