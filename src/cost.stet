@@ -1,0 +1,31 @@
+// How openings are ranked. The plan whose costs have the lowest sum wins.
+
+import ./manuscript { Span }
+import ./opening { Opening }
+import ./story { Story, whole_page }
+
+pub fn opening_cost(story: Story, opening: Opening) -> Int {
+  pace_cost(story, opening) + fill_cost(story, opening.left()) + fill_cost(story, opening.right())
+}
+
+// Squaring prefers several small departures from an even pace to one large one. Facing pages with
+// half as many words again as their share cost 1,000,000.
+fn pace_cost(story: Story, opening: Opening) -> Int {
+  pages = opening.sides.page_count()
+  reading = story.even_position(opening.lines.end) - story.even_position(opening.lines.start)
+  excess = reading - pages * whole_page
+  2 * excess * excess / pages
+}
+
+// Evens out the text of facing pages. A full page costs 250,000.
+fn fill_cost(story: Story, lines: Span) -> Int {
+  if story.book.page_height == 0 { return 0 }
+  fill = story.height(lines) * whole_page / story.book.page_height
+  fill * fill / 4
+}
+
+// A slight cost for starting an opening ahead of an even pace, or behind it. Without it, a short
+// story's spare pages would all collect at one end of the book.
+pub fn drift_cost(story: Story, opening: Size, first_line: Size) -> Int {
+  (story.even_position(first_line) - story.book.pages_before(opening) * whole_page).abs()
+}

@@ -1,0 +1,23 @@
+// The pages of a finished plan.
+
+import ./manuscript { Span }
+import ./opening { Opening }
+import ./story { Story }
+
+pub data Page {
+  // An even page is on the left, and faces the odd page after it.
+  number: Int,
+  // The span is empty if the page has only art.
+  lines: Span,
+  // The height that the text leaves free.
+  art_height: Int,
+}
+
+pub fn pages_of(story: Story, openings: [Opening]) -> List<Page> {
+  List.filled_by(story.book.page_count, at => {
+    number = story.book.first_page + at
+    opening = openings[story.book.opening_of(number)]
+    lines = if number % 2 == 0 { opening.left() } else { opening.right() }
+    Page { number, lines, art_height: story.book.page_height - story.height(lines) }
+  })
+}

@@ -1,0 +1,47 @@
+// Why a book can't be planned.
+
+import ./book { Sides }
+import ./layout { best_layout }
+import ./manuscript { Span }
+import ./story { Story }
+
+pub type Refusal =
+  // The line with this index is taller than a page.
+  | line_too_tall(Size)
+  // The story needs at least this many pages, starting from the same first page.
+  | too_few_pages(Int)
+
+// These are for an author to read, so they count from 1.
+pub Refusal is Shown {
+  fn text(self) -> Text {
+    match self {
+      :line_too_tall(line) => "Line {line + 1} is taller than a page."
+      :too_few_pages(needed) => "The story needs at least {needed} pages."
+    }
+  }
+}
+
+// Says why the search found no plan. Filling each opening in turn as far as it goes takes the
+// fewest pages, since any part of a run that can share an opening can share one too.
+pub fn diagnose(story: Story) -> Refusal {
+  var start: Size = 0, pages = 0
+  if story.book.sides(0) is :right_only { (start, pages) = (reach(story, 0, :right_only), 1) }
+
+  while start < story.line_count() {
+    if reach(story, start, :left_only) == story.line_count() { return :too_few_pages(pages + 1) }
+    end = reach(story, start, :both)
+    if end == start { return :line_too_tall(start) }
+    (start, pages) = (end, pages + 2)
+  }
+
+  :too_few_pages(pages)
+}
+
+// Returns the end of the longest run of lines from `start` that one opening can hold.
+fn reach(story: Story, start: Size, sides: Sides) -> Size {
+  for end in start..story.line_count() {
+    if best_layout(story, Span { start, end: end + 1 }, sides) is none { return end }
+  }
+
+  story.line_count()
+}

@@ -1,0 +1,60 @@
+// Chooses where the pages turn, by dynamic programming from the back of the book. That finds the
+// cheapest plan because every rule and cost can be judged from one opening alone.
+
+import ./cost { drift_cost }
+import ./layout { Layout, all_layouts }
+import ./opening { Opening }
+import ./story { Story }
+
+// The cheapest way to finish the book from some opening and line, and the index of the layout that
+// it starts with.
+data Route { cost: Int, layout: Size }
+
+// An opening's route for each line that it might start at, or none if the rest wouldn't fit.
+type Routes = List<Route?>
+
+// Returns the book's openings in order, or none if the story doesn't fit.
+pub fn best_openings(story: Story) -> List<Opening>? {
+  layouts = all_layouts(story)
+  routes = all_routes(story, layouts)
+  if routes[0][0] is none { return none }
+
+  var openings = List<Opening>(), line: Size = 0
+  for at in 0..story.book.opening_count() {
+    route = routes[at][line] else panic("a route always leads to another")
+    opening = layouts[route.layout].opening
+    openings.push(opening)
+    line = opening.lines.end
+  }
+
+  openings
+}
+
+fn all_routes(story: Story, layouts: [Layout]) -> List<Routes> {
+  count = story.book.opening_count()
+  var routes = List.filled(count + 1, no_routes(story))
+
+  // Past the last opening, every line has to be used up. This route's layout is never read.
+  routes[count][story.line_count()] = Route { cost: 0, layout: 0 }
+  for at in reverse 0..count { routes[at] = routes_from(story, layouts, at, routes[at + 1]) }
+  routes
+}
+
+// Returns the routes from the opening `at`, given those from the next.
+fn routes_from(story: Story, layouts: [Layout], at: Size, onward: Routes) -> Routes {
+  sides = story.book.sides(at)
+  drift = List.filled_by(story.line_count() + 1, line => drift_cost(story, at, line))
+  var routes = no_routes(story)
+  for index, layout in layouts {
+    if layout.opening.sides != sides { continue }
+    lines = layout.opening.lines
+    rest = onward[lines.end] else continue
+    cost = drift[lines.start] + layout.cost + rest.cost
+    if routes[lines.start] is some(rival) and rival.cost < cost { continue }
+    routes[lines.start] = Route { cost, layout: index }
+  }
+
+  routes
+}
+
+fn no_routes(story: Story) -> Routes { List.filled(story.line_count() + 1, none) }

@@ -1,0 +1,16 @@
+import /pageturns { Plan }
+import /src/book { Book, FirstPage, PageCount }
+import /src/manuscript { Line, Manuscript }
+
+// A book whose pages hold ten plain lines each. By default it starts on a left page.
+pub fn book_of(page_count: PageCount, first_page: FirstPage = 2) -> Book {
+  Book { page_count, first_page, page_height: 100 }
+}
+
+pub fn plain_lines(count: Size) -> List<Line> { List.filled(count, Line { height: 10, words: 5 }) }
+
+pub fn plain_story(count: Size) -> Manuscript { Manuscript { lines: plain_lines(count) } }
+
+pub fn lines_per_page(plan: Plan) -> List<Int> {
+  plan.pages.map(page => page.lines.end - page.lines.start)
+}

@@ -1,0 +1,43 @@
+import /pageturns { explain_refusal, plan }
+import /src/manuscript { Line, Manuscript }
+import ./helpers { book_of, lines_per_page, plain_story }
+
+test "equal lines are shared equally, whichever side the story starts on" {
+  first = each(4, 5)
+  planned = plan(plain_story(8), book_of(4, first))
+  expect lines_per_page(planned) == [2, 2, 2, 2]
+  expect planned.pages.map(page => page.number - first) == [0, 1, 2, 3]
+  expect planned.pages.all(page => page.art_height == 80)
+}
+
+test "a line that's slow to read gets an opening to itself" {
+  var manuscript = plain_story(5)
+  manuscript.lines[0].words = 20
+  expect lines_per_page(plan(manuscript, book_of(4))) == [1, 0, 2, 2]
+}
+
+test "spare pages are scattered through the book" {
+  expect lines_per_page(plan(plain_story(2), book_of(6))) == [1, 0, 0, 0, 1, 0]
+}
+
+test "a story without words is divided by height" {
+  lines = List.filled(4, Line { height: 10, words: 0 })
+  expect lines_per_page(plan(Manuscript { lines }, book_of(4))) == [1, 1, 1, 1]
+}
+
+test "an empty manuscript leaves every page to the art" {
+  expect lines_per_page(plan(plain_story(0), book_of(3))) == [0, 0, 0]
+}
+
+test "a story that's too long is told how many pages it needs" {
+  expect lines_per_page(plan(plain_story(30), book_of(3))) == [10, 10, 10]
+  expect plan(plain_story(31), book_of(each(1, 3), each(1, 2))) fails :too_few_pages(4)
+  expect explain_refusal(:too_few_pages(4)) == "The story needs at least 4 pages."
+}
+
+test "a line that's taller than a page is named" {
+  var manuscript = plain_story(3)
+  manuscript.lines[1].height = 101
+  expect plan(manuscript, book_of(8)) fails :line_too_tall(1)
+  expect explain_refusal(:line_too_tall(1)) == "Line 2 is taller than a page."
+}
