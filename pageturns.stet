@@ -3,7 +3,7 @@
 import ./src/book { Book }
 import ./src/manuscript { Manuscript }
 import ./src/page { Page, pages_of }
-import ./src/refusal { Refusal, diagnose }
+import ./src/refusal { Refusal, check_marks, diagnose }
 import ./src/search { best_openings }
 import ./src/story { Story }
 
@@ -11,6 +11,7 @@ pub data Plan { pages: List<Page> }
 
 // Returns the plan that best balances the reading pace against room for art.
 export fn plan(manuscript: Manuscript, book: Book) -> Plan fails Refusal {
+  check_marks(manuscript)
   story = Story(manuscript, book)
   openings = best_openings(story) else fail diagnose(story)
   Plan { pages: pages_of(story, openings) }

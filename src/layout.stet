@@ -3,13 +3,15 @@
 import ./book { Sides }
 import ./cost { opening_cost }
 import ./manuscript { Span }
-import ./opening { Opening }
+import ./opening { Opening, spoils_surprise }
 import ./story { Story }
 
 pub data Layout { opening: Opening, cost: Int }
 
 // Returns none if these lines can't share an opening. No longer run that has them can either.
 pub fn best_layout(story: Story, lines: Span, sides: Sides) -> Layout? {
+  if spoils_surprise(story, lines) { return none }
+
   var best: Layout? = none
   for split in lines.start..=lines.end {
     opening = Opening { sides, lines, split }

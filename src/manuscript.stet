@@ -15,4 +15,15 @@ pub data Line {
 // The lines from `start` up to `end`, which isn't included.
 pub data Span { start: Size, end: Size }
 
-pub data Manuscript { lines: List<Line> }
+pub fn Span.has(self, line: Size) -> Bool { @start <= line < @end }
+
+// The reader has to turn a page somewhere between these two lines.
+pub data Surprise {
+  // The last line of the setup.
+  setup: Size,
+  // The first line of the surprise.
+  payoff: Size,
+}
+
+// The marks may come in any order, and may overlap.
+pub data Manuscript { lines: List<Line>, surprises: List<Surprise> = [] }

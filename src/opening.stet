@@ -11,6 +11,12 @@ pub fn Opening.left(self) -> Span { Span { start: @lines.start, end: @split } }
 
 pub fn Opening.right(self) -> Span { Span { start: @split, end: @lines.end } }
 
+pub fn spoils_surprise(story: Story, lines: Span) -> Bool {
+  story.manuscript.surprises.any(
+    surprise => lines.has(surprise.setup) and lines.has(surprise.payoff)
+  )
+}
+
 pub fn Opening.fits(self, story: Story) -> Bool {
   (@sides is not :right_only or @split == @lines.start)
     and (@sides is not :left_only or @split == @lines.end)

@@ -2,10 +2,12 @@
 
 import ./book { Sides }
 import ./layout { best_layout }
-import ./manuscript { Span }
+import ./manuscript { Manuscript, Span }
 import ./story { Story }
 
 pub type Refusal =
+  // The surprise with this index names a missing line, or doesn't come after its setup.
+  | bad_surprise(Size)
   // The line with this index is taller than a page.
   | line_too_tall(Size)
   // The story needs at least this many pages, starting from the same first page.
@@ -15,9 +17,17 @@ pub type Refusal =
 pub Refusal is Shown {
   fn text(self) -> Text {
     match self {
+      :bad_surprise(at) => "Surprise {at + 1} has to be a line of the story that follows its setup."
       :line_too_tall(line) => "Line {line + 1} is taller than a page."
       :too_few_pages(needed) => "The story needs at least {needed} pages."
     }
+  }
+}
+
+pub fn check_marks(manuscript: Manuscript) fails Refusal {
+  count = manuscript.lines.size
+  for at, surprise in manuscript.surprises {
+    if not surprise.setup < surprise.payoff < count { fail :bad_surprise(at) }
   }
 }
 

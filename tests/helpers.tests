@@ -14,3 +14,7 @@ pub fn plain_story(count: Size) -> Manuscript { Manuscript { lines: plain_lines(
 pub fn lines_per_page(plan: Plan) -> List<Int> {
   plan.pages.map(page => page.lines.end - page.lines.start)
 }
+
+pub fn page_of(plan: Plan, line: Size) -> Int? {
+  plan.pages.first_where(page => page.lines.start <= line < page.lines.end)?.number
+}
