@@ -12,18 +12,50 @@ pub data Layout { opening: Opening, cost: Int }
 pub fn best_layout(story: Story, lines: Span, sides: Sides) -> Layout? {
   if spoils_surprise(story, lines) { return none }
 
+  pictures = pictures_of(story, lines)
   var best: Layout? = none
   for split in lines.start..=lines.end {
-    opening = Opening { sides, lines, split }
-    if not opening.fits(story) { continue }
+    bare = Opening { sides, lines, split }
+    if not bare.text_fits(story) { continue }
 
-    // A tie goes to the later split, which leaves the art more of the right-hand page.
-    cost = opening_cost(story, opening)
-    if best is some(rival) and rival.cost < cost { continue }
-    best = Layout { opening, cost }
+    for opening in [with_page_pictures(story, bare, pictures), with_spread(story, bare, pictures)] {
+      if not pictures.all(picture => opening.shows(picture)) { continue }
+
+      // A tie goes to the later split, which leaves the art more of the right-hand page.
+      cost = opening_cost(story, opening)
+      if best is some(rival) and rival.cost < cost { continue }
+      best = Layout { opening, cost }
+    }
   }
 
   best
+}
+
+// Returns the indexes of the pictures that were requested for these lines.
+fn pictures_of(story: Story, lines: Span) -> List<Size> {
+  var found = List<Size>()
+  for at, picture in story.manuscript.pictures {
+    if lines.has(picture.line) { found.push(at) }
+  }
+
+  found
+}
+
+fn with_page_pictures(story: Story, bare: Opening, pictures: [Size]) -> Opening {
+  Opening {
+    ..bare,
+    left_picture: first_that_fits(story, bare, pictures, :left_only),
+    right_picture: first_that_fits(story, bare, pictures, :right_only),
+  }
+}
+
+fn with_spread(story: Story, bare: Opening, pictures: [Size]) -> Opening {
+  spread = first_that_fits(story, bare, pictures, :both)
+  Opening { ..bare, left_picture: spread, right_picture: spread }
+}
+
+fn first_that_fits(story: Story, bare: Opening, pictures: [Size], sides: Sides) -> Size? {
+  pictures.first_where(at => bare.picture_fits(story, story.manuscript.pictures[at], sides))
 }
 
 // Returns the best layout of each run of lines that can share an opening, including the empty runs.

@@ -25,5 +25,28 @@ pub data Surprise {
   payoff: Size,
 }
 
+// The height in a case is the most text that may be printed over each page of the picture.
+pub type PictureKind =
+  // It fills the page that faces its line, and has no text on it.
+  | facing_page
+  // It fills the page that its line is on.
+  | full_page(Length)
+  // It spans its line's page and the facing one.
+  | spread(Length)
+
+// A request for a large picture, to be seen together with a line.
+pub data Picture { line: Size, kind: PictureKind }
+
+pub fn Picture.text_room(self) -> Length {
+  match @kind {
+    :facing_page => 0
+    :full_page(height) | :spread(height) => height
+  }
+}
+
 // The marks may come in any order, and may overlap.
-pub data Manuscript { lines: List<Line>, surprises: List<Surprise> = [] }
+pub data Manuscript {
+  lines: List<Line>,
+  surprises: List<Surprise> = [],
+  pictures: List<Picture> = [],
+}

@@ -1,15 +1,26 @@
 // What a reader sees between two page turns, and the rules that it may never break.
 
 import ./book { Sides }
-import ./manuscript { Span }
+import ./manuscript { Picture, PictureKind, Span }
 import ./story { Story }
 
 // The lines before `split` are on the left page, and the rest are on the right.
-pub data Opening { sides: Sides, lines: Span, split: Size }
+pub data Opening {
+  sides: Sides,
+  lines: Span,
+  split: Size,
+  // These are indexes of the manuscript's pictures. A spread is in both.
+  left_picture: Size? = none,
+  right_picture: Size? = none,
+}
 
 pub fn Opening.left(self) -> Span { Span { start: @lines.start, end: @split } }
 
 pub fn Opening.right(self) -> Span { Span { start: @split, end: @lines.end } }
+
+pub fn Opening.shows(self, picture: Size) -> Bool {
+  @left_picture == picture or @right_picture == picture
+}
 
 pub fn spoils_surprise(story: Story, lines: Span) -> Bool {
   story.manuscript.surprises.any(
@@ -17,9 +28,25 @@ pub fn spoils_surprise(story: Story, lines: Span) -> Bool {
   )
 }
 
-pub fn Opening.fits(self, story: Story) -> Bool {
+pub fn Opening.text_fits(self, story: Story) -> Bool {
   (@sides is not :right_only or @split == @lines.start)
     and (@sides is not :left_only or @split == @lines.end)
     and story.height(@left()) <= story.book.page_height
     and story.height(@right()) <= story.book.page_height
+}
+
+// Returns whether a picture of one of these lines belongs on just these sides, and has room there.
+pub fn Opening.picture_fits(self, story: Story, picture: Picture, sides: Sides) -> Bool {
+  sides == covered_sides(picture.kind, picture.line < @split)
+    and (@sides is :both or @sides == sides)
+    and (sides is :right_only or story.height(@left()) <= picture.text_room())
+    and (sides is :left_only or story.height(@right()) <= picture.text_room())
+}
+
+table covered_sides(kind: PictureKind, line_is_on_left: Bool) -> Sides {
+  :facing_page  | true  => :right_only
+  :facing_page  | false => :left_only
+  :full_page(_) | true  => :left_only
+  :full_page(_) | false => :right_only
+  :spread(_)    | _     => :both
 }

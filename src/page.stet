@@ -11,13 +11,17 @@ pub data Page {
   lines: Span,
   // The height that the text leaves free.
   art_height: Int,
+  // The index of the large picture on this page. Both pages of a spread have it.
+  picture: Size?,
 }
 
 pub fn pages_of(story: Story, openings: [Opening]) -> List<Page> {
   List.filled_by(story.book.page_count, at => {
     number = story.book.first_page + at
     opening = openings[story.book.opening_of(number)]
-    lines = if number % 2 == 0 { opening.left() } else { opening.right() }
-    Page { number, lines, art_height: story.book.page_height - story.height(lines) }
+    is_left = number % 2 == 0
+    lines = if is_left { opening.left() } else { opening.right() }
+    picture = if is_left { opening.left_picture } else { opening.right_picture }
+    Page { number, lines, art_height: story.book.page_height - story.height(lines), picture }
   })
 }

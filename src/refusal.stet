@@ -8,8 +8,12 @@ import ./story { Story }
 pub type Refusal =
   // The surprise with this index names a missing line, or doesn't come after its setup.
   | bad_surprise(Size)
+  // The picture with this index names a missing line.
+  | bad_picture(Size)
   // The line with this index is taller than a page.
   | line_too_tall(Size)
+  // The line with this index can't share an opening with all of the pictures that it requires.
+  | pictures_dont_fit(Size)
   // The story needs at least this many pages, starting from the same first page.
   | too_few_pages(Int)
 
@@ -18,7 +22,9 @@ pub Refusal is Shown {
   fn text(self) -> Text {
     match self {
       :bad_surprise(at) => "Surprise {at + 1} has to be a line of the story that follows its setup."
+      :bad_picture(at) => "Picture {at + 1} has to belong to a line of the story."
       :line_too_tall(line) => "Line {line + 1} is taller than a page."
+      :pictures_dont_fit(line) => "Line {line + 1} and its pictures don't fit on two facing pages."
       :too_few_pages(needed) => "The story needs at least {needed} pages."
     }
   }
@@ -28,6 +34,10 @@ pub fn check_marks(manuscript: Manuscript) fails Refusal {
   count = manuscript.lines.size
   for at, surprise in manuscript.surprises {
     if not surprise.setup < surprise.payoff < count { fail :bad_surprise(at) }
+  }
+
+  for at, picture in manuscript.pictures {
+    if picture.line >= count { fail :bad_picture(at) }
   }
 }
 
@@ -40,11 +50,16 @@ pub fn diagnose(story: Story) -> Refusal {
   while start < story.line_count() {
     if reach(story, start, :left_only) == story.line_count() { return :too_few_pages(pages + 1) }
     end = reach(story, start, :both)
-    if end == start { return :line_too_tall(start) }
+    if end == start { return diagnose_line(story, start) }
     (start, pages) = (end, pages + 2)
   }
 
   :too_few_pages(pages)
+}
+
+fn diagnose_line(story: Story, line: Size) -> Refusal {
+  is_too_tall = story.manuscript.lines[line].height > story.book.page_height
+  if is_too_tall { :line_too_tall(line) } else { :pictures_dont_fit(line) }
 }
 
 // Returns the end of the longest run of lines from `start` that one opening can hold.

@@ -1,0 +1,55 @@
+import /pageturns { Plan, plan }
+import /src/manuscript { Line, Manuscript, Picture, PictureKind, Surprise }
+import ./helpers { book_of, lines_per_page, plain_lines }
+
+fn story_with(line_count: Size, requests: [(Size, PictureKind)]) -> Manuscript {
+  pictures = requests.map(((line, kind)) => Picture { line, kind })
+  Manuscript { lines: plain_lines(line_count), pictures }
+}
+
+fn pages_with(planned: Plan, picture: Size) -> List<Int> {
+  planned.pages.filter(page => page.picture == picture).map(page => page.number)
+}
+
+test "a spread for the first or last line avoids the lone pages at the ends" {
+  planned = plan(story_with(6, [(0, :spread(50)), (5, :spread(50))]), book_of(6, 1))
+  expect pages_with(planned, 0) == [2, 3] and pages_with(planned, 1) == [4, 5]
+  expect lines_per_page(planned) == [0, 2, 1, 2, 1, 0]
+}
+
+test "the two sides of one leaf can't take a spread" {
+  expect plan(story_with(1, [(0, :spread(50))]), book_of(2, 1)) fails :too_few_pages(3)
+}
+
+test "a picture carries no more text than it allows" {
+  expect lines_per_page(plan(story_with(12, [(0, :spread(10))]), book_of(4))) == [1, 1, 5, 5]
+  expect lines_per_page(plan(story_with(6, [(5, :full_page(10))]), book_of(2))) == [5, 1]
+}
+
+test "a facing picture takes the page opposite its line" {
+  planned = plan(story_with(4, [(1, :facing_page)]), book_of(2))
+  expect lines_per_page(planned) == [4, 0] and pages_with(planned, 0) == [3]
+}
+
+test "facing pages can each have a picture, in the story's order" {
+  planned = plan(story_with(2, [(1, :full_page(10)), (0, :full_page(10))]), book_of(2))
+  expect pages_with(planned, 1) == [2] and pages_with(planned, 0) == [3]
+}
+
+test "a wordless spread can be the surprise" {
+  var manuscript = story_with(5, [(2, :spread(0))])
+  manuscript.lines[2] = Line { height: 0, words: 0 }
+  manuscript.surprises.push(Surprise { setup: 1, payoff: 2 })
+  planned = plan(manuscript, book_of(6))
+  expect lines_per_page(planned) == [1, 1, 1, 0, 1, 1] and pages_with(planned, 0) == [4, 5]
+}
+
+test "pictures that no page count would make room for are named by their line" {
+  expect plan(story_with(3, [(1, :spread(9))]), book_of(8)) fails :pictures_dont_fit(1)
+  rivals = story_with(3, [(2, :spread(50)), (2, :facing_page)])
+  expect plan(rivals, book_of(8)) fails :pictures_dont_fit(2)
+}
+
+test "a picture has to belong to a line" {
+  expect plan(story_with(3, [(3, :facing_page)]), book_of(8)) fails :bad_picture(0)
+}
