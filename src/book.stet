@@ -15,7 +15,9 @@ pub data Book {
   first_page: FirstPage,
   // The most text that a page can hold.
   page_height: Length,
-}
+  // How much of that height each page should leave for art.
+  min_art_height: Length = 0,
+} where min_art_height <= page_height
 
 // Which pages of an opening belong to the story. Only its first and last can lack one.
 pub type Sides = both | left_only | right_only

@@ -1,11 +1,17 @@
 // How openings are ranked. The plan whose costs have the lowest sum wins.
 
+import ./compromise { CompromiseKind, art_shortfall, pace_compromise }
 import ./manuscript { Span }
 import ./opening { Opening }
 import ./story { Story, whole_page }
 
 pub fn opening_cost(story: Story, opening: Opening) -> Int {
-  pace_cost(story, opening) + fill_cost(story, opening.left()) + fill_cost(story, opening.right())
+  pace_cost(story, opening)
+    + (pace_compromise(story, opening)?.cost else 0)
+    + crowding_cost(story, opening.left(), opening.left_picture)
+    + crowding_cost(story, opening.right(), opening.right_picture)
+    + fill_cost(story, opening.left())
+    + fill_cost(story, opening.right())
 }
 
 // Squaring prefers several small departures from an even pace to one large one. Facing pages with
@@ -15,6 +21,16 @@ fn pace_cost(story: Story, opening: Opening) -> Int {
   reading = story.even_position(opening.lines.end) - story.even_position(opening.lines.start)
   excess = reading - pages * whole_page
   2 * excess * excess / pages
+}
+
+// What a crowded page adds if it loses all of the height that was wanted for art. One that loses a
+// part adds that part of it.
+const lost_art_cost = 6_000_000
+
+fn crowding_cost(story: Story, lines: Span, picture: Size?) -> Int {
+  shortfall = art_shortfall(story, lines, picture)
+  if shortfall == 0 { return 0 }
+  CompromiseKind.crowded_page.cost + lost_art_cost * shortfall / story.book.min_art_height
 }
 
 // Evens out the text of facing pages. A full page costs 250,000.

@@ -34,6 +34,10 @@ pub fn Story.height(self, lines: Span) -> Int {
   @height_before[lines.end] - @height_before[lines.start]
 }
 
+pub fn Story.words(self, lines: Span) -> Int {
+  @words_before[lines.end] - @words_before[lines.start]
+}
+
 pub fn Story.total_words(self) -> Int { @words_before[@line_count()] }
 
 // Returns how far into the book a line would start if every page had the same number of words.

@@ -18,3 +18,7 @@ pub fn lines_per_page(plan: Plan) -> List<Int> {
 pub fn page_of(plan: Plan, line: Size) -> Int? {
   plan.pages.first_where(page => page.lines.start <= line < page.lines.end)?.number
 }
+
+pub fn explanations(plan: Plan) -> List<Text> {
+  plan.compromises.map(compromise => compromise.explanation)
+}

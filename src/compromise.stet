@@ -1,0 +1,46 @@
+// The things that a plan may give up, and what each one costs it.
+
+import ./manuscript { Span }
+import ./opening { Opening }
+import ./story { Story }
+
+// For scale, facing pages with half as many words again as their share cost 1,000,000.
+pub table CompromiseKind | cost: Int {
+  // An opening has over one and a half times its share of the words.
+  wordy_opening          | 300_000
+  // An opening with no large picture has under half its share of the words.
+  sparse_opening         | 300_000
+  // An opening has no lines.
+  empty_opening          | 1_000_000
+  // A page with no large picture leaves less than the wanted height for art.
+  crowded_page           | 1_000_000
+}
+
+pub data Compromise {
+  kind: CompromiseKind,
+  // The number of the page where it begins.
+  page: Int,
+  // The lines that it's about.
+  lines: Span,
+  // A sentence for the author, in which lines count from 1.
+  explanation: Text,
+}
+
+pub fn pace_compromise(story: Story, opening: Opening) -> CompromiseKind? {
+  if opening.lines.start == opening.lines.end { return :empty_opening }
+
+  // Both are multiplied by the page count, so that nothing is rounded.
+  words = i128(story.words(opening.lines)) * story.book.page_count
+  share = i128(story.total_words()) * opening.sides.page_count()
+  if 2 * words > 3 * share { return :wordy_opening }
+
+  has_picture = opening.left_picture is not none or opening.right_picture is not none
+  if 2 * words < share and not has_picture { :sparse_opening } else { none }
+}
+
+// Returns how much of the height that's wanted for art a page's text takes. Text that's printed
+// over a large picture takes none.
+pub fn art_shortfall(story: Story, lines: Span, picture: Size?) -> Int {
+  if picture is not none { return 0 }
+  max(story.height(lines) + story.book.min_art_height - story.book.page_height, 0)
+}

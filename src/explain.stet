@@ -1,0 +1,45 @@
+// Tells the author what a plan gave up.
+
+import ./compromise { Compromise, CompromiseKind, art_shortfall, pace_compromise }
+import ./opening { Opening }
+import ./page { Page }
+import ./story { Story }
+
+// Returns the compromises in order of their pages.
+pub fn list_compromises(story: Story, openings: [Opening], pages: [Page]) -> List<Compromise> {
+  var found = pages.filter_map(page => explain_crowding(story, page))
+  for at, opening in openings {
+    left_page = story.book.left_page(at)
+    if explain_pace(story, opening, left_page) is some(compromise) { found.push(compromise) }
+  }
+
+  found.sorted_by(compromise => (compromise.page, Int(compromise.kind)))
+}
+
+fn explain_crowding(story: Story, page: Page) -> Compromise? {
+  if art_shortfall(story, page.lines, page.picture) == 0 { return none }
+
+  explanation = "The text on page {page.number} leaves a height of {page.art_height} for art, "
+    + "where {story.book.min_art_height} was wanted."
+  Compromise { kind: :crowded_page, page: page.number, lines: page.lines, explanation }
+}
+
+fn explain_pace(story: Story, opening: Opening, left_page: Int) -> Compromise? {
+  kind = try pace_compromise(story, opening)
+  page = if opening.sides is :right_only { left_page + 1 } else { left_page }
+  place = if opening.sides is :both { "pages {page}-{page + 1}" } else { "page {page}" }
+  explanation = if kind is :empty_opening {
+    "No line falls on {place}, so the art has to carry the story there."
+  } else {
+    verb = if kind is :wordy_opening { "lingers on" } else { "hurries past" }
+    "The reader {verb} {place}, with {words_against_share(story, opening)}."
+  }
+
+  Compromise { kind, page, lines: opening.lines, explanation }
+}
+
+fn words_against_share(story: Story, opening: Opening) -> Text {
+  words = story.words(opening.lines).with_noun("word", "words")
+  share = F64(story.total_words() * opening.sides.page_count()) / F64(story.book.page_count)
+  "{words} where an even pace would give {share.to_fixed(1)}"
+}
