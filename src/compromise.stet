@@ -14,6 +14,12 @@ pub table CompromiseKind | cost: Int {
   empty_opening          | 1_000_000
   // A page with no large picture leaves less than the wanted height for art.
   crowded_page           | 1_000_000
+  // A scene starts below the end of the one before.
+  scene_starts_mid_page  | 1_500_000
+  // A surprise isn't the first line after its turn, so it's in view before it's read.
+  surprise_shown_early   | 3_000_000
+  // An opening with no lines comes between a setup and its surprise.
+  surprise_delayed       | 8_000_000
 }
 
 pub data Compromise {
@@ -27,7 +33,7 @@ pub data Compromise {
 }
 
 pub fn pace_compromise(story: Story, opening: Opening) -> CompromiseKind? {
-  if opening.lines.start == opening.lines.end { return :empty_opening }
+  if opening.lines.is_empty() { return :empty_opening }
 
   // Both are multiplied by the page count, so that nothing is rounded.
   words = i128(story.words(opening.lines)) * story.book.page_count

@@ -4,9 +4,12 @@ import ./compromise { CompromiseKind, art_shortfall, pace_compromise }
 import ./manuscript { Span }
 import ./opening { Opening }
 import ./story { Story, whole_page }
+import ./wish { Wish }
 
-pub fn opening_cost(story: Story, opening: Opening) -> Int {
-  pace_cost(story, opening)
+// `wishes` are those that concern the opening's lines.
+pub fn opening_cost(story: Story, opening: Opening, wishes: [Wish]) -> Int {
+  wishes.sum(wish => if wish.is_met(opening) { 0 } else { wish.compromise().cost })
+    + pace_cost(story, opening)
     + (pace_compromise(story, opening)?.cost else 0)
     + crowding_cost(story, opening.left(), opening.left_picture)
     + crowding_cost(story, opening.right(), opening.right_picture)

@@ -4,13 +4,18 @@ import ./compromise { Compromise, CompromiseKind, art_shortfall, pace_compromise
 import ./opening { Opening }
 import ./page { Page }
 import ./story { Story }
+import ./wish { Wish, wishes_of }
 
 // Returns the compromises in order of their pages.
 pub fn list_compromises(story: Story, openings: [Opening], pages: [Page]) -> List<Compromise> {
+  wishes = wishes_of(story.manuscript)
   var found = pages.filter_map(page => explain_crowding(story, page))
   for at, opening in openings {
     left_page = story.book.left_page(at)
     if explain_pace(story, opening, left_page) is some(compromise) { found.push(compromise) }
+
+    broken = wishes.filter(wish => wish.concerns(opening.lines) and not wish.is_met(opening))
+    found.append(broken.map(wish => explain_wish(wish, opening, left_page)))
   }
 
   found.sorted_by(compromise => (compromise.page, Int(compromise.kind)))
@@ -42,4 +47,18 @@ fn words_against_share(story: Story, opening: Opening) -> Text {
   words = story.words(opening.lines).with_noun("word", "words")
   share = F64(story.total_words() * opening.sides.page_count()) / F64(story.book.page_count)
   "{words} where an even pace would give {share.to_fixed(1)}"
+}
+
+fn explain_wish(wish: Wish, opening: Opening, left_page: Int) -> Compromise {
+  page = if wish.lines.start < opening.split { left_page } else { left_page + 1 }
+  line = wish.lines.start + 1
+  explanation: Text = match wish.goal {
+    :starts_page => "The scene at line {line} starts partway down page {page}."
+    :follows_turn => "The surprise at line {line} can be seen on page {page} before it's read, "
+      + "since the turn comes before line {opening.lines.start + 1}."
+    :has_no_pause => "Pages {page}-{page + 1} have no lines, and come between the surprise at "
+      + "line {wish.lines.end} and its setup."
+  }
+
+  Compromise { kind: wish.compromise(), page, lines: wish.lines, explanation }
 }

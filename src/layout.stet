@@ -5,14 +5,16 @@ import ./cost { opening_cost }
 import ./manuscript { Span }
 import ./opening { Opening, spoils_surprise }
 import ./story { Story }
+import ./wish { Wish, wishes_of }
 
 pub data Layout { opening: Opening, cost: Int }
 
 // Returns none if these lines can't share an opening. No longer run that has them can either.
-pub fn best_layout(story: Story, lines: Span, sides: Sides) -> Layout? {
+pub fn best_layout(story: Story, lines: Span, sides: Sides, wishes: [Wish]) -> Layout? {
   if spoils_surprise(story, lines) { return none }
 
   pictures = pictures_of(story, lines)
+  own_wishes = wishes.filter(wish => wish.concerns(lines))
   var best: Layout? = none
   for split in lines.start..=lines.end {
     bare = Opening { sides, lines, split }
@@ -22,7 +24,7 @@ pub fn best_layout(story: Story, lines: Span, sides: Sides) -> Layout? {
       if not pictures.all(picture => opening.shows(picture)) { continue }
 
       // A tie goes to the later split, which leaves the art more of the right-hand page.
-      cost = opening_cost(story, opening)
+      cost = opening_cost(story, opening, own_wishes)
       if best is some(rival) and rival.cost < cost { continue }
       best = Layout { opening, cost }
     }
@@ -60,11 +62,12 @@ fn first_that_fits(story: Story, bare: Opening, pictures: [Size], sides: Sides) 
 
 // Returns the best layout of each run of lines that can share an opening, including the empty runs.
 pub fn all_layouts(story: Story) -> List<Layout> {
+  wishes = wishes_of(story.manuscript)
   var layouts = List<Layout>()
   for sides in Sides.all {
     for start in 0..=story.line_count() {
       for end in start..=story.line_count() {
-        layout = best_layout(story, Span { start, end }, sides) else break
+        layout = best_layout(story, Span { start, end }, sides, wishes) else break
         layouts.push(layout)
       }
     }

@@ -10,10 +10,16 @@ pub data Line {
   height: Length,
   // How long it takes to read.
   words: WordCount,
+  // A scene should begin at the top of a page.
+  starts_scene: Bool = false,
 }
 
 // The lines from `start` up to `end`, which isn't included.
 pub data Span { start: Size, end: Size }
+
+pub fn Span.single(line: Size) -> Span { Span { start: line, end: line + 1 } }
+
+pub fn Span.is_empty(self) -> Bool { @start == @end }
 
 pub fn Span.has(self, line: Size) -> Bool { @start <= line < @end }
 

@@ -65,7 +65,7 @@ fn diagnose_line(story: Story, line: Size) -> Refusal {
 // Returns the end of the longest run of lines from `start` that one opening can hold.
 fn reach(story: Story, start: Size, sides: Sides) -> Size {
   for end in start..story.line_count() {
-    if best_layout(story, Span { start, end: end + 1 }, sides) is none { return end }
+    if best_layout(story, Span { start, end: end + 1 }, sides, wishes: []) is none { return end }
   }
 
   story.line_count()

@@ -1,6 +1,6 @@
 import /pageturns { plan }
 import /src/manuscript { Manuscript, Surprise }
-import ./helpers { book_of, lines_per_page, page_of, plain_lines }
+import ./helpers { book_of, explanations, lines_per_page, page_of, plain_lines }
 
 fn story_with(line_count: Size, pairs: [(Size, Size)]) -> Manuscript {
   surprises = pairs.map(((setup, payoff)) => Surprise { setup, payoff })
@@ -29,4 +29,19 @@ test "a surprise that sets up another needs a second turn" {
 test "a surprise has to be a line that follows its setup" {
   bad: (Size, Size) = each((1, 1), (2, 1), (1, 3))
   expect plan(story_with(3, [(0, 1), bad]), book_of(8)) fails :bad_surprise(1)
+}
+
+test "the turn comes just before the surprise, even if the setup ended earlier" {
+  expect lines_per_page(plan(story_with(8, [(1, 5)]), book_of(4))) == [3, 2, 2, 1]
+}
+
+test "a surprise that can't be the first line after its turn is reported once" {
+  expect explanations(plan(story_with(36, [(3, 22), (5, 22)]), book_of(4))) == [
+    "The surprise at line 23 can be seen on page 4 before it's read, "
+      + "since the turn comes before line 19.",
+  ]
+}
+
+test "spare pages don't come between a setup and its surprise" {
+  expect lines_per_page(plan(story_with(2, [(0, 1)]), book_of(6))) == [1, 0, 1, 0, 0, 0]
 }

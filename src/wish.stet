@@ -1,0 +1,61 @@
+// What the manuscript's marks ask for, where a plan may compromise. The search and the
+// explanations both work from these, so the author is told of just what the search paid for.
+
+import ./compromise { CompromiseKind }
+import ./manuscript { Manuscript, Span }
+import ./opening { Opening }
+
+pub type Goal =
+  // A scene's first line is the first on its page.
+  | starts_page
+  // A surprise is the first line after a turn.
+  | follows_turn
+  // No empty opening comes between a setup and its surprise.
+  | has_no_pause
+
+pub data Wish { goal: Goal, lines: Span }
+
+// Marks that ask for the same thing make one wish.
+pub fn wishes_of(manuscript: Manuscript) -> List<Wish> {
+  var wishes = Set<Wish>()
+  for at, line in manuscript.lines {
+    if line.starts_scene {
+      wishes.add(Wish { goal: :starts_page, lines: Span.single(at) })
+    }
+  }
+
+  for surprise in manuscript.surprises {
+    joke = Span { start: surprise.setup, end: surprise.payoff + 1 }
+    wishes.add(Wish { goal: :follows_turn, lines: Span.single(surprise.payoff) })
+    wishes.add(Wish { goal: :has_no_pause, lines: joke })
+  }
+
+  wishes.keys()
+}
+
+// Returns whether an opening with these lines could break the wish.
+pub fn Wish.concerns(self, lines: Span) -> Bool {
+  if @goal is :has_no_pause {
+    return lines.is_empty() and @lines.start < lines.start < @lines.end
+  }
+
+  lines.has(@lines.start)
+}
+
+// The wish has to concern the opening's lines.
+pub fn Wish.is_met(self, opening: Opening) -> Bool {
+  page = if @lines.start < opening.split { opening.left() } else { opening.right() }
+  match @goal {
+    :starts_page => @lines.start == page.start
+    :follows_turn => @lines.start == opening.lines.start
+    :has_no_pause => not opening.lines.is_empty()
+  }
+}
+
+pub fn Wish.compromise(self) -> CompromiseKind {
+  match @goal {
+    :starts_page => :scene_starts_mid_page
+    :follows_turn => :surprise_shown_early
+    :has_no_pause => :surprise_delayed
+  }
+}

@@ -1,0 +1,19 @@
+import /pageturns { plan }
+import /src/manuscript { Manuscript }
+import ./helpers { book_of, explanations, lines_per_page, plain_story }
+
+fn story_with(line_count: Size, scene_starts: [Size]) -> Manuscript {
+  var manuscript = plain_story(line_count)
+  for line in scene_starts { manuscript.lines[line].starts_scene = true }
+  manuscript
+}
+
+test "pages break where scenes do" {
+  planned = plan(story_with(12, [0, 2, 7, 11]), book_of(4))
+  expect lines_per_page(planned) == [2, 5, 4, 1] and planned.compromises.is_empty()
+}
+
+test "with more scenes than pages, the one that shares a page is reported" {
+  expect explanations(plan(story_with(6, [0, 3, 5]), book_of(2)))
+    == ["The scene at line 6 starts partway down page 3."]
+}
