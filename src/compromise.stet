@@ -20,6 +20,10 @@ pub table CompromiseKind | cost: Int {
   surprise_shown_early   | 3_000_000
   // An opening with no lines comes between a setup and its surprise.
   surprise_delayed       | 8_000_000
+  // An occurrence of a refrain runs over more than one page.
+  refrain_split          | 2_500_000
+  // An occurrence of a refrain is on one page, but not in its usual place.
+  refrain_misplaced      | 1_200_000
 }
 
 pub data Compromise {

@@ -58,6 +58,8 @@ fn explain_wish(wish: Wish, opening: Opening, left_page: Int) -> Compromise {
       + "since the turn comes before line {opening.lines.start + 1}."
     :has_no_pause => "Pages {page}-{page + 1} have no lines, and come between the surprise at "
       + "line {wish.lines.end} and its setup."
+    :stays_whole => "The refrain at lines {line}-{wish.lines.end} runs past the end of page {page}."
+    :sits(placement) => "The refrain at line {line}, on page {page}, isn't {placement.phrase}."
   }
 
   Compromise { kind: wish.compromise(), page, lines: wish.lines, explanation }

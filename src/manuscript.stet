@@ -31,6 +31,19 @@ pub data Surprise {
   payoff: Size,
 }
 
+// Where a refrain should sit on its page. `before_turn` makes it the last text of its opening.
+pub table Placement | phrase: Str {
+  anywhere          | "on one page"
+  top_of_page       | "at the top of its page"
+  end_of_page       | "at the end of its page"
+  own_page          | "alone on its page"
+  before_turn       | "just before a turn"
+}
+
+// A passage that recurs. Each occurrence should stay on one page, and in the same place, so that a
+// child sees it coming.
+pub data Refrain { occurrences: List<Span>, placement: Placement }
+
 // The height in a case is the most text that may be printed over each page of the picture.
 pub type PictureKind =
   // It fills the page that faces its line, and has no text on it.
@@ -54,5 +67,6 @@ pub fn Picture.text_room(self) -> Length {
 pub data Manuscript {
   lines: List<Line>,
   surprises: List<Surprise> = [],
+  refrains: List<Refrain> = [],
   pictures: List<Picture> = [],
 }

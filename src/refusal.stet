@@ -8,6 +8,8 @@ import ./story { Story }
 pub type Refusal =
   // The surprise with this index names a missing line, or doesn't come after its setup.
   | bad_surprise(Size)
+  // The refrain with this index has an occurrence that's empty, or that names a missing line.
+  | bad_refrain(Size)
   // The picture with this index names a missing line.
   | bad_picture(Size)
   // The line with this index is taller than a page.
@@ -22,6 +24,7 @@ pub Refusal is Shown {
   fn text(self) -> Text {
     match self {
       :bad_surprise(at) => "Surprise {at + 1} has to be a line of the story that follows its setup."
+      :bad_refrain(at) => "Each occurrence of refrain {at + 1} has to be lines of the story."
       :bad_picture(at) => "Picture {at + 1} has to belong to a line of the story."
       :line_too_tall(line) => "Line {line + 1} is taller than a page."
       :pictures_dont_fit(line) => "Line {line + 1} and its pictures don't fit on two facing pages."
@@ -34,6 +37,12 @@ pub fn check_marks(manuscript: Manuscript) fails Refusal {
   count = manuscript.lines.size
   for at, surprise in manuscript.surprises {
     if not surprise.setup < surprise.payoff < count { fail :bad_surprise(at) }
+  }
+
+  for at, refrain in manuscript.refrains {
+    if not refrain.occurrences.all(lines => lines.start < lines.end <= count) {
+      fail :bad_refrain(at)
+    }
   }
 
   for at, picture in manuscript.pictures {

@@ -2,7 +2,7 @@
 // explanations both work from these, so the author is told of just what the search paid for.
 
 import ./compromise { CompromiseKind }
-import ./manuscript { Manuscript, Span }
+import ./manuscript { Manuscript, Placement, Span }
 import ./opening { Opening }
 
 pub type Goal =
@@ -12,6 +12,10 @@ pub type Goal =
   | follows_turn
   // No empty opening comes between a setup and its surprise.
   | has_no_pause
+  // A refrain is on one page.
+  | stays_whole
+  // A refrain that's on one page has this place there.
+  | sits(Placement)
 
 pub data Wish { goal: Goal, lines: Span }
 
@@ -28,6 +32,13 @@ pub fn wishes_of(manuscript: Manuscript) -> List<Wish> {
     joke = Span { start: surprise.setup, end: surprise.payoff + 1 }
     wishes.add(Wish { goal: :follows_turn, lines: Span.single(surprise.payoff) })
     wishes.add(Wish { goal: :has_no_pause, lines: joke })
+  }
+
+  for refrain in manuscript.refrains {
+    for lines in refrain.occurrences {
+      wishes.add(Wish { goal: :stays_whole, lines })
+      wishes.add(Wish { goal: :sits(refrain.placement), lines })
+    }
   }
 
   wishes.keys()
@@ -49,6 +60,18 @@ pub fn Wish.is_met(self, opening: Opening) -> Bool {
     :starts_page => @lines.start == page.start
     :follows_turn => @lines.start == opening.lines.start
     :has_no_pause => not opening.lines.is_empty()
+    :stays_whole => @lines.end <= page.end
+    :sits(placement) => @lines.end > page.end or is_placed(@lines, placement, page, opening)
+  }
+}
+
+fn is_placed(lines: Span, placement: Placement, page: Span, opening: Opening) -> Bool {
+  match placement {
+    :anywhere => true
+    :top_of_page => lines.start == page.start
+    :end_of_page => lines.end == page.end
+    :own_page => lines == page
+    :before_turn => lines.end == opening.lines.end
   }
 }
 
@@ -57,5 +80,7 @@ pub fn Wish.compromise(self) -> CompromiseKind {
     :starts_page => :scene_starts_mid_page
     :follows_turn => :surprise_shown_early
     :has_no_pause => :surprise_delayed
+    :stays_whole => :refrain_split
+    :sits(_) => :refrain_misplaced
   }
 }

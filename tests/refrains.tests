@@ -1,0 +1,43 @@
+import /pageturns { plan }
+import /src/manuscript { Manuscript, Placement, Refrain, Span }
+import ./helpers { book_of, explanations, lines_per_page, plain_lines }
+
+fn story_with(line_count: Size, spans: [(Size, Size)], placement: Placement) -> Manuscript {
+  occurrences = spans.map(((start, end)) => Span { start, end })
+  Manuscript { lines: plain_lines(line_count), refrains: [Refrain { occurrences, placement }] }
+}
+
+// With no refrain, each page would have three lines, and both occurrences would be split.
+fn pages_for(placement: Placement) -> List<Int> {
+  lines_per_page(plan(story_with(12, [(2, 4), (8, 10)], placement), book_of(4)))
+}
+
+test pages_for {
+  :anywhere    => [4, 2, 4, 2]
+  :top_of_page => [2, 4, 2, 4]
+  :end_of_page => [4, 2, 4, 2]
+}
+
+test "a refrain can have a page to itself each time" {
+  planned = plan(story_with(12, [(4, 6), (10, 12)], :own_page), book_of(4))
+  expect lines_per_page(planned) == [4, 2, 4, 2] and planned.compromises.is_empty()
+}
+
+test "a refrain can cue the turn" {
+  expect lines_per_page(plan(story_with(12, [(6, 8)], :before_turn), book_of(4))) == [4, 4, 2, 2]
+}
+
+test "a refrain that's longer than a page is reported as split, and not as misplaced too" {
+  expect explanations(plan(story_with(14, [(1, 12)], each(Placement.all)), book_of(2)))
+    == ["The refrain at lines 2-12 runs past the end of page 2."]
+}
+
+test "a refrain that can't have its place is reported" {
+  expect explanations(plan(story_with(6, [(3, 5)], :own_page), book_of(2)))
+    == ["The refrain at line 4, on page 3, isn't alone on its page."]
+}
+
+test "each occurrence has to be lines of the story" {
+  bad: (Size, Size) = each((1, 1), (2, 1), (2, 4))
+  expect plan(story_with(3, [(0, 3), bad], :anywhere), book_of(2)) fails :bad_refrain(0)
+}
