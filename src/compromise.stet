@@ -24,6 +24,8 @@ pub table CompromiseKind | cost: Int {
   refrain_split          | 2_500_000
   // An occurrence of a refrain is on one page, but not in its usual place.
   refrain_misplaced      | 1_200_000
+  // An optional picture is left out.
+  picture_dropped        | 10_000_000
 }
 
 pub data Compromise {

@@ -60,6 +60,8 @@ fn explain_wish(wish: Wish, opening: Opening, left_page: Int) -> Compromise {
       + "line {wish.lines.end} and its setup."
     :stays_whole => "The refrain at lines {line}-{wish.lines.end} runs past the end of page {page}."
     :sits(placement) => "The refrain at line {line}, on page {page}, isn't {placement.phrase}."
+    :shows(picture) => "Picture {picture + 1}, for line {line} on page {page}, is left out to "
+      + "make room for the text or for another picture."
   }
 
   Compromise { kind: wish.compromise(), page, lines: wish.lines, explanation }

@@ -13,7 +13,9 @@ pub data Layout { opening: Opening, cost: Int }
 pub fn best_layout(story: Story, lines: Span, sides: Sides, wishes: [Wish]) -> Layout? {
   if spoils_surprise(story, lines) { return none }
 
-  pictures = pictures_of(story, lines)
+  // The first picture that fits a page gets it, so the required ones come first.
+  required = pictures_of(story, lines, is_optional: false)
+  pictures = required + pictures_of(story, lines, is_optional: true)
   own_wishes = wishes.filter(wish => wish.concerns(lines))
   var best: Layout? = none
   for split in lines.start..=lines.end {
@@ -21,7 +23,7 @@ pub fn best_layout(story: Story, lines: Span, sides: Sides, wishes: [Wish]) -> L
     if not bare.text_fits(story) { continue }
 
     for opening in [with_page_pictures(story, bare, pictures), with_spread(story, bare, pictures)] {
-      if not pictures.all(picture => opening.shows(picture)) { continue }
+      if not required.all(picture => opening.shows(picture)) { continue }
 
       // A tie goes to the later split, which leaves the art more of the right-hand page.
       cost = opening_cost(story, opening, own_wishes)
@@ -33,11 +35,11 @@ pub fn best_layout(story: Story, lines: Span, sides: Sides, wishes: [Wish]) -> L
   best
 }
 
-// Returns the indexes of the pictures that were requested for these lines.
-fn pictures_of(story: Story, lines: Span) -> List<Size> {
+// Returns the indexes of these lines' optional pictures, or of their required ones.
+fn pictures_of(story: Story, lines: Span, is_optional: Bool) -> List<Size> {
   var found = List<Size>()
   for at, picture in story.manuscript.pictures {
-    if lines.has(picture.line) { found.push(at) }
+    if lines.has(picture.line) and picture.is_optional == is_optional { found.push(at) }
   }
 
   found

@@ -54,7 +54,12 @@ pub type PictureKind =
   | spread(Length)
 
 // A request for a large picture, to be seen together with a line.
-pub data Picture { line: Size, kind: PictureKind }
+pub data Picture {
+  line: Size,
+  kind: PictureKind,
+  // Whether the plan may leave it out, as a compromise.
+  is_optional: Bool = false,
+}
 
 pub fn Picture.text_room(self) -> Length {
   match @kind {

@@ -16,6 +16,8 @@ pub type Goal =
   | stays_whole
   // A refrain that's on one page has this place there.
   | sits(Placement)
+  // The optional picture with this index is placed.
+  | shows(Size)
 
 pub data Wish { goal: Goal, lines: Span }
 
@@ -41,6 +43,12 @@ pub fn wishes_of(manuscript: Manuscript) -> List<Wish> {
     }
   }
 
+  for at, picture in manuscript.pictures {
+    if picture.is_optional {
+      wishes.add(Wish { goal: :shows(at), lines: Span.single(picture.line) })
+    }
+  }
+
   wishes.keys()
 }
 
@@ -62,6 +70,7 @@ pub fn Wish.is_met(self, opening: Opening) -> Bool {
     :has_no_pause => not opening.lines.is_empty()
     :stays_whole => @lines.end <= page.end
     :sits(placement) => @lines.end > page.end or is_placed(@lines, placement, page, opening)
+    :shows(picture) => opening.shows(picture)
   }
 }
 
@@ -82,5 +91,6 @@ pub fn Wish.compromise(self) -> CompromiseKind {
     :has_no_pause => :surprise_delayed
     :stays_whole => :refrain_split
     :sits(_) => :refrain_misplaced
+    :shows(_) => :picture_dropped
   }
 }

@@ -1,6 +1,6 @@
 import /pageturns { Plan, plan }
 import /src/manuscript { Line, Manuscript, Picture, PictureKind, Surprise }
-import ./helpers { book_of, lines_per_page, plain_lines }
+import ./helpers { book_of, explanations, lines_per_page, plain_lines }
 
 fn story_with(line_count: Size, requests: [(Size, PictureKind)]) -> Manuscript {
   pictures = requests.map(((line, kind)) => Picture { line, kind })
@@ -52,4 +52,21 @@ test "pictures that no page count would make room for are named by their line" {
 
 test "a picture has to belong to a line" {
   expect plan(story_with(3, [(3, :facing_page)]), book_of(8)) fails :bad_picture(0)
+}
+
+test "an optional picture is placed if there's room, and reported if there isn't" {
+  var manuscript = story_with(12, [(1, :facing_page)])
+  expect plan(manuscript, book_of(2)) fails :too_few_pages(3)
+
+  manuscript.pictures[0].is_optional = true
+  expect pages_with(plan(manuscript, book_of(3)), 0) == [3]
+  expect explanations(plan(manuscript, book_of(2))) == [
+    "Picture 1, for line 2 on page 2, is left out to make room for the text or for another picture.",
+  ]
+}
+
+test "an optional picture gives way to a required one" {
+  var manuscript = story_with(1, [(0, :spread(50)), (0, :spread(50))])
+  manuscript.pictures[0].is_optional = true
+  expect pages_with(plan(manuscript, book_of(2)), 1) == [2, 3]
 }
