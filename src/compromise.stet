@@ -18,8 +18,6 @@ pub table CompromiseKind | cost: Int {
   scene_starts_mid_page  | 1_500_000
   // A surprise isn't the first line after its turn, so it's in view before it's read.
   surprise_shown_early   | 3_000_000
-  // An opening with no lines comes between a setup and its surprise.
-  surprise_delayed       | 8_000_000
   // An occurrence of a refrain runs over more than one page.
   refrain_split          | 2_500_000
   // An occurrence of a refrain is on one page, but not in its usual place.

@@ -56,8 +56,6 @@ fn explain_wish(wish: Wish, opening: Opening, left_page: Int) -> Compromise {
     :starts_page => "The scene at line {line} starts partway down page {page}."
     :follows_turn => "The surprise at line {line} can be seen on page {page} before it's read, "
       + "since the turn comes before line {opening.lines.start + 1}."
-    :has_no_pause => "Pages {page}-{page + 1} have no lines, and come between the surprise at "
-      + "line {wish.lines.end} and its setup."
     :stays_whole => "The refrain at lines {line}-{wish.lines.end} runs past the end of page {page}."
     :sits(placement) => "The refrain at line {line}, on page {page}, isn't {placement.phrase}."
     :shows(picture) => "Picture {picture + 1}, for line {line} on page {page}, is left out to "

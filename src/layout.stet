@@ -3,7 +3,7 @@
 import ./book { Sides }
 import ./cost { opening_cost }
 import ./manuscript { Span }
-import ./opening { Opening, spoils_surprise }
+import ./opening { Opening, delays_surprise, spoils_surprise }
 import ./story { Story }
 import ./wish { Wish, wishes_of }
 
@@ -70,7 +70,7 @@ pub fn all_layouts(story: Story) -> List<Layout> {
     for start in 0..=story.line_count() {
       for end in start..=story.line_count() {
         layout = best_layout(story, Span { start, end }, sides, wishes) else break
-        layouts.push(layout)
+        if not delays_surprise(story, layout.opening.lines) { layouts.push(layout) }
       }
     }
   }

@@ -28,6 +28,13 @@ pub fn spoils_surprise(story: Story, lines: Span) -> Bool {
   )
 }
 
+// An empty opening between a setup and its surprise would kill the joke. Ruling that out refuses no
+// book, since such an opening could go at the end instead.
+pub fn delays_surprise(story: Story, lines: Span) -> Bool {
+  lines.is_empty()
+    and story.manuscript.surprises.any(surprise => surprise.setup < lines.start <= surprise.payoff)
+}
+
 pub fn Opening.text_fits(self, story: Story) -> Bool {
   (@sides is not :right_only or @split == @lines.start)
     and (@sides is not :left_only or @split == @lines.end)

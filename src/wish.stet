@@ -10,8 +10,6 @@ pub type Goal =
   | starts_page
   // A surprise is the first line after a turn.
   | follows_turn
-  // No empty opening comes between a setup and its surprise.
-  | has_no_pause
   // A refrain is on one page.
   | stays_whole
   // A refrain that's on one page has this place there.
@@ -31,9 +29,7 @@ pub fn wishes_of(manuscript: Manuscript) -> List<Wish> {
   }
 
   for surprise in manuscript.surprises {
-    joke = Span { start: surprise.setup, end: surprise.payoff + 1 }
     wishes.add(Wish { goal: :follows_turn, lines: Span.single(surprise.payoff) })
-    wishes.add(Wish { goal: :has_no_pause, lines: joke })
   }
 
   for refrain in manuscript.refrains {
@@ -52,14 +48,8 @@ pub fn wishes_of(manuscript: Manuscript) -> List<Wish> {
   wishes.keys()
 }
 
-// Returns whether an opening with these lines could break the wish.
-pub fn Wish.concerns(self, lines: Span) -> Bool {
-  if @goal is :has_no_pause {
-    return lines.is_empty() and @lines.start < lines.start < @lines.end
-  }
-
-  lines.has(@lines.start)
-}
+// A wish is judged in the opening that has its first line.
+pub fn Wish.concerns(self, lines: Span) -> Bool { lines.has(@lines.start) }
 
 // The wish has to concern the opening's lines.
 pub fn Wish.is_met(self, opening: Opening) -> Bool {
@@ -67,7 +57,6 @@ pub fn Wish.is_met(self, opening: Opening) -> Bool {
   match @goal {
     :starts_page => @lines.start == page.start
     :follows_turn => @lines.start == opening.lines.start
-    :has_no_pause => not opening.lines.is_empty()
     :stays_whole => @lines.end <= page.end
     :sits(placement) => @lines.end > page.end or is_placed(@lines, placement, page, opening)
     :shows(picture) => opening.shows(picture)
@@ -88,7 +77,6 @@ pub fn Wish.compromise(self) -> CompromiseKind {
   match @goal {
     :starts_page => :scene_starts_mid_page
     :follows_turn => :surprise_shown_early
-    :has_no_pause => :surprise_delayed
     :stays_whole => :refrain_split
     :sits(_) => :refrain_misplaced
     :shows(_) => :picture_dropped
