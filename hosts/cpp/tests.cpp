@@ -1,0 +1,183 @@
+// Tests the built library from C++: that every field crosses intact, and errors, threads and size.
+#include <cstdlib>
+#include <iostream>
+#include <thread>
+
+#include "pageturns.hpp"
+
+using namespace pageturns;
+
+#define CHECK(...) check((__VA_ARGS__), #__VA_ARGS__, __LINE__)
+
+namespace {
+
+void check(bool holds, const char *condition, int line) {
+  if (holds) return;
+  std::cerr << "tests.cpp:" << line << ": failed: " << condition << "\n";
+  std::abort();
+}
+
+// Its pages hold ten plain lines each, and it starts on a left page.
+Book book_of(Int page_count) { return {page_count, 2, 100, 0}; }
+
+Manuscript plain_story(std::size_t line_count) {
+  Manuscript manuscript;
+  manuscript.lines.assign(line_count, {10, 5});
+  return manuscript;
+}
+
+// Has every kind of mark in each run of 20 lines.
+Manuscript marked_story(Int line_count) {
+  Manuscript manuscript;
+  manuscript.refrains.push_back({{}, Placement::end_of_page});
+  for (Int line = 0; line < line_count; ++line) {
+    manuscript.lines.push_back({6 + line % 5, 3 + line * 7 % 9, line % 10 == 0});
+    if (line % 20 == 5) manuscript.refrains[0].occurrences.push_back({line - 2, line});
+    if (line % 20 == 9) manuscript.pictures.push_back(if_room(facing_page(line)));
+    if (line % 20 == 17) {
+      manuscript.surprises.push_back({line - 1, line});
+      manuscript.pictures.push_back(spread(line, 20));
+    }
+  }
+  return manuscript;
+}
+
+std::vector<Int> page_of_each_line(const Plan &planned) {
+  std::vector<Int> numbers;
+  for (const Page &page : planned.pages) {
+    CHECK(page.lines.start == Int(numbers.size()) && page.lines.start <= page.lines.end);
+    numbers.resize(page.lines.end, page.number);
+  }
+  return numbers;
+}
+
+template <class Error> std::optional<Error> error_from(const Manuscript &manuscript, Book book) {
+  try {
+    plan(manuscript, book);
+  } catch (const Error &error) {
+    return error;
+  }
+  return std::nullopt;
+}
+
+bool is_refused(const Manuscript &manuscript, Refusal::Kind kind, Int value) {
+  const auto refusal = error_from<Refusal>(manuscript, book_of(2));
+  return refusal && refusal->kind == kind && refusal->value == value;
+}
+
+void pages_arrive_with_their_pictures() {
+  Manuscript manuscript = plain_story(3);
+  manuscript.pictures = {spread(1, 10), facing_page(0), full_page(2, 10)};
+  const Plan planned = plan(manuscript, {6, 5, 100, 0});
+
+  CHECK(page_of_each_line(planned) == std::vector<Int>{6, 8, 10});
+  std::vector<std::optional<Int>> pictures;
+  for (const Page &page : planned.pages) pictures.push_back(page.picture);
+  CHECK(pictures == std::vector<std::optional<Int>>{std::nullopt, std::nullopt, 1, 0, 0, 2});
+  CHECK(planned.pages[0].art_height == 100 && planned.pages[1].art_height == 90);
+}
+
+void compromises_arrive_explained() {
+  Manuscript manuscript = plain_story(4);
+  manuscript.lines[1].starts_scene = true;
+  manuscript.refrains.push_back({{{2, 4}}, Placement::top_of_page});
+  manuscript.pictures = {if_room(spread(0, 100))};
+  const Plan planned = plan(manuscript, {1, 7, 100, 75});
+
+  using Kind = Compromise::Kind;
+  std::vector<Kind> kinds;
+  for (const Compromise &compromise : planned.compromises) kinds.push_back(compromise.kind);
+  CHECK(kinds == std::vector{Kind::crowded_page, Kind::scene_starts_mid_page,
+                             Kind::refrain_misplaced, Kind::picture_dropped});
+
+  const Compromise &refrain = planned.compromises[2];
+  CHECK(refrain.page == 7 && refrain.lines.start == 2 && refrain.lines.end == 4);
+  CHECK(refrain.explanation == "The refrain at line 3, on page 7, isn't at the top of its page.");
+}
+
+void refusals_are_thrown() {
+  Manuscript manuscript = plain_story(41);
+  CHECK(is_refused(manuscript, Refusal::Kind::too_few_pages, 5));
+  CHECK(error_from<Refusal>(manuscript, book_of(2))->what() ==
+        std::string("The story needs at least 5 pages."));
+
+  // Each new fault is one that's noticed before the others.
+  manuscript.pictures = {spread(7, 9)};
+  CHECK(is_refused(manuscript, Refusal::Kind::pictures_dont_fit, 7));
+  manuscript.lines[3].height = 101;
+  CHECK(is_refused(manuscript, Refusal::Kind::line_too_tall, 3));
+  manuscript.pictures.push_back(facing_page(41));
+  CHECK(is_refused(manuscript, Refusal::Kind::bad_picture, 1));
+  manuscript.refrains.push_back({{{40, 42}}, Placement::anywhere});
+  CHECK(is_refused(manuscript, Refusal::Kind::bad_refrain, 0));
+  manuscript.surprises = {{0, 1}, {1, 2}, {2, 2}};
+  CHECK(is_refused(manuscript, Refusal::Kind::bad_surprise, 2));
+}
+
+void numbers_out_of_range_are_thrown() {
+  for (Book book : {book_of(0), book_of(1'000'001), Book{2, 0, 100, 0}, Book{2, 2, -1, 0},
+                    Book{2, 2, 100, 101}}) {
+    CHECK(error_from<std::logic_error>(plain_story(1), book).has_value());
+  }
+
+  std::vector<Manuscript> bad(5, plain_story(2));
+  bad[0].lines[0].height = -1;
+  bad[1].lines[0].words = INT64_MAX;
+  bad[2].surprises = {{-1, 1}};
+  bad[3].pictures = {spread(0, -1)};
+  bad[4].refrains.push_back({{}, Placement{99}});
+  for (const Manuscript &manuscript : bad) {
+    CHECK(error_from<std::logic_error>(manuscript, book_of(2)).has_value());
+  }
+}
+
+void the_ends_of_the_ranges_work() {
+  CHECK(plan({}, {1, 1, 0, 0}).pages.size() == 1);
+
+  Manuscript manuscript;
+  manuscript.lines = {{INT32_MAX, INT32_MAX}, {INT32_MAX, 0}};
+  const Plan planned = plan(manuscript, {1'000'000, INT32_MAX, INT32_MAX, INT32_MAX});
+  CHECK(planned.pages.size() == 1'000'000 && page_of_each_line(planned).size() == 2);
+}
+
+void a_long_anthology_keeps_the_rules() {
+  const Manuscript manuscript = marked_story(3000);
+  const Plan planned = plan(manuscript, {800, 5, 100, 50});
+  const std::vector<Int> page_of = page_of_each_line(planned);
+  CHECK(planned.pages.size() == 800 && page_of.size() == 3000);
+
+  for (const Surprise &surprise : manuscript.surprises) {
+    const Int left = page_of[surprise.payoff] / 2 * 2;
+    CHECK(page_of[surprise.setup] < left);
+    const std::optional<Int> picture = planned.pages.at(left - 5).picture;
+    CHECK(picture && manuscript.pictures[*picture].line == surprise.payoff);
+    CHECK(planned.pages.at(left - 4).picture == picture);
+  }
+}
+
+void threads_can_plan_at_once() {
+  const Manuscript manuscript = marked_story(100);
+  const std::vector<Int> expected = page_of_each_line(plan(manuscript, book_of(28)));
+  std::vector<std::thread> threads;
+  for (int thread = 0; thread < 4; ++thread) {
+    threads.emplace_back([&] {
+      for (int round = 0; round < 20; ++round) {
+        CHECK(page_of_each_line(plan(manuscript, book_of(28))) == expected);
+        CHECK(error_from<std::logic_error>(manuscript, book_of(0)).has_value());
+      }
+    });
+  }
+  for (std::thread &thread : threads) thread.join();
+}
+
+} // namespace
+
+int main() {
+  pages_arrive_with_their_pictures();
+  compromises_arrive_explained();
+  refusals_are_thrown();
+  numbers_out_of_range_are_thrown();
+  the_ends_of_the_ranges_work();
+  a_long_anthology_keeps_the_rules();
+  threads_can_plan_at_once();
+}
