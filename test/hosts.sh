@@ -13,3 +13,12 @@ compile() {
 
 compile tests
 $out/tests
+
+compile demo
+$out/demo > $out/demo.txt
+diff hosts/cpp/demo.txt $out/demo.txt
+
+status=0
+$out/demo 4 2> $out/refusal.txt || status=$?
+test $status = 1
+test "$(cat $out/refusal.txt)" = "The story needs at least 7 pages."
