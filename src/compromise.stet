@@ -16,6 +16,8 @@ pub table CompromiseKind | cost: Int {
   crowded_page           | 1_000_000
   // A scene starts below the end of the one before.
   scene_starts_mid_page  | 1_500_000
+  // A scene starts partway through a spread, so one picture has to serve two scenes.
+  scene_shares_spread    | 2_500_000
   // A surprise isn't the first line after its turn, so it's in view before it's read.
   surprise_shown_early   | 3_000_000
   // An occurrence of a refrain runs over more than one page.
@@ -23,7 +25,7 @@ pub table CompromiseKind | cost: Int {
   // An occurrence of a refrain is on one page, but not in its usual place.
   refrain_misplaced      | 1_200_000
   // An optional picture is left out.
-  picture_dropped        | 10_000_000
+  picture_dropped        | 6_000_000
 }
 
 pub data Compromise {

@@ -28,7 +28,7 @@ fn pace_cost(story: Story, opening: Opening) -> Int {
 
 // What a crowded page adds if it loses all of the height that was wanted for art. One that loses a
 // part adds that part of it.
-const lost_art_cost = 6_000_000
+const lost_art_cost = 12_000_000
 
 fn crowding_cost(story: Story, lines: Span, picture: Size?) -> Int {
   shortfall = art_shortfall(story, lines, picture)

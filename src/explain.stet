@@ -54,6 +54,8 @@ fn explain_wish(wish: Wish, opening: Opening, left_page: Int) -> Compromise {
   line = wish.lines.start + 1
   explanation: Text = match wish.goal {
     :starts_page => "The scene at line {line} starts partway down page {page}."
+    :starts_spread => "The scene at line {line} shares the picture on pages "
+      + "{left_page}-{left_page + 1} with the scene before."
     :follows_turn => "The surprise at line {line} can be seen on page {page} before it's read, "
       + "since the turn comes before line {opening.lines.start + 1}."
     :stays_whole => "The refrain at lines {line}-{wish.lines.end} runs past the end of page {page}."

@@ -22,6 +22,10 @@ pub fn Opening.shows(self, picture: Size) -> Bool {
   @left_picture == picture or @right_picture == picture
 }
 
+pub fn Opening.has_spread(self) -> Bool {
+  @left_picture is not none and @left_picture == @right_picture
+}
+
 pub fn spoils_surprise(story: Story, lines: Span) -> Bool {
   story.manuscript.surprises.any(
     surprise => lines.has(surprise.setup) and lines.has(surprise.payoff)

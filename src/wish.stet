@@ -8,6 +8,8 @@ import ./opening { Opening }
 pub type Goal =
   // A scene's first line is the first on its page.
   | starts_page
+  // A scene's first line is the first on any spread that it's printed over.
+  | starts_spread
   // A surprise is the first line after a turn.
   | follows_turn
   // A refrain is on one page.
@@ -25,6 +27,7 @@ pub fn wishes_of(manuscript: Manuscript) -> List<Wish> {
   for at, line in manuscript.lines {
     if line.starts_scene {
       wishes.add(Wish { goal: :starts_page, lines: Span.single(at) })
+      wishes.add(Wish { goal: :starts_spread, lines: Span.single(at) })
     }
   }
 
@@ -56,6 +59,7 @@ pub fn Wish.is_met(self, opening: Opening) -> Bool {
   page = if @lines.start < opening.split { opening.left() } else { opening.right() }
   match @goal {
     :starts_page => @lines.start == page.start
+    :starts_spread => @lines.start == opening.lines.start or not opening.has_spread()
     :follows_turn => @lines.start == opening.lines.start
     :stays_whole => @lines.end <= page.end
     :sits(placement) => @lines.end > page.end or is_placed(@lines, placement, page, opening)
@@ -76,6 +80,7 @@ fn is_placed(lines: Span, placement: Placement, page: Span, opening: Opening) ->
 pub fn Wish.compromise(self) -> CompromiseKind {
   match @goal {
     :starts_page => :scene_starts_mid_page
+    :starts_spread => :scene_shares_spread
     :follows_turn => :surprise_shown_early
     :stays_whole => :refrain_split
     :sits(_) => :refrain_misplaced

@@ -102,10 +102,14 @@ pub fn Draft.compromises(self) -> List<(Int, CompromiseKind)> {
       found.push((page, :scene_starts_mid_page))
     }
 
-    is_payoff = @manuscript.surprises.any(surprise => surprise.payoff == line)
-    if is_payoff and earlier.any(other => are_seen_together(page, other)) {
-      found.push((page, :surprise_shown_early))
+    follows_text = earlier.any(other => are_seen_together(page, other))
+    is_on_spread = @pictures_on(page).any(at => @manuscript.pictures[at].kind is :spread(_))
+    if @manuscript.lines[line].starts_scene and is_on_spread and follows_text {
+      found.push((page, :scene_shares_spread))
     }
+
+    is_payoff = @manuscript.surprises.any(surprise => surprise.payoff == line)
+    if is_payoff and follows_text { found.push((page, :surprise_shown_early)) }
   }
 
   for refrain in @manuscript.refrains {

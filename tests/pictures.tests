@@ -1,4 +1,5 @@
 import /pageturns { Plan, plan }
+import /src/book { Book }
 import /src/manuscript { Line, Manuscript, Picture, PictureKind, Surprise }
 import ./helpers { book_of, explanations, lines_per_page, plain_lines }
 
@@ -69,4 +70,11 @@ test "an optional picture gives way to a required one" {
   var manuscript = story_with(1, [(0, :spread(50)), (0, :spread(50))])
   manuscript.pictures[0].is_optional = true
   expect pages_with(plan(manuscript, book_of(2)), 1) == [2, 3]
+}
+
+test "an optional picture is worth crowding a page a little, but not a lot" {
+  pictures = [Picture { line: 0, kind: :facing_page, is_optional: true }]
+  book = Book { ..book_of(2), min_art_height: 50 }
+  expect pages_with(plan(Manuscript { lines: plain_lines(6), pictures }, book), 0) == [3]
+  expect pages_with(plan(Manuscript { lines: plain_lines(9), pictures }, book), 0) == []
 }

@@ -1,5 +1,5 @@
 import /pageturns { plan }
-import /src/manuscript { Manuscript }
+import /src/manuscript { Manuscript, Picture }
 import ./helpers { book_of, explanations, lines_per_page, plain_story }
 
 fn story_with(line_count: Size, scene_starts: [Size]) -> Manuscript {
@@ -16,4 +16,12 @@ test "pages break where scenes do" {
 test "with more scenes than pages, the one that shares a page is reported" {
   expect explanations(plan(story_with(6, [0, 3, 5]), book_of(2)))
     == ["The scene at line 6 starts partway down page 3."]
+}
+
+test "a new scene waits until after a spread, or is reported if it can't" {
+  var manuscript = story_with(8, [3])
+  manuscript.pictures.push(Picture { line: 0, kind: :spread(50) })
+  expect lines_per_page(plan(manuscript, book_of(4))) == [2, 1, 3, 2]
+  expect explanations(plan(manuscript, book_of(2)))
+    == ["The scene at line 4 shares the picture on pages 2-3 with the scene before."]
 }

@@ -28,12 +28,12 @@ Page 11 (456 pt for art)
 Page 12 (picture 2)
     SEVEN PIRATE MICE in a fine red ship!
 Page 13 (picture 2)
-    "It's a bit of a squeeze," said the captain.
 --- turn ---
-Page 14 (432 pt for art)
+Page 14 (408 pt for art)
+    "It's a bit of a squeeze," said the captain.
     Mabel looked at the mice.
+Page 15 (408 pt for art)
     Mabel looked at her feet.
-Page 15 (432 pt for art)
     Squish, squish. Squish, squish. All the way home.
 --- turn ---
 Page 16 (picture 3)

@@ -98,6 +98,7 @@ struct Compromise {
     empty_opening = pageturns_CompromiseKind_empty_opening,
     crowded_page = pageturns_CompromiseKind_crowded_page,
     scene_starts_mid_page = pageturns_CompromiseKind_scene_starts_mid_page,
+    scene_shares_spread = pageturns_CompromiseKind_scene_shares_spread,
     surprise_shown_early = pageturns_CompromiseKind_surprise_shown_early,
     refrain_split = pageturns_CompromiseKind_refrain_split,
     refrain_misplaced = pageturns_CompromiseKind_refrain_misplaced,
