@@ -5,6 +5,7 @@ import ./src/compromise { Compromise }
 import ./src/explain { list_compromises }
 import ./src/manuscript { Manuscript }
 import ./src/page { Page, pages_of }
+import ./src/promises
 import ./src/refusal { Refusal, check_marks, diagnose }
 import ./src/search { best_openings }
 import ./src/story { Story }
@@ -14,6 +15,9 @@ pub data Plan { pages: List<Page>, compromises: List<Compromise> }
 
 // Returns the plan that best balances the reading pace against room for art.
 export fn plan(manuscript: Manuscript, book: Book) -> Plan fails Refusal {
+  claim if succeeds { promises.has_requested_pages(result.pages, book) }
+  claim if succeeds { promises.has_every_line_in_order(result.pages, manuscript) }
+
   check_marks(manuscript)
   story = Story(manuscript, book)
   openings = best_openings(story) else fail diagnose(story)

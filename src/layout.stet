@@ -11,6 +11,9 @@ pub data Layout { opening: Opening, cost: Int }
 
 // Returns none if these lines can't share an opening. No longer run that has them can either.
 pub fn best_layout(story: Story, lines: Span, sides: Sides, wishes: [Wish]) -> Layout? {
+  require lines.end <= story.line_count()
+  claim if result is some(found) { found.opening.is_sound(story) }
+
   if spoils_surprise(story, lines) { return none }
 
   // The first picture that fits a page gets it, so the required ones come first.
@@ -64,6 +67,8 @@ fn first_that_fits(story: Story, bare: Opening, pictures: [Size], sides: Sides) 
 
 // Returns the best layout of each run of lines that can share an opening, including the empty runs.
 pub fn all_layouts(story: Story) -> List<Layout> {
+  claim every found in result { found.opening.is_sound(story) }
+
   wishes = wishes_of(story.manuscript)
   var layouts = List<Layout>()
   for sides in Sides.all {

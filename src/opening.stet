@@ -14,6 +14,27 @@ pub data Opening {
   right_picture: Size? = none,
 }
 
+pub spec fn Opening.is_sound(self, story: Story) -> Bool {
+  @lines.start <= @split <= @lines.end <= story.line_count()
+    and (@sides is not :right_only or @split == @lines.start)
+    and (@sides is not :left_only or @split == @lines.end)
+}
+
+// These are the book's first openings. Each takes up the story where the one before left it, and
+// together they reach the line `end`.
+pub spec fn begin_book(openings: [Opening], story: Story, end: Size) -> Bool {
+  end == (if openings.size == 0 { 0 } else { openings[openings.size - 1].lines.end })
+    and every at, opening in openings {
+      opening.is_sound(story)
+        and opening.sides == story.book.sides(at)
+        and opening.lines.start == if at == 0 { 0 } else { openings[at - 1].lines.end }
+    }
+}
+
+pub spec fn is_whole_book(openings: [Opening], story: Story) -> Bool {
+  openings.size == story.book.opening_count() and begin_book(openings, story, story.line_count())
+}
+
 pub fn Opening.left(self) -> Span { Span { start: @lines.start, end: @split } }
 
 pub fn Opening.right(self) -> Span { Span { start: @split, end: @lines.end } }

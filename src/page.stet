@@ -1,7 +1,10 @@
 // The pages of a finished plan.
 
+part page_proofs
+
 import ./manuscript { Span }
-import ./opening { Opening }
+import ./opening { Opening, is_whole_book }
+import ./promises
 import ./story { Story }
 
 pub data Page {
@@ -16,7 +19,11 @@ pub data Page {
 }
 
 pub fn pages_of(story: Story, openings: [Opening]) -> List<Page> {
-  List.filled_by(story.book.page_count, at => {
+  proved require is_whole_book(openings, story)
+  claim promises.has_requested_pages(result, story.book)
+  claim promises.has_every_line_in_order(result, story.manuscript)
+
+  pages = List.filled_by(story.book.page_count, at => {
     number = story.book.first_page + at
     opening = openings[story.book.opening_of(number)]
     is_left = number % 2 == 0
@@ -24,4 +31,8 @@ pub fn pages_of(story: Story, openings: [Opening]) -> List<Page> {
     picture = if is_left { opening.left_picture } else { opening.right_picture }
     Page { number, lines, art_height: story.book.page_height - story.height(lines), picture }
   })
+
+  prove are_pages_of(pages, openings, story)
+  proof every_line_is_printed(pages, openings, story)
+  pages
 }

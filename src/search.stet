@@ -3,7 +3,7 @@
 
 import ./cost { drift_cost }
 import ./layout { Layout, all_layouts }
-import ./opening { Opening }
+import ./opening { Opening, begin_book, is_whole_book }
 import ./story { Story }
 
 // The cheapest way to finish the book from some opening and line, and the index of the layout that
@@ -13,14 +13,32 @@ data Route { cost: Int, layout: Size }
 // An opening's route for each line that it might start at, or none if the rest wouldn't fit.
 type Routes = List<Route?>
 
+// Each of these routes starts at its own line, suits the opening `at`, and joins an onward route.
+spec fn lead_on(routes: Routes, onward: Routes, story: Story, layouts: [Layout], at: Size) -> Bool {
+  every line, entry in routes {
+    if entry is some(route) {
+      route.layout < layouts.size
+        and layouts[route.layout].opening.sides == story.book.sides(at)
+        and layouts[route.layout].opening.lines.start == line
+        and layouts[route.layout].opening.lines.end < onward.size
+        and onward[layouts[route.layout].opening.lines.end] is not none
+    }
+  }
+}
+
 // Returns the book's openings in order, or none if the story doesn't fit.
 pub fn best_openings(story: Story) -> List<Opening>? {
+  claim if result is some(found) { is_whole_book(found, story) }
+
   layouts = all_layouts(story)
   routes = all_routes(story, layouts)
   if routes[0][0] is none { return none }
 
   var openings = List<Opening>(), line: Size = 0
   for at in 0..story.book.opening_count() {
+    invariant openings.size == at and begin_book(openings, story, line)
+    invariant line < routes[at].size and routes[at][line] is not none
+
     route = routes[at][line] else panic("a route always leads to another")
     opening = layouts[route.layout].opening
     openings.push(opening)
@@ -31,6 +49,12 @@ pub fn best_openings(story: Story) -> List<Opening>? {
 }
 
 fn all_routes(story: Story, layouts: [Layout]) -> List<Routes> {
+  spec last = story.book.opening_count()
+
+  claim result.size == last + 1
+  claim every line, entry in result[last] { entry is none or line == story.line_count() }
+  claim every at in 0..last { lead_on(result[at], result[at + 1], story, layouts, at) }
+
   count = story.book.opening_count()
   var routes = List.filled(count + 1, no_routes(story))
 
@@ -42,6 +66,8 @@ fn all_routes(story: Story, layouts: [Layout]) -> List<Routes> {
 
 // Returns the routes from the opening `at`, given those from the next.
 fn routes_from(story: Story, layouts: [Layout], at: Size, onward: Routes) -> Routes {
+  claim lead_on(result, onward, story, layouts, at)
+
   sides = story.book.sides(at)
   drift = List.filled_by(story.line_count() + 1, line => drift_cost(story, at, line))
   var routes = no_routes(story)
