@@ -17,6 +17,10 @@ pub data Plan { pages: List<Page>, compromises: List<Compromise> }
 export fn plan(manuscript: Manuscript, book: Book) -> Plan fails Refusal {
   claim if succeeds { promises.has_requested_pages(result.pages, book) }
   claim if succeeds { promises.has_every_line_in_order(result.pages, manuscript) }
+  claim if succeeds { promises.hides_every_surprise(result.pages, manuscript) }
+  claim if succeeds { promises.spreads_face(result.pages, manuscript) }
+  claim if succeeds { promises.has_required_pictures(result.pages, manuscript) }
+  claim if succeeds { promises.all_text_fits(result.pages, manuscript, book) }
 
   check_marks(manuscript)
   story = Story(manuscript, book)

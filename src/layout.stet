@@ -40,6 +40,14 @@ pub fn best_layout(story: Story, lines: Span, sides: Sides, wishes: [Wish]) -> L
 
 // Returns the indexes of these lines' optional pictures, or of their required ones.
 fn pictures_of(story: Story, lines: Span, is_optional: Bool) -> List<Size> {
+  claim every at in result {
+    at < story.manuscript.pictures.size and lines.has(story.manuscript.pictures[at].line)
+  }
+
+  claim every at, picture in story.manuscript.pictures {
+    if lines.has(picture.line) and picture.is_optional == is_optional { result.has(at) }
+  }
+
   var found = List<Size>()
   for at, picture in story.manuscript.pictures {
     if lines.has(picture.line) and picture.is_optional == is_optional { found.push(at) }

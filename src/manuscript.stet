@@ -75,3 +75,11 @@ pub data Manuscript {
   refrains: List<Refrain> = [],
   pictures: List<Picture> = [],
 }
+
+pub spec fn Manuscript.has_valid_marks(self) -> Bool {
+  (every surprise in @surprises { surprise.setup < surprise.payoff < @lines.size })
+    and (every picture in @pictures { picture.line < @lines.size })
+    and every refrain in @refrains {
+      every lines in refrain.occurrences { lines.start < lines.end <= @lines.size }
+    }
+}

@@ -16,8 +16,26 @@ pub data Opening {
 
 pub spec fn Opening.is_sound(self, story: Story) -> Bool {
   @lines.start <= @split <= @lines.end <= story.line_count()
-    and (@sides is not :right_only or @split == @lines.start)
-    and (@sides is not :left_only or @split == @lines.end)
+    and (@sides is not :right_only or (@split == @lines.start and @left_picture is none))
+    and (@sides is not :left_only or (@split == @lines.end and @right_picture is none))
+    and story.height(@left()) <= story.book.page_height
+    and story.height(@right()) <= story.book.page_height
+    and @may_show(story, @left_picture)
+    and @may_show(story, @right_picture)
+    and (every surprise in story.manuscript.surprises {
+      not (@lines.has(surprise.setup) and @lines.has(surprise.payoff))
+    })
+    and every at, picture in story.manuscript.pictures {
+      if @lines.has(picture.line) and not picture.is_optional { @shows(at) }
+    }
+}
+
+// A picture is in the opening that has its line, and is on both pages just if it's a spread.
+pub spec fn Opening.may_show(self, story: Story, index: Size?) -> Bool {
+  at = index else return true
+  story.manuscript.pictures.get(at) is some(picture)
+    and @lines.has(picture.line)
+    and (picture.kind is :spread(_)) == (@left_picture == @right_picture)
 }
 
 // These are the book's first openings. Each takes up the story where the one before left it, and

@@ -19,9 +19,13 @@ pub data Page {
 }
 
 pub fn pages_of(story: Story, openings: [Opening]) -> List<Page> {
-  proved require is_whole_book(openings, story)
+  proved require story.manuscript.has_valid_marks(), is_whole_book(openings, story)
   claim promises.has_requested_pages(result, story.book)
   claim promises.has_every_line_in_order(result, story.manuscript)
+  claim promises.hides_every_surprise(result, story.manuscript)
+  claim promises.spreads_face(result, story.manuscript)
+  claim promises.has_required_pictures(result, story.manuscript)
+  claim promises.all_text_fits(result, story.manuscript, story.book)
 
   pages = List.filled_by(story.book.page_count, at => {
     number = story.book.first_page + at
@@ -34,5 +38,8 @@ pub fn pages_of(story: Story, openings: [Opening]) -> List<Page> {
 
   prove are_pages_of(pages, openings, story)
   proof every_line_is_printed(pages, openings, story)
+  proof surprises_are_hidden(pages, openings, story)
+  proof spreads_are_whole(pages, openings, story)
+  proof required_pictures_are_placed(pages, openings, story)
   pages
 }

@@ -1,7 +1,7 @@
 // What's proved of every plan, in terms of its pages alone. None of this calls the planner's code.
 
 import ./book { Book }
-import ./manuscript { Manuscript }
+import ./manuscript { Manuscript, Picture, Span }
 import ./page { Page }
 
 pub spec fn has_requested_pages(pages: [Page], book: Book) -> Bool {
@@ -15,4 +15,69 @@ pub spec fn lines_read(pages: [Page]) -> [Int] {
 
 pub spec fn has_every_line_in_order(pages: [Page], manuscript: Manuscript) -> Bool {
   lines_read(pages) == range_list(0, manuscript.lines.size)
+}
+
+pub spec fn prints(page: Page, line: Int) -> Bool { page.lines.start <= line < page.lines.end }
+
+// A reader sees an even page together with the odd page after it.
+pub spec fn face_each_other(page: Page, other: Page) -> Bool {
+  other.number == if page.number % 2 == 0 { page.number + 1 } else { page.number - 1 }
+}
+
+pub spec fn is_past_turn(later: Page, earlier: Page) -> Bool {
+  later.number > earlier.number and not face_each_other(later, earlier)
+}
+
+pub spec fn picture_on(page: Page, manuscript: Manuscript) -> Picture? {
+  manuscript.pictures.get(try page.picture)
+}
+
+// The page has this line or a later one, or the picture of one.
+pub spec fn gives_away(page: Page, line: Int, manuscript: Manuscript) -> Bool {
+  max(page.lines.start, line) < page.lines.end
+    or (picture_on(page, manuscript) is some(picture) and picture.line >= line)
+}
+
+pub spec fn hides_every_surprise(pages: [Page], manuscript: Manuscript) -> Bool {
+  every surprise in manuscript.surprises {
+    every setup in pages {
+      every page in pages {
+        if prints(setup, surprise.setup) and gives_away(page, surprise.payoff, manuscript) {
+          is_past_turn(page, setup)
+        }
+      }
+    }
+  }
+}
+
+// A spread is also on the facing page, and no picture is on any other.
+pub spec fn spreads_face(pages: [Page], manuscript: Manuscript) -> Bool {
+  every page in pages {
+    if page.picture is not none {
+      picture_on(page, manuscript) is some(picture)
+        and (picture.kind is not :spread(_) or any other in pages { face_each_other(page, other) })
+        and every other in pages {
+          (other.picture == page.picture)
+            == (other.number == page.number
+              or (picture.kind is :spread(_) and face_each_other(page, other)))
+        }
+    }
+  }
+}
+
+pub spec fn has_required_pictures(pages: [Page], manuscript: Manuscript) -> Bool {
+  every at, picture in manuscript.pictures {
+    picture.is_optional or any page in pages { page.picture == at }
+  }
+}
+
+pub spec fn text_height(manuscript: Manuscript, lines: Span) -> Int {
+  manuscript.lines[lines.start..lines.end].sum(line => line.height)
+}
+
+pub spec fn all_text_fits(pages: [Page], manuscript: Manuscript, book: Book) -> Bool {
+  every page in pages {
+    page.art_height >= 0
+      and text_height(manuscript, page.lines) + page.art_height == book.page_height
+  }
 }

@@ -34,6 +34,8 @@ pub Refusal is Shown {
 }
 
 pub fn check_marks(manuscript: Manuscript) fails Refusal {
+  claim succeeds == manuscript.has_valid_marks()
+
   count = manuscript.lines.size
   for at, surprise in manuscript.surprises {
     if not surprise.setup < surprise.payoff < count { fail :bad_surprise(at) }

@@ -12,6 +12,10 @@ pub type Story {
   height_before: List<Int>,
   words_before: List<Int>,
 }
+  claim @height_before.size == @manuscript.lines.size + 1
+  claim every at, total in @height_before {
+    total == @manuscript.lines[..at].sum(line => line.height)
+  }
 
 pub fn Story.new(manuscript: Manuscript, book: Book) -> Story {
   Story {
@@ -23,6 +27,9 @@ pub fn Story.new(manuscript: Manuscript, book: Book) -> Story {
 }
 
 fn running_totals(amounts: [Int]) -> List<Int> {
+  claim result.size == amounts.size + 1
+  claim every at, total in result { total == amounts[..at].sum() }
+
   var totals: List<Int> = [0]
   for at, amount in amounts { totals.push(totals[at] + amount) }
   totals
@@ -31,6 +38,9 @@ fn running_totals(amounts: [Int]) -> List<Int> {
 pub fn Story.line_count(self) -> Size { @manuscript.lines.size }
 
 pub fn Story.height(self, lines: Span) -> Int {
+  require lines.start <= lines.end <= @line_count()
+  claim result == @manuscript.lines[lines.start..lines.end].sum(line => line.height)
+
   @height_before[lines.end] - @height_before[lines.start]
 }
 
