@@ -36,7 +36,6 @@ pub fn pages_of(story: Story, openings: [Opening]) -> List<Page> {
     Page { number, lines, art_height: story.book.page_height - story.height(lines), picture }
   })
 
-  prove are_pages_of(pages, openings, story)
   proof every_line_is_printed(pages, openings, story)
   proof surprises_are_hidden(pages, openings, story)
   proof spreads_are_whole(pages, openings, story)

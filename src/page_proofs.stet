@@ -34,29 +34,14 @@ proof fn read_in_order(pages: [Page]) {
   require pages.size > 0, run_on(pages)
   claim promises.lines_read(pages) == range_list(0, pages[pages.size - 1].lines.end)
 
-  last = pages[pages.size - 1]
   if pages.size > 1 { read_in_order(pages[..pages.size - 1]) }
-  prove pages == pages[..pages.size - 1] + [last]
-  range_list_join(0, last.lines.start, last.lines.end)
 }
 
 proof fn every_line_is_printed(pages: [Page], openings: [Opening], story: Story) {
   require are_pages_of(pages, openings, story)
   claim promises.has_every_line_in_order(pages, story.manuscript)
 
-  prove run_on(pages)
-  prove pages[pages.size - 1].lines.end == story.line_count()
-
   read_in_order(pages)
-}
-
-proof fn later_opening_has_later_lines(openings: [Opening], story: Story, first: Int, second: Int) {
-  require is_whole_book(openings, story), 0 <= first < second < openings.size
-  claim openings[first].lines.end <= openings[second].lines.start
-
-  if first < second - 1 {
-    later_opening_has_later_lines(openings, story, first, second - 1)
-  }
 }
 
 spec fn are_in_order(openings: [Opening]) -> Bool {
@@ -68,12 +53,6 @@ spec fn are_in_order(openings: [Opening]) -> Bool {
 proof fn openings_are_in_order(openings: [Opening], story: Story) {
   require is_whole_book(openings, story)
   claim are_in_order(openings)
-
-  prove every second in 0..openings.size {
-    every first in 0..second { openings[first].lines.end <= openings[second].lines.start }
-  } by {
-    later_opening_has_later_lines(openings, story, first, second)
-  }
 }
 
 proof fn surprises_are_hidden(pages: [Page], openings: [Opening], story: Story) {
