@@ -15,6 +15,14 @@ import /src/wish { wishes_of }
 import ./model { Draft, legal_drafts, page_numbers }
 
 test "a plan is the cheapest legal one and tells all, and a refusal is true" (seed: u64) {
+  expect_best_plan(seed)
+}
+
+test "the same holds of thousands of fixed books" {
+  for seed in 0..5000 { expect_best_plan(u64(seed)) }
+}
+
+fn expect_best_plan(seed: u64) {
   (manuscript, book) = small_book(seed)
   drafts = legal_drafts(manuscript, book)
   planned = plan(manuscript, book) catch refusal {
@@ -30,7 +38,7 @@ test "a plan is the cheapest legal one and tells all, and a refusal is true" (se
     == chosen[0].compromises().sorted_by(((page, kind)) => (page, Int(kind)))
 }
 
-test "the small books reach every kind of compromise" {
+test "the fixed books reach every kind of compromise" {
   var kinds = Set<CompromiseKind>()
   for seed in 0..1000 {
     (manuscript, book) = small_book(u64(seed))
