@@ -20,6 +20,7 @@ export fn plan(manuscript: Manuscript, book: Book) -> Plan fails Refusal {
   claim if succeeds { promises.hides_every_surprise(result.pages, manuscript) }
   claim if succeeds { promises.spreads_face(result.pages, manuscript) }
   claim if succeeds { promises.has_required_pictures(result.pages, manuscript) }
+  claim if succeeds { promises.pictures_sit_as_asked(result.pages, manuscript) }
   claim if succeeds { promises.all_text_fits(result.pages, manuscript, book) }
 
   check_marks(manuscript)

@@ -12,7 +12,9 @@ pub data Layout { opening: Opening, cost: Int }
 // Returns none if these lines can't share an opening. No longer run that has them can either.
 pub fn best_layout(story: Story, lines: Span, sides: Sides, wishes: [Wish]) -> Layout? {
   require lines.end <= story.line_count()
-  claim if result is some(found) { found.opening.is_sound(story) }
+  claim if result is some(found) {
+    found.opening.is_sound(story.manuscript, story.book.page_height)
+  }
 
   if spoils_surprise(story, lines) { return none }
 
@@ -75,7 +77,9 @@ fn first_that_fits(story: Story, bare: Opening, pictures: [Size], sides: Sides) 
 
 // Returns the best layout of each run of lines that can share an opening, including the empty runs.
 pub fn all_layouts(story: Story) -> List<Layout> {
-  claim every found in result { found.opening.is_sound(story) }
+  claim every found in result {
+    found.opening.is_sound(story.manuscript, story.book.page_height)
+  }
 
   wishes = wishes_of(story.manuscript)
   var layouts = List<Layout>()

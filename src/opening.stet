@@ -1,7 +1,8 @@
 // What a reader sees between two page turns, and the rules that it may never break.
 
-import ./book { Sides }
-import ./manuscript { Picture, PictureKind, Span }
+import ./book { Book, Sides }
+import ./manuscript { Manuscript, Picture, PictureKind, Span }
+import ./promises { text_height }
 import ./story { Story }
 
 // The lines before `split` are on the left page, and the rest are on the right.
@@ -14,43 +15,50 @@ pub data Opening {
   right_picture: Size? = none,
 }
 
-pub spec fn Opening.is_sound(self, story: Story) -> Bool {
-  @lines.start <= @split <= @lines.end <= story.line_count()
+pub spec fn Opening.is_sound(self, manuscript: Manuscript, page_height: Int) -> Bool {
+  @lines.start <= @split <= @lines.end <= manuscript.lines.size
     and (@sides is not :right_only or (@split == @lines.start and @left_picture is none))
     and (@sides is not :left_only or (@split == @lines.end and @right_picture is none))
-    and story.height(@left()) <= story.book.page_height
-    and story.height(@right()) <= story.book.page_height
-    and @may_show(story, @left_picture)
-    and @may_show(story, @right_picture)
-    and (every surprise in story.manuscript.surprises {
+    and text_height(manuscript, @left()) <= page_height
+    and text_height(manuscript, @right()) <= page_height
+    and @may_show(manuscript, @left_picture, @left())
+    and @may_show(manuscript, @right_picture, @right())
+    and (every surprise in manuscript.surprises {
       not (@lines.has(surprise.setup) and @lines.has(surprise.payoff))
     })
-    and every at, picture in story.manuscript.pictures {
+    and every at, picture in manuscript.pictures {
       if @lines.has(picture.line) and not picture.is_optional { @shows(at) }
     }
 }
 
-// A picture is in the opening that has its line, and is on both pages just if it's a spread.
-pub spec fn Opening.may_show(self, story: Story, index: Size?) -> Bool {
+// The page that has the lines `text` may have this picture. A picture is in the opening that has
+// its line, and is on both pages just if it's a spread.
+pub spec fn Opening.may_show(self, manuscript: Manuscript, index: Size?, text: Span) -> Bool {
   at = index else return true
-  story.manuscript.pictures.get(at) is some(picture)
+  manuscript.pictures.get(at) is some(picture)
     and @lines.has(picture.line)
     and (picture.kind is :spread(_)) == (@left_picture == @right_picture)
+    and match picture.kind {
+      :facing_page => not text.has(picture.line) and text_height(manuscript, text) <= 0
+      :full_page(room) => text.has(picture.line) and text_height(manuscript, text) <= room
+      :spread(room) => text_height(manuscript, text) <= room
+    }
 }
 
 // These are the book's first openings. Each takes up the story where the one before left it, and
 // together they reach the line `end`.
-pub spec fn begin_book(openings: [Opening], story: Story, end: Size) -> Bool {
+pub spec fn begin_book(openings: [Opening], manuscript: Manuscript, book: Book, end: Size) -> Bool {
   end == (if openings.size == 0 { 0 } else { openings[openings.size - 1].lines.end })
     and every at, opening in openings {
-      opening.is_sound(story)
-        and opening.sides == story.book.sides(at)
+      opening.is_sound(manuscript, book.page_height)
+        and opening.sides == book.sides(at)
         and opening.lines.start == if at == 0 { 0 } else { openings[at - 1].lines.end }
     }
 }
 
-pub spec fn is_whole_book(openings: [Opening], story: Story) -> Bool {
-  openings.size == story.book.opening_count() and begin_book(openings, story, story.line_count())
+pub spec fn is_whole_book(openings: [Opening], manuscript: Manuscript, book: Book) -> Bool {
+  openings.size == book.opening_count()
+    and begin_book(openings, manuscript, book, manuscript.lines.size)
 }
 
 pub fn Opening.left(self) -> Span { Span { start: @lines.start, end: @split } }

@@ -2,7 +2,8 @@
 
 part page_proofs
 
-import ./manuscript { Span }
+import ./book { Book }
+import ./manuscript { Manuscript, Span }
 import ./opening { Opening, is_whole_book }
 import ./promises
 import ./story { Story }
@@ -19,12 +20,14 @@ pub data Page {
 }
 
 pub fn pages_of(story: Story, openings: [Opening]) -> List<Page> {
-  proved require story.manuscript.has_valid_marks(), is_whole_book(openings, story)
+  proved require story.manuscript.has_valid_marks(),
+    is_whole_book(openings, story.manuscript, story.book)
   claim promises.has_requested_pages(result, story.book)
   claim promises.has_every_line_in_order(result, story.manuscript)
   claim promises.hides_every_surprise(result, story.manuscript)
   claim promises.spreads_face(result, story.manuscript)
   claim promises.has_required_pictures(result, story.manuscript)
+  claim promises.pictures_sit_as_asked(result, story.manuscript)
   claim promises.all_text_fits(result, story.manuscript, story.book)
 
   pages = List.filled_by(story.book.page_count, at => {
@@ -36,9 +39,10 @@ pub fn pages_of(story: Story, openings: [Opening]) -> List<Page> {
     Page { number, lines, art_height: story.book.page_height - story.height(lines), picture }
   })
 
-  proof every_line_is_printed(pages, openings, story)
-  proof surprises_are_hidden(pages, openings, story)
-  proof spreads_are_whole(pages, openings, story)
-  proof required_pictures_are_placed(pages, openings, story)
+  proof every_line_is_printed(pages, openings, story.manuscript, story.book)
+  proof surprises_are_hidden(pages, openings, story.manuscript, story.book)
+  proof spreads_are_whole(pages, openings, story.manuscript, story.book)
+  proof required_pictures_are_placed(pages, openings, story.manuscript, story.book)
+  proof pictures_are_by_their_lines(pages, openings, story.manuscript, story.book)
   pages
 }

@@ -2,8 +2,8 @@
 
 part of page
 
-spec fn opening_with(page: Page, openings: [Opening], story: Story) -> Opening? {
-  openings.get(page.number / 2 - story.book.first_page / 2)
+spec fn opening_with(page: Page, openings: [Opening], book: Book) -> Opening? {
+  openings.get(page.number / 2 - book.first_page / 2)
 }
 
 spec fn is_side_of(page: Page, opening: Opening) -> Bool {
@@ -14,11 +14,16 @@ spec fn is_side_of(page: Page, opening: Opening) -> Bool {
   }
 }
 
-spec fn are_pages_of(pages: [Page], openings: [Opening], story: Story) -> Bool {
-  is_whole_book(openings, story)
-    and promises.has_requested_pages(pages, story.book)
+spec fn are_pages_of(
+  pages: [Page],
+  openings: [Opening],
+  manuscript: Manuscript,
+  book: Book,
+) -> Bool {
+  is_whole_book(openings, manuscript, book)
+    and promises.has_requested_pages(pages, book)
     and every page in pages {
-      opening_with(page, openings, story) is some(opening) and is_side_of(page, opening)
+      opening_with(page, openings, book) is some(opening) and is_side_of(page, opening)
     }
 }
 
@@ -37,9 +42,14 @@ proof fn read_in_order(pages: [Page]) {
   if pages.size > 1 { read_in_order(pages[..pages.size - 1]) }
 }
 
-proof fn every_line_is_printed(pages: [Page], openings: [Opening], story: Story) {
-  require are_pages_of(pages, openings, story)
-  claim promises.has_every_line_in_order(pages, story.manuscript)
+proof fn every_line_is_printed(
+  pages: [Page],
+  openings: [Opening],
+  manuscript: Manuscript,
+  book: Book,
+) {
+  require are_pages_of(pages, openings, manuscript, book)
+  claim promises.has_every_line_in_order(pages, manuscript)
 
   read_in_order(pages)
 }
@@ -50,25 +60,30 @@ spec fn are_in_order(openings: [Opening]) -> Bool {
   }
 }
 
-proof fn openings_are_in_order(openings: [Opening], story: Story) {
-  require is_whole_book(openings, story)
+proof fn openings_are_in_order(openings: [Opening], manuscript: Manuscript, book: Book) {
+  require is_whole_book(openings, manuscript, book)
   claim are_in_order(openings)
 }
 
-proof fn surprises_are_hidden(pages: [Page], openings: [Opening], story: Story) {
-  require story.manuscript.has_valid_marks(), are_pages_of(pages, openings, story)
-  claim promises.hides_every_surprise(pages, story.manuscript)
+proof fn surprises_are_hidden(
+  pages: [Page],
+  openings: [Opening],
+  manuscript: Manuscript,
+  book: Book,
+) {
+  require manuscript.has_valid_marks(), are_pages_of(pages, openings, manuscript, book)
+  claim promises.hides_every_surprise(pages, manuscript)
 
-  openings_are_in_order(openings, story)
+  openings_are_in_order(openings, manuscript, book)
 }
 
-proof fn spreads_are_whole(pages: [Page], openings: [Opening], story: Story) {
-  require are_pages_of(pages, openings, story)
-  claim promises.spreads_face(pages, story.manuscript)
+proof fn spreads_are_whole(pages: [Page], openings: [Opening], manuscript: Manuscript, book: Book) {
+  require are_pages_of(pages, openings, manuscript, book)
+  claim promises.spreads_face(pages, manuscript)
 
-  openings_are_in_order(openings, story)
+  openings_are_in_order(openings, manuscript, book)
   prove every at, page in pages {
-    if promises.picture_on(page, story.manuscript) is some(picture) and picture.kind is :spread(_) {
+    if promises.picture_on(page, manuscript) is some(picture) and picture.kind is :spread(_) {
       any other in pages { promises.face_each_other(page, other) }
     }
   } by {
@@ -76,33 +91,65 @@ proof fn spreads_are_whole(pages: [Page], openings: [Opening], story: Story) {
   }
 }
 
-proof fn required_pictures_are_placed(pages: [Page], openings: [Opening], story: Story) {
-  require story.manuscript.has_valid_marks(), are_pages_of(pages, openings, story)
-  claim promises.has_required_pictures(pages, story.manuscript)
+proof fn required_pictures_are_placed(
+  pages: [Page],
+  openings: [Opening],
+  manuscript: Manuscript,
+  book: Book,
+) {
+  require manuscript.has_valid_marks(), are_pages_of(pages, openings, manuscript, book)
+  claim promises.has_required_pictures(pages, manuscript)
 
-  prove every at, picture in story.manuscript.pictures {
+  prove every at, picture in manuscript.pictures {
     if not picture.is_optional {
       any page in pages { page.picture == at }
     }
   } by {
-    picture_is_placed(pages, openings, story, at, openings.size - 1)
+    picture_is_placed(pages, openings, manuscript, book, at, openings.size - 1)
   }
 }
 
 // Walks back from the opening `last` to the one that has the picture's line.
-proof fn picture_is_placed(pages: [Page], openings: [Opening], story: Story, at: Size, last: Size) {
-  require are_pages_of(pages, openings, story), last < openings.size
-  require story.manuscript.pictures.get(at) is some(picture)
+proof fn picture_is_placed(
+  pages: [Page],
+  openings: [Opening],
+  manuscript: Manuscript,
+  book: Book,
+  at: Size,
+  last: Size,
+) {
+  require are_pages_of(pages, openings, manuscript, book), last < openings.size
+  require manuscript.pictures.get(at) is some(picture)
     and not picture.is_optional
     and picture.line < openings[last].lines.end
   claim any page in pages { page.picture == at }
 
-  left = story.book.left_page(last) - story.book.first_page
-  if story.manuscript.pictures[at].line < openings[last].lines.start {
-    picture_is_placed(pages, openings, story, at, last - 1)
+  left = book.left_page(last) - book.first_page
+  if manuscript.pictures[at].line < openings[last].lines.start {
+    picture_is_placed(pages, openings, manuscript, book, at, last - 1)
   } else if openings[last].left_picture == at {
     prove pages[left].picture == at
   } else {
     prove pages[left + 1].picture == at
+  }
+}
+
+proof fn pictures_are_by_their_lines(
+  pages: [Page],
+  openings: [Opening],
+  manuscript: Manuscript,
+  book: Book,
+) {
+  require are_pages_of(pages, openings, manuscript, book)
+  claim promises.pictures_sit_as_asked(pages, manuscript)
+
+  prove every at, page in pages {
+    if promises.picture_on(page, manuscript) is some(picture)
+        and not promises.prints(page, picture.line) {
+      promises.faces_line(page, picture.line, pages)
+    }
+  } by {
+    other = pages[if page.number % 2 == 0 { at + 1 } else { at - 1 }]
+    prove promises.face_each_other(page, other)
   }
 }

@@ -81,3 +81,22 @@ pub spec fn all_text_fits(pages: [Page], manuscript: Manuscript, book: Book) -> 
       and text_height(manuscript, page.lines) + page.art_height == book.page_height
   }
 }
+
+pub spec fn faces_line(page: Page, line: Int, pages: [Page]) -> Bool {
+  any other in pages { face_each_other(page, other) and prints(other, line) }
+}
+
+// Each picture is under or opposite its own line, and has no more text over it than it allows.
+pub spec fn pictures_sit_as_asked(pages: [Page], manuscript: Manuscript) -> Bool {
+  every page in pages {
+    if picture_on(page, manuscript) is some(picture) {
+      height = text_height(manuscript, page.lines)
+      match picture.kind {
+        :facing_page => height == 0 and faces_line(page, picture.line, pages)
+        :full_page(room) => height <= room and prints(page, picture.line)
+        :spread(room) =>
+          height <= room and (prints(page, picture.line) or faces_line(page, picture.line, pages))
+      }
+    }
+  }
+}

@@ -28,7 +28,7 @@ spec fn lead_on(routes: Routes, onward: Routes, story: Story, layouts: [Layout],
 
 // Returns the book's openings in order, or none if the story doesn't fit.
 pub fn best_openings(story: Story) -> List<Opening>? {
-  claim if result is some(found) { is_whole_book(found, story) }
+  claim if result is some(found) { is_whole_book(found, story.manuscript, story.book) }
 
   layouts = all_layouts(story)
   routes = all_routes(story, layouts)
@@ -36,7 +36,7 @@ pub fn best_openings(story: Story) -> List<Opening>? {
 
   var openings = List<Opening>(), line: Size = 0
   for at in 0..story.book.opening_count() {
-    invariant openings.size == at and begin_book(openings, story, line)
+    invariant openings.size == at and begin_book(openings, story.manuscript, story.book, line)
     invariant line < routes[at].size and routes[at][line] is not none
 
     route = routes[at][line] else panic("a route always leads to another")
