@@ -1,33 +1,61 @@
 // Finds the best way to arrange a run of lines within one opening.
 
+part layout_proofs
+
 import ./book { Sides }
 import ./cost { opening_cost }
-import ./manuscript { Span }
+import ./fit { can_share, fewer_lines_fit }
+import ./manuscript { Picture, Span }
 import ./opening { Opening, delays_surprise, spoils_surprise }
 import ./story { Story }
 import ./wish { Wish, wishes_of }
 
 pub data Layout { opening: Opening, cost: Int }
 
+spec fn is_layout_of(layout: Layout, story: Story, lines: Span, sides: Sides) -> Bool {
+  layout.opening.lines == lines
+    and layout.opening.sides == sides
+    and layout.opening.is_sound(story.manuscript, story.book.page_height)
+}
+
 // Returns none if these lines can't share an opening. No longer run that has them can either.
 pub fn best_layout(story: Story, lines: Span, sides: Sides, wishes: [Wish]) -> Layout? {
   require lines.end <= story.line_count()
-  claim if result is some(found) {
-    found.opening.is_sound(story.manuscript, story.book.page_height)
-  }
+  claim (result is not none) == can_share(story.manuscript, story.book.page_height, lines, sides)
+  claim if result is some(found) { is_layout_of(found, story, lines, sides) }
 
   if spoils_surprise(story, lines) { return none }
 
   // The first picture that fits a page gets it, so the required ones come first.
   required = pictures_of(story, lines, is_optional: false)
   pictures = required + pictures_of(story, lines, is_optional: true)
+  prove pictures[..required.size] == required
+  prove are_pictures_of(pictures[required.size..], story, lines, is_optional: true)
+  prove are_ranked(pictures, story, lines)
   own_wishes = wishes.filter(wish => wish.concerns(lines))
   var best: Layout? = none
-  for split in lines.start..=lines.end {
+  for split in lines.start..lines.end + 1 {
+    invariant if best is some(found) {
+      is_layout_of(found, story, lines, sides)
+    } else {
+      every tried in lines.start..split {
+        not can_illustrate(story, Opening { sides, lines, split: tried })
+      }
+    }
+
     bare = Opening { sides, lines, split }
     if not bare.text_fits(story) { continue }
 
-    for opening in [with_page_pictures(story, bare, pictures), with_spread(story, bare, pictures)] {
+    choices = illustrated(story, bare, pictures)
+    spec had_best = best is not none
+    for at, opening in choices {
+      invariant if best is some(found) {
+        is_layout_of(found, story, lines, sides)
+      } else {
+        not had_best
+          and every tried in 0..at { not choices[tried].has_required_pictures(story.manuscript) }
+      }
+
       if not required.all(picture => opening.shows(picture)) { continue }
 
       // A tie goes to the later split, which leaves the art more of the right-hand page.
@@ -37,18 +65,13 @@ pub fn best_layout(story: Story, lines: Span, sides: Sides, wishes: [Wish]) -> L
     }
   }
 
+  proof some_split_works(story, lines, sides)
   best
 }
 
 // Returns the indexes of these lines' optional pictures, or of their required ones.
 fn pictures_of(story: Story, lines: Span, is_optional: Bool) -> List<Size> {
-  claim every at in result {
-    at < story.manuscript.pictures.size and lines.has(story.manuscript.pictures[at].line)
-  }
-
-  claim every at, picture in story.manuscript.pictures {
-    if lines.has(picture.line) and picture.is_optional == is_optional { result.has(at) }
-  }
+  claim are_pictures_of(result, story, lines, is_optional)
 
   var found = List<Size>()
   for at, picture in story.manuscript.pictures {
@@ -58,39 +81,105 @@ fn pictures_of(story: Story, lines: Span, is_optional: Bool) -> List<Size> {
   found
 }
 
-fn with_page_pictures(story: Story, bare: Opening, pictures: [Size]) -> Opening {
-  Opening {
-    ..bare,
-    left_picture: first_that_fits(story, bare, pictures, :left_only),
-    right_picture: first_that_fits(story, bare, pictures, :right_only),
+// Returns the opening with a picture for each page, and with a spread, as far as any fit.
+fn illustrated(story: Story, bare: Opening, pictures: [Size]) -> [Opening; 2] {
+  proved require are_ranked(pictures, story, bare.lines)
+  proved require bare.lines.start <= bare.split <= bare.lines.end <= story.line_count()
+  claim every opening in result {
+    opening.sides == bare.sides
+      and opening.lines == bare.lines
+      and opening.split == bare.split
+      and opening.has_sound_pictures(story.manuscript)
   }
-}
 
-fn with_spread(story: Story, bare: Opening, pictures: [Size]) -> Opening {
+  claim if can_illustrate(story, bare) {
+    result[0].has_required_pictures(story.manuscript)
+      or result[1].has_required_pictures(story.manuscript)
+  }
+
+  left_picture = first_that_fits(story, bare, pictures, :left_only)
+  right_picture = first_that_fits(story, bare, pictures, :right_only)
   spread = first_that_fits(story, bare, pictures, :both)
-  Opening { ..bare, left_picture: spread, right_picture: spread }
+  with_page_pictures = Opening { ..bare, left_picture, right_picture }
+  with_spread = Opening { ..bare, left_picture: spread, right_picture: spread }
+  proof required_pictures_win(story, bare, with_page_pictures, with_spread)
+  [with_page_pictures, with_spread]
 }
 
 fn first_that_fits(story: Story, bare: Opening, pictures: [Size], sides: Sides) -> Size? {
+  proved require are_ranked(pictures, story, bare.lines)
+  proved require bare.lines.start <= bare.split <= bare.lines.end <= story.line_count()
+  claim is_fair_choice(result, story, bare, sides)
+
   pictures.first_where(at => bare.picture_fits(story, story.manuscript.pictures[at], sides))
 }
 
 // Returns the best layout of each run of lines that can share an opening, including the empty runs.
 pub fn all_layouts(story: Story) -> List<Layout> {
-  claim every found in result {
-    found.opening.is_sound(story.manuscript, story.book.page_height)
-  }
+  claim every found in result { is_usable(found, story) }
+  claim has_every_run(result, story)
 
   wishes = wishes_of(story.manuscript)
   var layouts = List<Layout>()
-  for sides in Sides.all {
-    for start in 0..=story.line_count() {
-      for end in start..=story.line_count() {
-        layout = best_layout(story, Span { start, end }, sides, wishes) else break
-        if not delays_surprise(story, layout.opening.lines) { layouts.push(layout) }
+  for at, sides in Sides.all {
+    invariant every done in 0..at {
+      every start in 0..=story.line_count() {
+        has_runs_from(layouts, story, start, Sides.all[done])
       }
+    }
+
+    for start in 0..story.line_count() + 1 {
+      invariant every done in 0..at {
+        every line in 0..=story.line_count() {
+          has_runs_from(layouts, story, line, Sides.all[done])
+        }
+      }
+
+      invariant every done in 0..start { has_runs_from(layouts, story, done, sides) }
+
+      layouts.append(layouts_from(story, start, sides, wishes))
     }
   }
 
   layouts
+}
+
+fn layouts_from(story: Story, start: Size, sides: Sides, wishes: [Wish]) -> List<Layout> {
+  claim every found in result { is_usable(found, story) }
+  claim has_runs_from(result, story, start, sides)
+
+  var layouts = List<Layout>()
+  for end in start..story.line_count() + 1 {
+    invariant every done in start..end { has_run(layouts, story, Span { start, end: done }, sides) }
+
+    lines = Span { start, end }
+    proof no_longer_run_fits(story, lines, sides)
+    layout = best_layout(story, lines, sides, wishes) else break
+    if not delays_surprise(story.manuscript, lines) { layouts.push(layout) }
+  }
+
+  layouts
+}
+
+pub spec fn is_usable(layout: Layout, story: Story) -> Bool {
+  layout.opening.is_sound(story.manuscript, story.book.page_height)
+}
+
+// The lines have one of these layouts, unless they don't fit or would delay a surprise.
+pub spec fn has_run(layouts: [Layout], story: Story, lines: Span, sides: Sides) -> Bool {
+  not can_hold(story, lines, sides)
+    or delays_surprise(story.manuscript, lines)
+    or any layout in layouts {
+      layout.opening.lines == lines and layout.opening.sides == sides
+    }
+}
+
+pub spec fn has_every_run(layouts: [Layout], story: Story) -> Bool {
+  every sides: Sides {
+    every start in 0..=story.line_count() { has_runs_from(layouts, story, start, sides) }
+  }
+}
+
+pub spec fn has_runs_from(layouts: [Layout], story: Story, start: Size, sides: Sides) -> Bool {
+  every end in start..=story.line_count() { has_run(layouts, story, Span { start, end }, sides) }
 }

@@ -16,19 +16,33 @@ pub data Opening {
 }
 
 pub spec fn Opening.is_sound(self, manuscript: Manuscript, page_height: Int) -> Bool {
+  @has_sound_text(manuscript, page_height)
+    and @has_sound_pictures(manuscript)
+    and @has_required_pictures(manuscript)
+}
+
+pub spec fn Opening.has_sound_text(self, manuscript: Manuscript, page_height: Int) -> Bool {
   @lines.start <= @split <= @lines.end <= manuscript.lines.size
-    and (@sides is not :right_only or (@split == @lines.start and @left_picture is none))
-    and (@sides is not :left_only or (@split == @lines.end and @right_picture is none))
+    and (@sides is not :right_only or @split == @lines.start)
+    and (@sides is not :left_only or @split == @lines.end)
     and text_height(manuscript, @left()) <= page_height
     and text_height(manuscript, @right()) <= page_height
+    and every surprise in manuscript.surprises {
+      not (@lines.has(surprise.setup) and @lines.has(surprise.payoff))
+    }
+}
+
+pub spec fn Opening.has_sound_pictures(self, manuscript: Manuscript) -> Bool {
+  (@sides is not :right_only or @left_picture is none)
+    and (@sides is not :left_only or @right_picture is none)
     and @may_show(manuscript, @left_picture, @left())
     and @may_show(manuscript, @right_picture, @right())
-    and (every surprise in manuscript.surprises {
-      not (@lines.has(surprise.setup) and @lines.has(surprise.payoff))
-    })
-    and every at, picture in manuscript.pictures {
-      if @lines.has(picture.line) and not picture.is_optional { @shows(at) }
-    }
+}
+
+pub spec fn Opening.has_required_pictures(self, manuscript: Manuscript) -> Bool {
+  every at, picture in manuscript.pictures {
+    if @lines.has(picture.line) and not picture.is_optional { @shows(at) }
+  }
 }
 
 // The page that has the lines `text` may have this picture. A picture is in the opening that has
@@ -81,9 +95,9 @@ pub fn spoils_surprise(story: Story, lines: Span) -> Bool {
 
 // An empty opening between a setup and its surprise would kill the joke. Ruling that out refuses no
 // book, since such an opening could go at the end instead.
-pub fn delays_surprise(story: Story, lines: Span) -> Bool {
+pub fn delays_surprise(manuscript: Manuscript, lines: Span) -> Bool {
   lines.is_empty()
-    and story.manuscript.surprises.any(surprise => surprise.setup < lines.start <= surprise.payoff)
+    and manuscript.surprises.any(surprise => surprise.setup < lines.start <= surprise.payoff)
 }
 
 pub fn Opening.text_fits(self, story: Story) -> Bool {

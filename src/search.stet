@@ -1,9 +1,13 @@
 // Chooses where the pages turn, by dynamic programming from the back of the book. That finds the
 // cheapest plan because every rule and cost can be judged from one opening alone.
 
+part search_proofs
+
 import ./cost { drift_cost }
-import ./layout { Layout, all_layouts }
-import ./opening { Opening, begin_book, is_whole_book }
+import ./fit { can_finish, can_start_with, no_delay_is_needed }
+import ./layout { Layout, all_layouts, has_every_run, has_run }
+import ./manuscript { Span }
+import ./opening { Opening, begin_book, delays_surprise, is_whole_book }
 import ./story { Story }
 
 // The cheapest way to finish the book from some opening and line, and the index of the layout that
@@ -13,25 +17,15 @@ data Route { cost: Int, layout: Size }
 // An opening's route for each line that it might start at, or none if the rest wouldn't fit.
 type Routes = List<Route?>
 
-// Each of these routes starts at its own line, suits the opening `at`, and joins an onward route.
-spec fn lead_on(routes: Routes, onward: Routes, story: Story, layouts: [Layout], at: Size) -> Bool {
-  every line, entry in routes {
-    if entry is some(route) {
-      route.layout < layouts.size
-        and layouts[route.layout].opening.sides == story.book.sides(at)
-        and layouts[route.layout].opening.lines.start == line
-        and layouts[route.layout].opening.lines.end < onward.size
-        and onward[layouts[route.layout].opening.lines.end] is not none
-    }
-  }
-}
-
 // Returns the book's openings in order, or none if the story doesn't fit.
 pub fn best_openings(story: Story) -> List<Opening>? {
+  proved require story.manuscript.has_valid_marks()
+  claim if result is none { not can_finish(story.manuscript, story.book, 0, 0) }
   claim if result is some(found) { is_whole_book(found, story.manuscript, story.book) }
 
   layouts = all_layouts(story)
   routes = all_routes(story, layouts)
+  proof route_is_found(routes, story, layouts, 0, 0)
   if routes[0][0] is none { return none }
 
   var openings = List<Opening>(), line: Size = 0
@@ -51,7 +45,7 @@ pub fn best_openings(story: Story) -> List<Opening>? {
 fn all_routes(story: Story, layouts: [Layout]) -> List<Routes> {
   spec last = story.book.opening_count()
 
-  claim result.size == last + 1
+  claim are_all_routes(result, story, layouts)
   claim every line, entry in result[last] { entry is none or line == story.line_count() }
   claim every at in 0..last { lead_on(result[at], result[at + 1], story, layouts, at) }
 
@@ -67,6 +61,7 @@ fn all_routes(story: Story, layouts: [Layout]) -> List<Routes> {
 // Returns the routes from the opening `at`, given those from the next.
 fn routes_from(story: Story, layouts: [Layout], at: Size, onward: Routes) -> Routes {
   claim lead_on(result, onward, story, layouts, at)
+  claim miss_nothing(result, onward, story, layouts, at)
 
   sides = story.book.sides(at)
   drift = List.filled_by(story.line_count() + 1, line => drift_cost(story, at, line))

@@ -1,0 +1,115 @@
+// Why the layouts that are tried include a sound one, if there is any.
+
+part of layout
+
+spec fn can_hold(story: Story, lines: Span, sides: Sides) -> Bool {
+  can_share(story.manuscript, story.book.page_height, lines, sides)
+}
+
+// The rival is sound, and differs from `bare` only in its pictures.
+spec fn illustrates(rival: Opening, bare: Opening, story: Story) -> Bool {
+  rival.sides == bare.sides
+    and rival.lines == bare.lines
+    and rival.split == bare.split
+    and rival.is_sound(story.manuscript, story.book.page_height)
+}
+
+spec fn can_illustrate(story: Story, bare: Opening) -> Bool {
+  opaque
+  any rival: Opening { illustrates(rival, bare, story) }
+}
+
+spec fn are_pictures_of(indexes: [Size], story: Story, lines: Span, is_optional: Bool) -> Bool {
+  (every at in indexes {
+    story.manuscript.pictures.get(at) is some(picture)
+      and lines.has(picture.line)
+      and picture.is_optional == is_optional
+  })
+    and every at, picture in story.manuscript.pictures {
+      if lines.has(picture.line) and picture.is_optional == is_optional { indexes.has(at) }
+    }
+}
+
+// These are pictures of the lines, and all the required ones come before any that's optional.
+spec fn are_ranked(indexes: [Size], story: Story, lines: Span) -> Bool {
+  opaque
+  any count in 0..=indexes.size {
+    are_pictures_of(indexes[..count], story, lines, is_optional: false)
+      and are_pictures_of(indexes[count..], story, lines, is_optional: true)
+  }
+}
+
+// The chosen picture fits these sides, and is a required one if any of those fits them.
+spec fn is_fair_choice(chosen: Size?, story: Story, bare: Opening, sides: Sides) -> Bool {
+  pictures = story.manuscript.pictures
+  (if chosen is some(at) {
+    at < pictures.size
+      and bare.lines.has(pictures[at].line)
+      and suits(pictures[at], story, bare, sides)
+  })
+    and every picture in pictures {
+      if bare.lines.has(picture.line)
+          and not picture.is_optional
+          and suits(picture, story, bare, sides) {
+        chosen is some(at) and not pictures[at].is_optional
+      }
+    }
+}
+
+spec fn suits(picture: Picture, story: Story, bare: Opening, sides: Sides) -> Bool {
+  bare.lines.start <= bare.split <= bare.lines.end <= story.line_count()
+    and bare.picture_fits(story, picture, sides)
+}
+
+// Each required picture has just one place. If a rival shows them all, no two want the same page.
+proof fn required_pictures_win(story: Story, bare: Opening, paged: Opening, spread: Opening) {
+  require paged.lines == bare.lines, spread.lines == bare.lines
+  require is_fair_choice(paged.left_picture, story, bare, :left_only)
+  require is_fair_choice(paged.right_picture, story, bare, :right_only)
+  require is_fair_choice(spread.left_picture, story, bare, :both)
+  claim if can_illustrate(story, bare) {
+    paged.has_required_pictures(story.manuscript) or spread.has_required_pictures(story.manuscript)
+  }
+
+  prove every rival: Opening {
+    if illustrates(rival, bare, story) {
+      paged.has_required_pictures(story.manuscript)
+        or spread.has_required_pictures(story.manuscript)
+    }
+  } by {
+    prove if rival.has_spread() {
+      spread.has_required_pictures(story.manuscript)
+    } else {
+      paged.has_required_pictures(story.manuscript)
+    }
+  }
+}
+
+proof fn some_split_works(story: Story, lines: Span, sides: Sides) {
+  claim if can_hold(story, lines, sides) {
+    any split in lines.start..=lines.end { can_illustrate(story, Opening { sides, lines, split }) }
+  }
+
+  prove every rival: Opening {
+    if rival.is_sound(story.manuscript, story.book.page_height)
+        and rival.sides == sides
+        and rival.lines == lines {
+      can_illustrate(story, Opening { sides, lines, split: rival.split })
+    }
+  }
+}
+
+proof fn no_longer_run_fits(story: Story, lines: Span, sides: Sides) {
+  require lines.start <= lines.end
+  claim every end in lines.end..=story.line_count() {
+    if can_hold(story, Span { start: lines.start, end }, sides) { can_hold(story, lines, sides) }
+  } by {
+    fewer_lines_fit(
+      story.manuscript,
+      story.book.page_height,
+      Span { start: lines.start, end },
+      sides,
+      lines,
+    )
+  }
+}
