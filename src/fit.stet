@@ -1,10 +1,13 @@
 // What it means for lines to fit, whether in one opening or in the rest of a book. None of this
 // runs. It's what the search and the refusals are proved against.
 
+part fit_pages
+
 import ./book { Book, Sides }
 import ./manuscript { Manuscript, Span }
 import ./opening { Opening, delays_surprise }
-import ./promises { text_height }
+import ./page { Page, read_in_order }
+import ./promises { can_be_made, keeps_every_rule, text_height }
 
 pub spec fn can_share(manuscript: Manuscript, page_height: Int, lines: Span, sides: Sides) -> Bool {
   opaque

@@ -22,13 +22,7 @@ pub data Page {
 pub fn pages_of(story: Story, openings: [Opening]) -> List<Page> {
   proved require story.manuscript.has_valid_marks(),
     is_whole_book(openings, story.manuscript, story.book)
-  claim promises.has_requested_pages(result, story.book)
-  claim promises.has_every_line_in_order(result, story.manuscript)
-  claim promises.hides_every_surprise(result, story.manuscript)
-  claim promises.spreads_face(result, story.manuscript)
-  claim promises.has_required_pictures(result, story.manuscript)
-  claim promises.pictures_sit_as_asked(result, story.manuscript)
-  claim promises.all_text_fits(result, story.manuscript, story.book)
+  claim promises.keeps_every_rule(result, story.manuscript, story.book)
 
   pages = List.filled_by(story.book.page_count, at => {
     number = story.book.first_page + at
@@ -39,10 +33,6 @@ pub fn pages_of(story: Story, openings: [Opening]) -> List<Page> {
     Page { number, lines, art_height: story.book.page_height - story.height(lines), picture }
   })
 
-  proof every_line_is_printed(pages, openings, story.manuscript, story.book)
-  proof surprises_are_hidden(pages, openings, story.manuscript, story.book)
-  proof spreads_are_whole(pages, openings, story.manuscript, story.book)
-  proof required_pictures_are_placed(pages, openings, story.manuscript, story.book)
-  proof pictures_are_by_their_lines(pages, openings, story.manuscript, story.book)
+  proof every_rule_is_kept(pages, openings, story.manuscript, story.book)
   pages
 }

@@ -14,7 +14,7 @@ spec fn is_side_of(page: Page, opening: Opening) -> Bool {
   }
 }
 
-spec fn are_pages_of(
+pub spec fn are_pages_of(
   pages: [Page],
   openings: [Opening],
   manuscript: Manuscript,
@@ -23,20 +23,14 @@ spec fn are_pages_of(
   is_whole_book(openings, manuscript, book)
     and promises.has_requested_pages(pages, book)
     and every page in pages {
-      opening_with(page, openings, book) is some(opening) and is_side_of(page, opening)
+      opening_with(page, openings, book) is some(opening)
+        and is_side_of(page, opening)
+        and page.art_height == book.page_height - promises.text_height(manuscript, page.lines)
     }
 }
 
-// The first page starts the story, and each other starts where the one before it ends.
-spec fn run_on(pages: [Page]) -> Bool {
-  every at, page in pages {
-    page.lines.start <= page.lines.end
-      and page.lines.start == if at == 0 { 0 } else { pages[at - 1].lines.end }
-  }
-}
-
-proof fn read_in_order(pages: [Page]) {
-  require pages.size > 0, run_on(pages)
+pub proof fn read_in_order(pages: [Page]) {
+  require pages.size > 0, promises.run_on(pages)
   claim promises.lines_read(pages) == range_list(0, pages[pages.size - 1].lines.end)
 
   if pages.size > 1 { read_in_order(pages[..pages.size - 1]) }
@@ -49,7 +43,7 @@ proof fn every_line_is_printed(
   book: Book,
 ) {
   require are_pages_of(pages, openings, manuscript, book)
-  claim promises.has_every_line_in_order(pages, manuscript)
+  claim promises.has_every_line_in_order(pages, manuscript) and promises.run_on(pages)
 
   read_in_order(pages)
 }
@@ -152,4 +146,20 @@ proof fn pictures_are_by_their_lines(
     other = pages[if page.number % 2 == 0 { at + 1 } else { at - 1 }]
     prove promises.face_each_other(page, other)
   }
+}
+
+pub proof fn every_rule_is_kept(
+  pages: [Page],
+  openings: [Opening],
+  manuscript: Manuscript,
+  book: Book,
+) {
+  require manuscript.has_valid_marks(), are_pages_of(pages, openings, manuscript, book)
+  claim promises.keeps_every_rule(pages, manuscript, book)
+
+  every_line_is_printed(pages, openings, manuscript, book)
+  surprises_are_hidden(pages, openings, manuscript, book)
+  spreads_are_whole(pages, openings, manuscript, book)
+  required_pictures_are_placed(pages, openings, manuscript, book)
+  pictures_are_by_their_lines(pages, openings, manuscript, book)
 }

@@ -17,6 +17,15 @@ pub spec fn has_every_line_in_order(pages: [Page], manuscript: Manuscript) -> Bo
   lines_read(pages) == range_list(0, manuscript.lines.size)
 }
 
+// The first page starts the story, and each other starts where the one before it ends, even if it
+// has no lines.
+pub spec fn run_on(pages: [Page]) -> Bool {
+  every at, page in pages {
+    page.lines.start <= page.lines.end
+      and page.lines.start == if at == 0 { 0 } else { pages[at - 1].lines.end }
+  }
+}
+
 pub spec fn prints(page: Page, line: Int) -> Bool { page.lines.start <= line < page.lines.end }
 
 // A reader sees an even page together with the odd page after it.
@@ -99,4 +108,22 @@ pub spec fn pictures_sit_as_asked(pages: [Page], manuscript: Manuscript) -> Bool
       }
     }
   }
+}
+
+pub spec fn keeps_every_rule(pages: [Page], manuscript: Manuscript, book: Book) -> Bool {
+  has_requested_pages(pages, book)
+    and has_every_line_in_order(pages, manuscript)
+    and run_on(pages)
+    and (every page in pages { page.lines.end <= manuscript.lines.size })
+    and hides_every_surprise(pages, manuscript)
+    and spreads_face(pages, manuscript)
+    and has_required_pictures(pages, manuscript)
+    and pictures_sit_as_asked(pages, manuscript)
+    and all_text_fits(pages, manuscript, book)
+}
+
+// There are pages that keep every rule, whether or not the planner would think of them.
+pub spec fn can_be_made(manuscript: Manuscript, book: Book) -> Bool {
+  opaque
+  any pages: List<Page> { keeps_every_rule(pages, manuscript, book) }
 }
