@@ -3,7 +3,7 @@
 import ./src/book { Book }
 import ./src/compromise { Compromise }
 import ./src/explain { list_compromises }
-import ./src/fit { fits_if_it_can_be_made }
+import ./src/fit { fits_just_if_it_can_be_made }
 import ./src/manuscript { Manuscript }
 import ./src/page { Page, pages_of }
 import ./src/promises
@@ -17,6 +17,7 @@ pub data Plan { pages: List<Page>, compromises: List<Compromise> }
 // Returns the plan that best balances the reading pace against room for art.
 export fn plan(manuscript: Manuscript, book: Book) -> Plan fails Refusal {
   claim succeeds == (manuscript.has_valid_marks() and promises.can_be_made(manuscript, book))
+  claim if fails refusal { refusal.is_true(manuscript, book) }
   claim if succeeds { promises.has_requested_pages(result.pages, book) }
   claim if succeeds { promises.has_every_line_in_order(result.pages, manuscript) }
   claim if succeeds { promises.hides_every_surprise(result.pages, manuscript) }
@@ -26,7 +27,7 @@ export fn plan(manuscript: Manuscript, book: Book) -> Plan fails Refusal {
   claim if succeeds { promises.all_text_fits(result.pages, manuscript, book) }
 
   check_marks(manuscript)
-  proof fits_if_it_can_be_made(manuscript, book)
+  proof fits_just_if_it_can_be_made(manuscript, book)
   story = Story(manuscript, book)
   openings = best_openings(story) else fail diagnose(story)
   pages = pages_of(story, openings)

@@ -2,10 +2,11 @@
 
 part of fit
 
-pub proof fn fits_if_it_can_be_made(manuscript: Manuscript, book: Book) {
+pub proof fn fits_just_if_it_can_be_made(manuscript: Manuscript, book: Book) {
   require manuscript.has_valid_marks()
-  claim if can_be_made(manuscript, book) { can_finish(manuscript, book, 0, 0) }
+  claim can_be_made(manuscript, book) == can_finish(manuscript, book, 0, 0)
 
+  if can_finish(manuscript, book, 0, 0) { openings_make_a_book([], manuscript, book, 0) }
   prove every pages: List<Page> {
     if keeps_every_rule(pages, manuscript, book) { can_finish(manuscript, book, 0, 0) }
   } by {
@@ -80,4 +81,44 @@ proof fn pictures_are_in_their_opening(
   claim opening_at(pages, book, at).has_required_pictures(manuscript)
 
   pages_are_in_order(pages)
+}
+
+// Adds one opening at a time, and then reads off their pages.
+proof fn openings_make_a_book(
+  openings: [Opening],
+  manuscript: Manuscript,
+  book: Book,
+  start: Size,
+) {
+  require manuscript.has_valid_marks(), openings.size <= book.opening_count()
+  require begin_book(openings, manuscript, book, start),
+    can_finish(manuscript, book, openings.size, start)
+  claim can_be_made(manuscript, book)
+  decreases book.opening_count() - openings.size
+
+  if openings.size == book.opening_count() {
+    pages = range_list(0, book.page_count).map(at => page_at(openings, manuscript, book, at))
+    every_rule_is_kept(pages, openings, manuscript, book)
+  } else {
+    prove every next: Opening {
+      if next.is_sound(manuscript, book.page_height)
+          and next.lines.start == start
+          and next.sides == book.sides(openings.size)
+          and can_finish(manuscript, book, openings.size + 1, next.lines.end) {
+        can_be_made(manuscript, book)
+      }
+    } by {
+      openings_make_a_book(openings + [next], manuscript, book, next.lines.end)
+    }
+  }
+}
+
+spec fn page_at(openings: [Opening], manuscript: Manuscript, book: Book, at: Int) -> Page {
+  require is_whole_book(openings, manuscript, book), 0 <= at < book.page_count
+
+  number = book.first_page + at
+  opening = openings[book.opening_of(number)]
+  lines = if number % 2 == 0 { opening.left() } else { opening.right() }
+  picture = if number % 2 == 0 { opening.left_picture } else { opening.right_picture }
+  Page { number, lines, art_height: book.page_height - text_height(manuscript, lines), picture }
 }

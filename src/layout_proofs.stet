@@ -99,7 +99,7 @@ proof fn some_split_works(story: Story, lines: Span, sides: Sides) {
   }
 }
 
-proof fn no_longer_run_fits(story: Story, lines: Span, sides: Sides) {
+pub proof fn no_longer_run_fits(story: Story, lines: Span, sides: Sides) {
   require lines.start <= lines.end
   claim every end in lines.end..=story.line_count() {
     if can_hold(story, Span { start: lines.start, end }, sides) { can_hold(story, lines, sides) }

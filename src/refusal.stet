@@ -1,8 +1,12 @@
 // Why a book can't be planned.
 
-import ./book { Sides }
-import ./layout { best_layout }
+part refusal_proofs
+
+import ./book { Book, PageCount, Sides }
+import ./fit { can_finish, can_share }
+import ./layout { best_layout, no_longer_run_fits }
 import ./manuscript { Manuscript, Span }
+import ./promises { can_be_made }
 import ./story { Story }
 
 pub type Refusal =
@@ -33,8 +37,30 @@ pub Refusal is Shown {
   }
 }
 
+pub spec fn Refusal.is_true(self, manuscript: Manuscript, book: Book) -> Bool {
+  count = manuscript.lines.size
+  match self {
+    :bad_surprise(at) => manuscript.surprises.get(at) is some(surprise)
+      and (surprise.payoff <= surprise.setup or surprise.payoff >= count)
+    :bad_refrain(at) => manuscript.refrains.get(at) is some(refrain)
+      and any lines in refrain.occurrences { lines.end <= lines.start or lines.end > count }
+    :bad_picture(at) => manuscript.pictures.get(at) is some(picture) and picture.line >= count
+    :line_too_tall(line) => line < count and manuscript.lines[line].height > book.page_height
+    :pictures_dont_fit(line) => line < count
+      and manuscript.lines[line].height <= book.page_height
+      and not can_share(manuscript, book.page_height, Span.single(line), :both)
+      and every page_count: PageCount { not can_be_made(manuscript, Book { ..book, page_count }) }
+    :too_few_pages(needed) => every page_count: PageCount {
+      can_be_made(manuscript, Book { ..book, page_count }) == (page_count >= needed)
+    }
+  }
+}
+
 pub fn check_marks(manuscript: Manuscript) fails Refusal {
   claim succeeds == manuscript.has_valid_marks()
+  claim if fails refusal {
+    every book: Book { refusal.is_true(manuscript, book) }
+  }
 
   count = manuscript.lines.size
   for at, surprise in manuscript.surprises {
@@ -55,13 +81,28 @@ pub fn check_marks(manuscript: Manuscript) fails Refusal {
 // Says why the search found no plan. Filling each opening in turn as far as it goes takes the
 // fewest pages, since any part of a run that can share an opening can share one too.
 pub fn diagnose(story: Story) -> Refusal {
+  proved require story.manuscript.has_valid_marks()
+  claim result.is_true(story.manuscript, story.book)
+
   var start: Size = 0, pages = 0
   if story.book.sides(0) is :right_only { (start, pages) = (reach(story, 0, :right_only), 1) }
+  proof filling_begins(story.manuscript, story.book, start, pages)
 
   while start < story.line_count() {
-    if reach(story, start, :left_only) == story.line_count() { return :too_few_pages(pages + 1) }
+    invariant has_filled(story.manuscript, story.book, start, pages)
+
+    if reach(story, start, :left_only) == story.line_count() {
+      proof one_more_page_is_enough(story.manuscript, story.book, start, pages)
+      return :too_few_pages(pages + 1)
+    }
+
     end = reach(story, start, :both)
-    if end == start { return diagnose_line(story, start) }
+    if end == start {
+      proof no_page_count_is_enough(story.manuscript, story.book, start, pages)
+      return diagnose_line(story, start)
+    }
+
+    proof filling_goes_on(story.manuscript, story.book, Span { start, end }, pages)
     (start, pages) = (end, pages + 2)
   }
 
@@ -75,7 +116,14 @@ fn diagnose_line(story: Story, line: Size) -> Refusal {
 
 // Returns the end of the longest run of lines from `start` that one opening can hold.
 fn reach(story: Story, start: Size, sides: Sides) -> Size {
+  proved require start <= story.line_count()
+  claim is_longest_run(story.manuscript, story.book, Span { start, end: result }, sides)
+
+  proof fit.no_lines_fit(story.manuscript, story.book.page_height, start, sides)
   for end in start..story.line_count() {
+    invariant can_share(story.manuscript, story.book.page_height, Span { start, end }, sides)
+
+    proof no_longer_run_fits(story, Span { start, end: end + 1 }, sides)
     if best_layout(story, Span { start, end: end + 1 }, sides, wishes: []) is none { return end }
   }
 

@@ -1,0 +1,131 @@
+// Why filling each opening as far as it goes finds the least page count.
+
+part of refusal
+
+spec fn is_longest_run(manuscript: Manuscript, book: Book, lines: Span, sides: Sides) -> Bool {
+  lines.start <= lines.end <= manuscript.lines.size
+    and every end in lines.start..=manuscript.lines.size {
+      can_share(manuscript, book.page_height, Span { ..lines, end }, sides) == (end <= lines.end)
+    }
+}
+
+// The first `pages` pages end at a turn. Whatever the page count, nothing is lost by giving them
+// the lines before `start`.
+spec fn has_filled(manuscript: Manuscript, book: Book, start: Size, pages: Int) -> Bool {
+  start <= manuscript.lines.size
+    and 0 <= pages <= 2 * start + 1
+    and (book.first_page + pages) % 2 == 0
+    and every page_count: PageCount {
+      loses_nothing(manuscript, Book { ..book, page_count }, start, pages)
+    }
+}
+
+spec fn loses_nothing(manuscript: Manuscript, book: Book, start: Size, pages: Size) -> Bool {
+  can_be_made(manuscript, book)
+    == if start == manuscript.lines.size {
+      book.page_count >= pages
+    } else {
+      can_finish(manuscript, book, (pages + 1) / 2, start)
+    }
+}
+
+proof fn longest_run_is_best(manuscript: Manuscript, book: Book, at: Size, lines: Span) {
+  require at < book.opening_count(), is_longest_run(manuscript, book, lines, book.sides(at))
+  claim can_finish(manuscript, book, at, lines.start)
+    == can_finish(manuscript, book, at + 1, lines.end)
+
+  prove every end in lines.start..=lines.end {
+    if can_finish(manuscript, book, at + 1, end) { can_finish(manuscript, book, at + 1, lines.end) }
+  } by {
+    fit.can_finish_from_later(manuscript, book, at + 1, end, lines.end)
+  }
+}
+
+proof fn filling_begins(manuscript: Manuscript, book: Book, start: Size, pages: Int) {
+  require manuscript.has_valid_marks()
+  require if book.sides(0) is :right_only {
+    pages == 1 and is_longest_run(manuscript, book, Span { start: 0, end: start }, :right_only)
+  } else {
+    pages == 0 and start == 0
+  }
+
+  claim has_filled(manuscript, book, start, pages)
+
+  prove every page_count: PageCount {
+    loses_nothing(manuscript, Book { ..book, page_count }, start, pages)
+  } by {
+    other = Book { ..book, page_count }
+    fit.fits_just_if_it_can_be_made(manuscript, other)
+    spare_openings_stay_empty(manuscript, other, pages)
+    if pages == 1 {
+      longest_run_is_best(manuscript, other, 0, Span { start: 0, end: start })
+    }
+  }
+}
+
+proof fn filling_goes_on(manuscript: Manuscript, book: Book, lines: Span, pages: Int) {
+  require has_filled(manuscript, book, lines.start, pages), lines.start < lines.end
+  require is_longest_run(manuscript, book, lines, :both)
+  require not can_share(
+    manuscript,
+    book.page_height,
+    Span { ..lines, end: manuscript.lines.size },
+    :left_only,
+  )
+  claim has_filled(manuscript, book, lines.end, pages + 2)
+
+  prove every page_count: PageCount {
+    loses_nothing(manuscript, Book { ..book, page_count }, lines.end, pages + 2)
+  } by {
+    other = Book { ..book, page_count }
+    prove loses_nothing(manuscript, other, lines.start, pages)
+    spare_openings_stay_empty(manuscript, other, (pages + 1) / 2 + 1)
+    if page_count >= pages + 2 {
+      longest_run_is_best(manuscript, other, (pages + 1) / 2, lines)
+    }
+  }
+}
+
+proof fn one_more_page_is_enough(manuscript: Manuscript, book: Book, start: Size, pages: Int) {
+  require has_filled(manuscript, book, start, pages), start < manuscript.lines.size
+  require can_share(
+    manuscript,
+    book.page_height,
+    Span { start, end: manuscript.lines.size },
+    :left_only,
+  )
+  claim every page_count: PageCount {
+    can_be_made(manuscript, Book { ..book, page_count }) == (page_count > pages)
+  } by {
+    other = Book { ..book, page_count }
+    rest = Span { start, end: manuscript.lines.size }
+    at = (pages + 1) / 2
+    prove loses_nothing(manuscript, other, start, pages)
+    fit.two_pages_fit(manuscript, book.page_height, rest, :left_only)
+    spare_openings_stay_empty(manuscript, other, at + 1)
+    prove if page_count > pages { fit.can_start_with(manuscript, other, at, rest) }
+  }
+}
+
+proof fn spare_openings_stay_empty(manuscript: Manuscript, book: Book, at: Size) {
+  claim can_finish(manuscript, book, at, manuscript.lines.size)
+  decreases book.opening_count() - at
+
+  if at < book.opening_count() {
+    fit.no_lines_fit(manuscript, book.page_height, manuscript.lines.size, book.sides(at))
+    spare_openings_stay_empty(manuscript, book, at + 1)
+  }
+}
+
+proof fn no_page_count_is_enough(manuscript: Manuscript, book: Book, start: Size, pages: Int) {
+  require has_filled(manuscript, book, start, pages), start < manuscript.lines.size
+  require not can_share(manuscript, book.page_height, Span.single(start), :both)
+  claim every page_count: PageCount {
+    not can_be_made(manuscript, Book { ..book, page_count })
+  } by {
+    other = Book { ..book, page_count }
+    at = (pages + 1) / 2
+    prove loses_nothing(manuscript, other, start, pages)
+    if can_finish(manuscript, other, at, start) { fit.next_line_fits(manuscript, other, at, start) }
+  }
+}
