@@ -4,6 +4,7 @@ import ./src/book { Book }
 import ./src/compromise { Compromise }
 import ./src/explain { list_compromises }
 import ./src/fit { fits_just_if_it_can_be_made }
+import ./src/loss { reports_just_what_is_lost }
 import ./src/manuscript { Manuscript }
 import ./src/page { Page, pages_of }
 import ./src/promises
@@ -25,6 +26,9 @@ export fn plan(manuscript: Manuscript, book: Book) -> Plan fails Refusal {
   claim if succeeds { promises.has_required_pictures(result.pages, manuscript) }
   claim if succeeds { promises.pictures_sit_as_asked(result.pages, manuscript) }
   claim if succeeds { promises.all_text_fits(result.pages, manuscript, book) }
+  claim if succeeds {
+    reports_just_what_is_lost(result.compromises, result.pages, manuscript, book)
+  }
 
   check_marks(manuscript)
   proof fits_just_if_it_can_be_made(manuscript, book)

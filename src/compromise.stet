@@ -1,6 +1,8 @@
 // The things that a plan may give up, and what each one costs it.
 
-import ./manuscript { Span }
+import ./book { Book }
+import ./loss { word_count }
+import ./manuscript { Manuscript, Span }
 import ./opening { Opening }
 import ./story { Story }
 
@@ -38,7 +40,18 @@ pub data Compromise {
   explanation: Text,
 }
 
+pub spec fn pace_of(opening: Opening, manuscript: Manuscript, book: Book) -> CompromiseKind? {
+  words = word_count(manuscript, opening.lines) * book.page_count
+  share = manuscript.lines.sum(line => line.words) * opening.sides.page_count()
+  is_bare = opening.left_picture is none and opening.right_picture is none
+  if opening.lines.is_empty() { return :empty_opening }
+  if 2 * words > 3 * share { return :wordy_opening }
+  if 2 * words < share and is_bare { :sparse_opening } else { none }
+}
+
 pub fn pace_compromise(story: Story, opening: Opening) -> CompromiseKind? {
+  claim result == pace_of(opening, story.manuscript, story.book)
+
   if opening.lines.is_empty() { return :empty_opening }
 
   // Both are multiplied by the page count, so that nothing is rounded.

@@ -1,24 +1,73 @@
 // Tells the author what a plan gave up.
 
-import ./compromise { Compromise, CompromiseKind, art_shortfall, pace_compromise }
+part explain_proofs
+
+import ./compromise { Compromise, CompromiseKind, art_shortfall, pace_compromise, pace_of }
+import ./loss {
+  Loss, View, gives_up, is_lost, is_reported, loss_of, reports_just_what_is_lost, view_of,
+}
+import ./manuscript { Manuscript }
 import ./opening { Opening }
-import ./page { Page }
+import ./page { Page, are_pages_of }
+import ./promises
 import ./story { Story }
 import ./wish { Wish, wishes_of }
 
 // Returns the compromises in order of their pages.
 pub fn list_compromises(story: Story, openings: [Opening], pages: [Page]) -> List<Compromise> {
-  wishes = wishes_of(story.manuscript)
-  var found = pages.filter_map(page => explain_crowding(story, page))
-  for at, opening in openings {
-    left_page = story.book.left_page(at)
-    if explain_pace(story, opening, left_page) is some(compromise) { found.push(compromise) }
+  proved require story.manuscript.has_valid_marks(),
+    are_pages_of(pages, openings, story.manuscript, story.book)
+  claim reports_just_what_is_lost(result, pages, story.manuscript, story.book)
 
-    broken = wishes.filter(wish => wish.concerns(opening.lines) and not wish.is_met(opening))
-    found.append(broken.map(wish => explain_wish(wish, opening, left_page)))
+  wishes = wishes_of(story.manuscript)
+  var found = explain_pages(story, pages)
+  for at, opening in openings {
+    invariant every loss: Loss {
+      is_reported(loss, found)
+        == (is_lost(loss, pages, story.manuscript, story.book)
+          and (loss.kind is :crowded_page or loss.page < story.book.left_page(at)))
+    }
+
+    proof opening_is_judged_alike(story, openings, pages, at)
+    found.append(explain_opening(story, opening, story.book.left_page(at), wishes))
   }
 
   found.sorted_by(compromise => (compromise.page, Int(compromise.kind)))
+}
+
+fn explain_pages(story: Story, pages: [Page]) -> List<Compromise> {
+  proved require promises.has_requested_pages(pages, story.book)
+  proved require every page in pages { page.lines.start <= page.lines.end <= story.line_count() }
+  proved require promises.all_text_fits(pages, story.manuscript, story.book)
+  claim every loss: Loss {
+    is_reported(loss, result)
+      == (loss.kind is :crowded_page and is_lost(loss, pages, story.manuscript, story.book))
+  }
+
+  pages.filter_map(page => explain_crowding(story, page))
+}
+
+fn explain_opening(
+  story: Story,
+  opening: Opening,
+  left_page: Int,
+  wishes: [Wish],
+) -> List<Compromise> {
+  proved require every wish: Wish { wishes.has(wish) == wish.is_marked(story.manuscript) }
+  claim every loss: Loss {
+    is_reported(loss, result)
+      == (is_pace_loss(loss, story, opening, left_page)
+        or is_wish_loss(loss, story.manuscript, opening, left_page))
+  }
+
+  broken = wishes.filter(wish => wish.concerns(opening.lines) and not wish.is_met(opening))
+  var found = broken.map(wish => explain_wish(wish, opening, left_page))
+  prove every loss: Loss {
+    is_reported(loss, found) == is_wish_loss(loss, story.manuscript, opening, left_page)
+  }
+
+  if explain_pace(story, opening, left_page) is some(compromise) { found.push(compromise) }
+  found
 }
 
 fn explain_crowding(story: Story, page: Page) -> Compromise? {
@@ -30,6 +79,11 @@ fn explain_crowding(story: Story, page: Page) -> Compromise? {
 }
 
 fn explain_pace(story: Story, opening: Opening, left_page: Int) -> Compromise? {
+  claim every loss: Loss {
+    (result is some(found) and loss_of(found) == loss)
+      == is_pace_loss(loss, story, opening, left_page)
+  }
+
   kind = try pace_compromise(story, opening)
   page = if opening.sides is :right_only { left_page + 1 } else { left_page }
   place = if opening.sides is :both { "pages {page}-{page + 1}" } else { "page {page}" }
@@ -50,6 +104,8 @@ fn words_against_share(story: Story, opening: Opening) -> Text {
 }
 
 fn explain_wish(wish: Wish, opening: Opening, left_page: Int) -> Compromise {
+  claim loss_of(result) == loss_from(wish, opening, left_page)
+
   page = if wish.lines.start < opening.split { left_page } else { left_page + 1 }
   line = wish.lines.start + 1
   explanation: Text = match wish.goal {

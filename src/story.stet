@@ -16,6 +16,10 @@ pub type Story {
   claim every at, total in @height_before {
     total == @manuscript.lines[..at].sum(line => line.height)
   }
+  claim @words_before.size == @manuscript.lines.size + 1
+  claim every at, total in @words_before {
+    total == @manuscript.lines[..at].sum(line => line.words)
+  }
 
 pub fn Story.new(manuscript: Manuscript, book: Book) -> Story {
   Story {
@@ -45,6 +49,9 @@ pub fn Story.height(self, lines: Span) -> Int {
 }
 
 pub fn Story.words(self, lines: Span) -> Int {
+  require lines.start <= lines.end <= @line_count()
+  claim result == @manuscript.lines[lines.start..lines.end].sum(line => line.words)
+
   @words_before[lines.end] - @words_before[lines.start]
 }
 

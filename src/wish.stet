@@ -2,7 +2,7 @@
 // explanations both work from these, so the author is told of just what the search paid for.
 
 import ./compromise { CompromiseKind }
-import ./manuscript { Manuscript, Placement, Span }
+import ./manuscript { Manuscript, Placement, Refrain, Span }
 import ./opening { Opening }
 
 pub type Goal =
@@ -21,34 +21,115 @@ pub type Goal =
 
 pub data Wish { goal: Goal, lines: Span }
 
+// One of the manuscript's marks asks for this.
+pub spec fn Wish.is_marked(self, manuscript: Manuscript) -> Bool {
+  is_one_line = @lines.end == @lines.start + 1
+  match @goal {
+    :starts_page | :starts_spread =>
+      is_one_line and manuscript.lines.get(@lines.start) is some(line) and line.starts_scene
+    :follows_turn => is_one_line
+      and any surprise in manuscript.surprises { surprise.payoff == @lines.start }
+    :stays_whole => any refrain in manuscript.refrains { refrain.occurrences.has(@lines) }
+    :sits(placement) => any refrain in manuscript.refrains {
+      refrain.occurrences.has(@lines) and refrain.placement == placement
+    }
+    :shows(at) => is_one_line
+      and manuscript.pictures.get(at) is some(picture)
+      and picture.is_optional
+      and picture.line == @lines.start
+  }
+}
+
+spec fn Wish.is_for(self, refrain: Refrain) -> Bool {
+  refrain.occurrences.has(@lines) and (@goal is :stays_whole or @goal == :sits(refrain.placement))
+}
+
 // Marks that ask for the same thing make one wish.
 pub fn wishes_of(manuscript: Manuscript) -> List<Wish> {
-  var wishes = Set<Wish>()
+  claim every wish: Wish { result.has(wish) == wish.is_marked(manuscript) }
+
+  wishes = scene_wishes(manuscript)
+    + surprise_wishes(manuscript)
+    + refrain_wishes(manuscript)
+    + picture_wishes(manuscript)
+  Set.of(wishes).keys()
+}
+
+fn scene_wishes(manuscript: Manuscript) -> List<Wish> {
+  claim every wish: Wish {
+    result.has(wish) == (wish.goal is :starts_page | :starts_spread and wish.is_marked(manuscript))
+  }
+
+  var wishes = List<Wish>()
   for at, line in manuscript.lines {
+    invariant every wish: Wish {
+      wishes.has(wish)
+        == (wish.goal is :starts_page | :starts_spread
+          and wish.is_marked(manuscript)
+          and wish.lines.start < at)
+    }
+
     if line.starts_scene {
-      wishes.add(Wish { goal: :starts_page, lines: Span.single(at) })
-      wishes.add(Wish { goal: :starts_spread, lines: Span.single(at) })
+      wishes.push(Wish { goal: :starts_page, lines: Span.single(at) })
+      wishes.push(Wish { goal: :starts_spread, lines: Span.single(at) })
     }
   }
 
-  for surprise in manuscript.surprises {
-    wishes.add(Wish { goal: :follows_turn, lines: Span.single(surprise.payoff) })
+  wishes
+}
+
+fn surprise_wishes(manuscript: Manuscript) -> List<Wish> {
+  claim every wish: Wish {
+    result.has(wish) == (wish.goal is :follows_turn and wish.is_marked(manuscript))
   }
 
-  for refrain in manuscript.refrains {
-    for lines in refrain.occurrences {
-      wishes.add(Wish { goal: :stays_whole, lines })
-      wishes.add(Wish { goal: :sits(refrain.placement), lines })
+  manuscript.surprises.map(surprise => Wish {
+    goal: :follows_turn,
+    lines: Span.single(surprise.payoff),
+  })
+}
+
+fn refrain_wishes(manuscript: Manuscript) -> List<Wish> {
+  claim every wish: Wish {
+    result.has(wish) == (wish.goal is :stays_whole | :sits(_) and wish.is_marked(manuscript))
+  }
+
+  var wishes = List<Wish>()
+  for at, refrain in manuscript.refrains {
+    invariant every wish: Wish {
+      wishes.has(wish) == any done in 0..at { wish.is_for(manuscript.refrains[done]) }
     }
+
+    wishes.append(occurrence_wishes(refrain))
   }
 
+  wishes
+}
+
+fn occurrence_wishes(refrain: Refrain) -> List<Wish> {
+  claim every wish: Wish { result.has(wish) == wish.is_for(refrain) }
+
+  refrain.occurrences.map(lines => Wish { goal: :stays_whole, lines })
+    + refrain.occurrences.map(lines => Wish { goal: :sits(refrain.placement), lines })
+}
+
+fn picture_wishes(manuscript: Manuscript) -> List<Wish> {
+  claim every wish: Wish {
+    result.has(wish) == (wish.goal is :shows(_) and wish.is_marked(manuscript))
+  }
+
+  var wishes = List<Wish>()
   for at, picture in manuscript.pictures {
+    invariant every wish: Wish {
+      wishes.has(wish) == (wish.goal is :shows(index) and index < at and wish.is_marked(manuscript))
+    }
+
     if picture.is_optional {
-      wishes.add(Wish { goal: :shows(at), lines: Span.single(picture.line) })
+      wishes.push(Wish { goal: :shows(at), lines: Span.single(picture.line) })
     }
   }
 
-  wishes.keys()
+  wishes
 }
 
 // A wish is judged in the opening that has its first line.

@@ -1,0 +1,152 @@
+// Why judging each opening finds just what the pages have lost.
+
+part of explain
+
+spec fn is_pace_loss(loss: Loss, story: Story, opening: Opening, left_page: Int) -> Bool {
+  pace_of(opening, story.manuscript, story.book) == loss.kind
+    and loss.lines == opening.lines
+    and loss.page == if opening.sides is :right_only { left_page + 1 } else { left_page }
+}
+
+spec fn is_broken(wish: Wish, manuscript: Manuscript, opening: Opening) -> Bool {
+  wish.is_marked(manuscript) and wish.concerns(opening.lines) and not wish.is_met(opening)
+}
+
+spec fn loss_from(wish: Wish, opening: Opening, left_page: Int) -> Loss {
+  page = if wish.lines.start < opening.split { left_page } else { left_page + 1 }
+  Loss { kind: wish.compromise(), page, lines: wish.lines }
+}
+
+spec fn is_wish_loss(loss: Loss, manuscript: Manuscript, opening: Opening, left_page: Int) -> Bool {
+  any wish: Wish {
+    is_broken(wish, manuscript, opening) and loss_from(wish, opening, left_page) == loss
+  }
+}
+
+// The view is from one of this opening's pages.
+spec fn is_view_of(view: View, opening: Opening, left_page: Int) -> Bool {
+  is_left = view.first.number == left_page
+    and view.first.lines == opening.left()
+    and view.first.picture == opening.left_picture
+  is_right = view.last.number == left_page + 1
+    and view.last.lines == opening.right()
+    and view.last.picture == opening.right_picture
+  (view.page == view.first or view.page == view.last) and match opening.sides {
+    :both => is_left and is_right
+    :left_only => is_left and view.last == view.first
+    :right_only => is_right and view.first == view.last
+  }
+}
+
+proof fn pace_is_judged_alike(
+  loss: Loss,
+  view: View,
+  story: Story,
+  opening: Opening,
+  left_page: Int,
+) {
+  require opening.is_sound(story.manuscript, story.book.page_height)
+  require is_view_of(view, opening, left_page), loss.page == view.page.number
+  claim is_pace_loss(loss, story, opening, left_page)
+    == (is_about_pace(loss.kind)
+      and gives_up(view, loss.kind, loss.lines, story.manuscript, story.book))
+}
+
+spec fn is_about_pace(kind: CompromiseKind) -> Bool {
+  kind is :wordy_opening | :sparse_opening | :empty_opening
+}
+
+proof fn broken_wish_is_lost(
+  wish: Wish,
+  view: View,
+  story: Story,
+  opening: Opening,
+  left_page: Int,
+) {
+  require story.manuscript.has_valid_marks(),
+    opening.is_sound(story.manuscript, story.book.page_height)
+  require is_view_of(view, opening, left_page),
+    loss_from(wish, opening, left_page).page == view.page.number
+  require is_broken(wish, story.manuscript, opening)
+  claim gives_up(view, wish.compromise(), wish.lines, story.manuscript, story.book) by {
+    cases wish.goal
+  }
+}
+
+proof fn loss_breaks_a_wish(
+  loss: Loss,
+  view: View,
+  story: Story,
+  opening: Opening,
+  left_page: Int,
+) {
+  require story.manuscript.has_valid_marks(),
+    opening.is_sound(story.manuscript, story.book.page_height)
+  require is_view_of(view, opening, left_page), loss.page == view.page.number
+  require gives_up(view, loss.kind, loss.lines, story.manuscript, story.book)
+  claim is_about_pace(loss.kind)
+    or loss.kind is :crowded_page
+    or is_wish_loss(loss, story.manuscript, opening, left_page)
+
+  (manuscript, lines) = (story.manuscript, loss.lines)
+  match loss.kind {
+    :wordy_opening | :sparse_opening | :empty_opening | :crowded_page => {}
+    :scene_starts_mid_page => {
+      prove is_broken(Wish { goal: :starts_page, lines }, manuscript, opening)
+    }
+    :scene_shares_spread => {
+      prove is_broken(Wish { goal: :starts_spread, lines }, manuscript, opening)
+    }
+    :surprise_shown_early => {
+      prove is_broken(Wish { goal: :follows_turn, lines }, manuscript, opening)
+    }
+    :refrain_split => {
+      prove is_broken(Wish { goal: :stays_whole, lines }, manuscript, opening)
+    }
+    :refrain_misplaced => {
+      prove any refrain in manuscript.refrains {
+        is_broken(Wish { goal: :sits(refrain.placement), lines }, manuscript, opening)
+      }
+    }
+    :picture_dropped => {
+      prove any at, _ in manuscript.pictures {
+        is_broken(Wish { goal: :shows(at), lines }, manuscript, opening)
+      }
+    }
+  }
+}
+
+proof fn opening_is_judged_alike(story: Story, openings: [Opening], pages: [Page], at: Size) {
+  require story.manuscript.has_valid_marks(),
+    are_pages_of(pages, openings, story.manuscript, story.book),
+    at < openings.size
+
+  spec left_page = story.book.left_page(at)
+  spec opening = openings[at]
+
+  claim every loss: Loss {
+    (is_pace_loss(loss, story, opening, left_page)
+        or is_wish_loss(loss, story.manuscript, opening, left_page))
+      == (is_lost(loss, pages, story.manuscript, story.book)
+        and loss.kind is not :crowded_page
+        and left_page <= loss.page <= left_page + 1)
+  } by {
+    if left_page <= loss.page <= left_page + 1
+        and view_of(loss.page, pages, story.book) is some(view) {
+      prove is_view_of(view, opening, left_page)
+      pace_is_judged_alike(loss, view, story, opening, left_page)
+      if gives_up(view, loss.kind, loss.lines, story.manuscript, story.book) {
+        loss_breaks_a_wish(loss, view, story, opening, left_page)
+      }
+
+      prove every wish: Wish {
+        if is_broken(wish, story.manuscript, opening)
+            and loss_from(wish, opening, left_page) == loss {
+          gives_up(view, loss.kind, loss.lines, story.manuscript, story.book)
+        }
+      } by {
+        broken_wish_is_lost(wish, view, story, opening, left_page)
+      }
+    }
+  }
+}
