@@ -17,10 +17,12 @@ pub data Plan { pages: List<Page>, compromises: List<Compromise> }
 
 // Returns the plan that best balances the reading pace against room for art.
 export fn plan(manuscript: Manuscript, book: Book) -> Plan fails Refusal {
+  claim terminates
   claim succeeds == (manuscript.has_valid_marks() and promises.can_be_made(manuscript, book))
   claim if fails refusal { refusal.is_true(manuscript, book) }
   claim if succeeds { promises.has_requested_pages(result.pages, book) }
   claim if succeeds { promises.has_every_line_in_order(result.pages, manuscript) }
+  claim if succeeds { promises.run_on(result.pages) }
   claim if succeeds { promises.hides_every_surprise(result.pages, manuscript) }
   claim if succeeds { promises.spreads_face(result.pages, manuscript) }
   claim if succeeds { promises.has_required_pictures(result.pages, manuscript) }
@@ -28,6 +30,11 @@ export fn plan(manuscript: Manuscript, book: Book) -> Plan fails Refusal {
   claim if succeeds { promises.all_text_fits(result.pages, manuscript, book) }
   claim if succeeds {
     reports_just_what_is_lost(result.compromises, result.pages, manuscript, book)
+  }
+
+  claim if succeeds { promises.delays_no_surprise(result.pages, manuscript) }
+  claim if succeeds {
+    result.compromises.map(compromise => compromise.page).is_sorted()
   }
 
   check_marks(manuscript)

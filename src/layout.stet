@@ -163,6 +163,7 @@ fn layouts_from(story: Story, start: Size, sides: Sides, wishes: [Wish]) -> List
 
 pub spec fn is_usable(layout: Layout, story: Story) -> Bool {
   layout.opening.is_sound(story.manuscript, story.book.page_height)
+    and not delays_surprise(story.manuscript, layout.opening.lines)
 }
 
 // The lines have one of these layouts, unless they don't fit or would delay a surprise.

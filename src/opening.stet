@@ -75,6 +75,10 @@ pub spec fn is_whole_book(openings: [Opening], manuscript: Manuscript, book: Boo
     and begin_book(openings, manuscript, book, manuscript.lines.size)
 }
 
+pub spec fn have_no_delay(openings: [Opening], manuscript: Manuscript) -> Bool {
+  every opening in openings { not delays_surprise(manuscript, opening.lines) }
+}
+
 pub fn Opening.left(self) -> Span { Span { start: @lines.start, end: @split } }
 
 pub fn Opening.right(self) -> Span { Span { start: @split, end: @lines.end } }

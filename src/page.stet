@@ -4,7 +4,7 @@ part page_proofs
 
 import ./book { Book }
 import ./manuscript { Manuscript, Span }
-import ./opening { Opening, is_whole_book }
+import ./opening { Opening, have_no_delay, is_whole_book }
 import ./promises
 import ./story { Story }
 
@@ -24,6 +24,9 @@ pub fn pages_of(story: Story, openings: [Opening]) -> List<Page> {
     is_whole_book(openings, story.manuscript, story.book)
   claim are_pages_of(result, openings, story.manuscript, story.book)
   claim promises.keeps_every_rule(result, story.manuscript, story.book)
+  claim if have_no_delay(openings, story.manuscript) {
+    promises.delays_no_surprise(result, story.manuscript)
+  }
 
   pages = List.filled_by(story.book.page_count, at => {
     number = story.book.first_page + at
@@ -35,5 +38,6 @@ pub fn pages_of(story: Story, openings: [Opening]) -> List<Page> {
   })
 
   proof every_rule_is_kept(pages, openings, story.manuscript, story.book)
+  proof surprises_are_prompt(pages, openings, story.manuscript, story.book)
   pages
 }

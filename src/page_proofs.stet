@@ -163,3 +163,23 @@ pub proof fn every_rule_is_kept(
   required_pictures_are_placed(pages, openings, manuscript, book)
   pictures_are_by_their_lines(pages, openings, manuscript, book)
 }
+
+proof fn surprises_are_prompt(
+  pages: [Page],
+  openings: [Opening],
+  manuscript: Manuscript,
+  book: Book,
+) {
+  require are_pages_of(pages, openings, manuscript, book)
+  claim if have_no_delay(openings, manuscript) { promises.delays_no_surprise(pages, manuscript) }
+
+  prove every at, page in pages {
+    if page.lines.is_empty()
+        and opening_with(page, openings, book) is some(opening)
+        and not opening.lines.is_empty() {
+      promises.faces_text(page, pages)
+    }
+  } by {
+    prove promises.face_each_other(page, pages[if page.number % 2 == 0 { at + 1 } else { at - 1 }])
+  }
+}

@@ -59,6 +59,24 @@ pub spec fn hides_every_surprise(pages: [Page], manuscript: Manuscript) -> Bool 
   }
 }
 
+// An empty page between a setup and its surprise faces one that has a line.
+pub spec fn delays_no_surprise(pages: [Page], manuscript: Manuscript) -> Bool {
+  every surprise in manuscript.surprises {
+    every page in pages {
+      if page.lines.start == page.lines.end
+          and surprise.setup < page.lines.start <= surprise.payoff {
+        faces_text(page, pages)
+      }
+    }
+  }
+}
+
+pub spec fn faces_text(page: Page, pages: [Page]) -> Bool {
+  any other in pages {
+    face_each_other(page, other) and other.lines.start < other.lines.end
+  }
+}
+
 // A spread is also on the facing page, and no picture is on any other.
 pub spec fn spreads_face(pages: [Page], manuscript: Manuscript) -> Bool {
   every page in pages {

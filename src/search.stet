@@ -7,7 +7,7 @@ import ./cost { drift_cost }
 import ./fit { can_finish, can_start_with, no_delay_is_needed }
 import ./layout { Layout, all_layouts, has_every_run, has_run }
 import ./manuscript { Span }
-import ./opening { Opening, begin_book, delays_surprise, is_whole_book }
+import ./opening { Opening, begin_book, delays_surprise, have_no_delay, is_whole_book }
 import ./story { Story }
 
 // The cheapest way to finish the book from some opening and line, and the index of the layout that
@@ -22,6 +22,7 @@ pub fn best_openings(story: Story) -> List<Opening>? {
   proved require story.manuscript.has_valid_marks()
   claim if result is none { not can_finish(story.manuscript, story.book, 0, 0) }
   claim if result is some(found) { is_whole_book(found, story.manuscript, story.book) }
+  claim if result is some(found) { have_no_delay(found, story.manuscript) }
 
   layouts = all_layouts(story)
   routes = all_routes(story, layouts)
