@@ -1,18 +1,16 @@
 // Compares the library with trying every way to make a small book.
 
-import random
 import /pageturns { Plan, plan }
 import /src/book { Book }
 import /src/compromise { CompromiseKind }
 import /src/cost { drift_cost, opening_cost }
-import /src/manuscript {
-  Line, Manuscript, Picture, PictureKind, Placement, Refrain, Span, Surprise,
-}
+import /src/manuscript { Manuscript, Picture }
 import /src/opening { Opening }
 import /src/refusal { Refusal }
 import /src/story { Story }
 import /src/wish { wishes_of }
-import ./model { Draft, legal_drafts, page_numbers }
+import ./books { small_book }
+import ./model { Draft, Report, legal_drafts, page_numbers }
 
 test "a plan is the cheapest legal one and tells all, and a refusal is true" (seed: u64) {
   expect_best_plan(seed)
@@ -34,8 +32,7 @@ fn expect_best_plan(seed: u64) {
   chosen = rivals.filter(draft => describes(planned, draft))
   expect chosen.size == 1
   expect rivals.map(cost_of).min() == cost_of(chosen[0])
-  expect planned.compromises.map(compromise => (compromise.page, compromise.kind))
-    == chosen[0].compromises().sorted_by(((page, kind)) => (page, Int(kind)))
+  expect_full_report(planned, chosen[0])
 }
 
 test "the fixed books reach every kind of compromise" {
@@ -49,53 +46,32 @@ test "the fixed books reach every kind of compromise" {
   expect CompromiseKind.all.filter(kind => not kinds.has(kind)) == []
 }
 
-fn small_book(seed: u64) -> (Manuscript, Book) {
-  var rng = random.new(seed), manuscript = Manuscript { lines: [] }
-  count = 1 + rng.below(5)
-  var occurrences = List<Span>()
-  for line in 0..count {
-    starts_scene = rng.below(3) == 0
-    manuscript.lines.push(Line { height: rng.below(6), words: rng.below(9), starts_scene })
-    if line > 0 and rng.below(4) == 0 {
-      manuscript.surprises.push(Surprise { setup: rng.below(line), payoff: line })
-    }
+fn expect_full_report(planned: Plan, draft: Draft) {
+  reports = planned.compromises.map(compromise => Report {
+    kind: compromise.kind,
+    page: compromise.page,
+    lines: compromise.lines,
+    figures: figures_in(compromise.explanation),
+  })
 
-    if rng.below(3) == 0 {
-      occurrences.push(Span { start: rng.below(line + 1), end: line + 1 })
-    }
-
-    if rng.below(3) == 0 { manuscript.pictures.push(any_picture(edit rng, count)) }
-  }
-
-  rng.shuffle(edit manuscript.surprises)
-  placement = Placement.all[rng.below(Placement.all.size)]
-  manuscript.refrains.push(Refrain { occurrences, placement })
-  book = Book {
-    page_count: 1 + rng.below(6),
-    first_page: 1 + rng.below(4),
-    page_height: 4 + rng.below(9),
-    min_art_height: rng.below(5),
-  }
-
-  (manuscript, book)
+  expect reports.map(report => (report.page, Int(report.kind))).is_sorted()
+  expect reports.map(report => "{report}").sorted()
+    == draft.reports().map(report => "{report}").sorted()
 }
 
-fn any_picture(edit rng: random.Rng, line_count: Size) -> Picture {
-  room = rng.below(12)
-  kinds = [PictureKind.facing_page, :full_page(room), :spread(room)]
-  Picture { line: rng.below(line_count), kind: kinds[rng.below(3)], is_optional: rng.below(2) == 0 }
+fn figures_in(sentence: Str) -> Text {
+  words =
+    sentence.replace("-", " ").words().map(word => copy word.trim_suffix(".").trim_suffix(","))
+  words.filter(word => word.to_float() is not none).join(" ")
 }
 
 fn describes(planned: Plan, draft: Draft) -> Bool {
   planned.pages.map(page => page.number) == page_numbers(draft.book) and planned.pages.all(page => {
-    page.lines
-        == Span { start: first_line(draft, page.number), end: first_line(draft, page.number + 1) }
+    page.lines == draft.span_of(page.number, 1)
       and page.picture == picture_on(draft, page.number)
       and page.art_height == draft.book.page_height - draft.height_on(page.number)
   })
 }
-
-fn first_line(draft: Draft, page: Int) -> Size { draft.page_of.count(other => other < page) }
 
 fn picture_on(draft: Draft, page: Int) -> Size? { Size(try draft.pictures_on(page).first()) }
 
@@ -108,8 +84,8 @@ fn cost_of(draft: Draft) -> Int {
     left = draft.book.left_page(at)
     opening = Opening {
       sides: draft.book.sides(at),
-      lines: Span { start: first_line(draft, left), end: first_line(draft, left + 2) },
-      split: first_line(draft, left + 1),
+      lines: draft.span_of(left, 2),
+      split: draft.first_line(left + 1),
       left_picture: picture_on(draft, left),
       right_picture: picture_on(draft, left + 1),
     }

@@ -45,6 +45,22 @@ pub fn Draft.height_on(self, page: Int) -> Int {
   @lines_on(page).sum(line => Int(@manuscript.lines[line].height))
 }
 
+fn Draft.words_on(self, pages: [Int]) -> Int {
+  pages.sum(page => @lines_on(page).sum(line => Int(@manuscript.lines[line].words)))
+}
+
+fn Draft.total_words(self) -> Int { @manuscript.lines.sum(line => Int(line.words)) }
+
+pub fn Draft.first_line(self, page: Int) -> Size { @page_of.count(other => other < page) }
+
+pub fn Draft.span_of(self, first_page: Int, page_count: Int) -> Span {
+  Span { start: @first_line(first_page), end: @first_line(first_page + page_count) }
+}
+
+fn Draft.pages_seen_with(self, page: Int) -> List<Int> {
+  page_numbers(@book).filter(other => are_seen_together(page, other))
+}
+
 fn Draft.pages_under(self, picture: Picture) -> List<Int> {
   page = @page_of[picture.line]
   match picture.kind {
@@ -86,57 +102,95 @@ pub fn Draft.delays_surprise(self) -> Bool {
   false
 }
 
-// Returns the page and the kind of each compromise, in no particular order.
-pub fn Draft.compromises(self) -> List<(Int, CompromiseKind)> {
-  var found = List<(Int, CompromiseKind)>()
-  for page in page_numbers(@book) {
-    is_crowded = @book.page_height - @height_on(page) < @book.min_art_height
-    if is_crowded and @pictures_on(page).is_empty() { found.push((page, :crowded_page)) }
-    starts_opening = page % 2 == 0 or page == @book.first_page
-    if starts_opening and @pace_at(page) is some(kind) { found.push((page, kind)) }
+// A compromise. Its `figures` are the numbers that its explanation gives, in order.
+pub data Report { kind: CompromiseKind, page: Int, lines: Span, figures: Text }
+
+pub fn Draft.reports(self) -> List<Report> {
+  page_numbers(@book).flat_map(page => @reports_on(page))
+}
+
+fn Draft.reports_on(self, page: Int) -> List<Report> {
+  var found = @lines_on(page).flat_map(line => @line_reports(line)) + @refrain_reports(page)
+  art_height = @book.page_height - @height_on(page)
+  if art_height < @book.min_art_height and @pictures_on(page).is_empty() {
+    figures = "{page} {art_height} {@book.min_art_height}"
+    found.push(Report { kind: :crowded_page, page, lines: @span_of(page, 1), figures })
   }
 
-  for line, page in @page_of {
-    earlier = @page_of[..line]
-    if @manuscript.lines[line].starts_scene and earlier.has(page) {
-      found.push((page, :scene_starts_mid_page))
-    }
-
-    follows_text = earlier.any(other => are_seen_together(page, other))
-    is_on_spread = @pictures_on(page).any(at => @manuscript.pictures[at].kind is :spread(_))
-    if @manuscript.lines[line].starts_scene and is_on_spread and follows_text {
-      found.push((page, :scene_shares_spread))
-    }
-
-    is_payoff = @manuscript.surprises.any(surprise => surprise.payoff == line)
-    if is_payoff and follows_text { found.push((page, :surprise_shown_early)) }
+  in_view = @pages_seen_with(page)
+  if page == in_view[0] and @pace_at(page) is some(kind) {
+    var figures = in_view.map(number => "{number}").join(" ")
+    share = F64(@total_words() * in_view.size) / F64(@book.page_count)
+    if kind is not :empty_opening { figures.add(" {@words_on(in_view)} {share.to_fixed(1)}") }
+    found.push(Report { kind, page, lines: @span_of(page, in_view.size), figures })
   }
 
+  found
+}
+
+fn Draft.line_reports(self, line: Size) -> List<Report> {
+  page = @page_of[line]
+  first_in_view = @first_line(min(page, facing(page)))
+  var found = List<(CompromiseKind, Text)>()
+  if @manuscript.lines[line].starts_scene and @page_of[..line].has(page) {
+    found.push((:scene_starts_mid_page, "{line + 1} {page}"))
+  }
+
+  follows_text = first_in_view < line
+  is_on_spread = @pictures_on(page).any(at => @manuscript.pictures[at].kind is :spread(_))
+  if @manuscript.lines[line].starts_scene and is_on_spread and follows_text {
+    left = min(page, facing(page))
+    found.push((:scene_shares_spread, "{line + 1} {left} {left + 1}"))
+  }
+
+  if follows_text and @manuscript.surprises.any(surprise => surprise.payoff == line) {
+    found.push((:surprise_shown_early, "{line + 1} {page} {first_in_view + 1}"))
+  }
+
+  for at, picture in @manuscript.pictures {
+    if picture.line == line and not @shown.has(at) {
+      found.push((:picture_dropped, "{at + 1} {line + 1} {page}"))
+    }
+  }
+
+  lines = Span { start: line, end: line + 1 }
+  found.map(((kind, figures)) => Report { kind, page, lines, figures })
+}
+
+// Lines that are marked twice are split once, but miss each place that was asked for them.
+fn Draft.refrain_reports(self, page: Int) -> List<Report> {
+  var split = Set<Span>(), misplaced = Set<(Span, Placement)>()
   for refrain in @manuscript.refrains {
-    for lines in Set.of(refrain.occurrences) {
-      page = @page_of[lines.start]
+    for lines in refrain.occurrences {
+      if @page_of[lines.start] != page { continue }
       if @page_of[lines.end - 1] != page {
-        found.push((page, :refrain_split))
+        split.add(lines)
       } else if not @is_placed(lines, refrain.placement) {
-        found.push((page, :refrain_misplaced))
+        misplaced.add((lines, refrain.placement))
       }
     }
   }
 
-  for at, picture in @manuscript.pictures {
-    if not @shown.has(at) { found.push((@page_of[picture.line], :picture_dropped)) }
+  var found = List<Report>()
+  for lines in split {
+    figures = "{lines.start + 1} {lines.end} {page}"
+    found.push(Report { kind: :refrain_split, page, lines, figures })
+  }
+
+  for (lines, _) in misplaced {
+    figures = "{lines.start + 1} {page}"
+    found.push(Report { kind: :refrain_misplaced, page, lines, figures })
   }
 
   found
 }
 
 fn Draft.pace_at(self, page: Int) -> CompromiseKind? {
-  in_view = page_numbers(@book).filter(other => are_seen_together(page, other))
-  lines = in_view.flat_map(other => @lines_on(other))
-  if lines.is_empty() { return :empty_opening }
+  in_view = @pages_seen_with(page)
+  if not in_view.any(other => @page_of.has(other)) { return :empty_opening }
 
-  words = lines.sum(line => Int(@manuscript.lines[line].words)) * @book.page_count
-  share = @manuscript.lines.sum(line => Int(line.words)) * in_view.size
+  words = @words_on(in_view) * @book.page_count
+  share = @total_words() * in_view.size
   if words * 100 > share * 150 { return :wordy_opening }
   is_bare = in_view.all(other => @pictures_on(other).is_empty())
   if is_bare and words * 100 < share * 50 { :sparse_opening } else { none }
