@@ -17,6 +17,7 @@ test "a plan is the cheapest legal one and tells all, and a refusal is true" (se
 }
 
 test "the same holds of thousands of fixed books" {
+  set_time_limit(120s)
   for seed in 0..5000 { expect_best_plan(u64(seed)) }
 }
 
@@ -31,7 +32,11 @@ fn expect_best_plan(seed: u64) {
   rivals = drafts.filter(draft => not draft.delays_surprise())
   chosen = rivals.filter(draft => describes(planned, draft))
   expect chosen.size == 1
-  expect rivals.map(cost_of).min() == cost_of(chosen[0])
+  costs = rivals.map(draft => draft.cost())
+  expect costs.min() == chosen[0].cost()
+
+  // A small slip in a cost seldom changes which plan wins, so the losers' costs are compared too.
+  expect rivals.map(library_cost) == costs
   expect_full_report(planned, chosen[0])
 }
 
@@ -75,8 +80,7 @@ fn describes(planned: Plan, draft: Draft) -> Bool {
 
 fn picture_on(draft: Draft, page: Int) -> Size? { Size(try draft.pictures_on(page).first()) }
 
-// This uses the library's own costs, since it's the search that's being tested, and not its taste.
-fn cost_of(draft: Draft) -> Int {
+fn library_cost(draft: Draft) -> Int {
   story = Story(draft.manuscript, draft.book)
   wishes = wishes_of(draft.manuscript)
   var total = 0

@@ -1,5 +1,5 @@
-// A slow, plain account of what a plan may be and what it gives up. It works line by line where the
-// library works by openings, and calls none of the library's code.
+// A slow, plain account of what a plan may be, what it gives up and what it costs. It works line by
+// line where the library works by openings, and calls none of the library's code.
 
 import /src/book { Book }
 import /src/compromise { CompromiseKind }
@@ -205,4 +205,47 @@ fn Draft.is_placed(self, lines: Span, placement: Placement) -> Bool {
     :own_page => @lines_on(page).size == lines.end - lines.start
     :before_turn => not @page_of[lines.end..].any(other => are_seen_together(page, other))
   }
+}
+
+// The weights are written out again here, so that a slip in the library's shows. A change of taste
+// has to be made in both.
+table price(kind: CompromiseKind) -> Int {
+  :wordy_opening or :sparse_opening      => 300_000
+  :empty_opening or :crowded_page        => 1_000_000
+  :refrain_misplaced                     => 1_200_000
+  :scene_starts_mid_page                 => 1_500_000
+  :scene_shares_spread or :refrain_split => 2_500_000
+  :surprise_shown_early                  => 3_000_000
+  :picture_dropped                       => 6_000_000
+}
+
+pub fn Draft.cost(self) -> Int { page_numbers(@book).sum(page => @cost_on(page)) }
+
+// What an opening costs as a whole is charged to its first page.
+fn Draft.cost_on(self, page: Int) -> Int {
+  height = @height_on(page)
+  fill = if height == 0 { 0 } else { 1000 * height / @book.page_height }
+  var cost = fill.pow(2) / 4
+  for report in @reports_on(page) {
+    cost += price(report.kind)
+    if report.kind is :crowded_page {
+      art_height = @book.page_height - height
+      cost += 12_000_000 * (@book.min_art_height - art_height) / @book.min_art_height
+    }
+  }
+
+  in_view = @pages_seen_with(page)
+  if page == in_view[0] {
+    gain = @lead_at(page + in_view.size) - @lead_at(page)
+    cost += @lead_at(page).abs() + gain.pow(2) * if in_view.size == 1 { 2 } else { 1 }
+  }
+
+  cost
+}
+
+// How far ahead of an even pace the reader is on reaching a page, in thousandths of a page.
+fn Draft.lead_at(self, page: Int) -> Int {
+  words_read = @manuscript.lines[..@first_line(page)].sum(line => Int(line.words))
+  progress = if words_read == 0 { 0 } else { 1000 * @book.page_count * words_read / @total_words() }
+  progress - 1000 * (page - @book.first_page)
 }

@@ -1,0 +1,36 @@
+// These figures are worked out by hand.
+
+import ./book { Book, Length }
+import ./manuscript { Line, Manuscript, WordCount }
+
+// Two lines and 40 words on four pages, so each opening's share is 20.
+fn story_with(first: Line, min_art_height: Length = 0) -> Story {
+  lines = [first, Line { height: 0, words: 40 - first.words }]
+  book = Book { page_count: 4, first_page: 2, page_height: 100, min_art_height }
+  Story(Manuscript { lines }, book)
+}
+
+fn first_opening_cost(words: WordCount, height: Length, min_art_height: Length) -> Int {
+  opening = Opening { sides: :both, lines: Span.single(0), split: 1 }
+  opening_cost(story_with(Line { height, words }, min_art_height), opening, wishes: [])
+}
+
+test first_opening_cost {
+  20, 0, 0    => 0
+  30, 0, 0    => 1_000_000
+  10, 0, 0    => 1_000_000
+  40, 0, 0    => 4_300_000
+  0, 0, 0     => 4_300_000
+  20, 100, 0  => 250_000
+  20, 60, 40  => 90_000
+  20, 80, 40  => 7_160_000
+  20, 100, 40 => 13_250_000
+}
+
+fn drift_after(words: WordCount) -> Int { drift_cost(story_with(Line { height: 0, words }), 1, 1) }
+
+test drift_after {
+  20 => 0
+  30 => 1000
+  15 => 500
+}
