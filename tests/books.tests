@@ -41,6 +41,46 @@ pub fn small_book(seed: u64) -> (Manuscript, Book) {
   (manuscript, book)
 }
 
+// About two lines fall on each page, where five would fit.
+pub fn long_book(seed: u64, line_count: Size) -> (Manuscript, Book) {
+  var rng = random.new(seed), manuscript = Manuscript { lines: [] }
+  manuscript.refrains = Placement.all.map(placement => Refrain { occurrences: [], placement })
+  for line in 0..line_count {
+    starts_scene = rng.below(5) == 0
+    manuscript.lines.push(Line { height: rng.below(9), words: rng.below(15), starts_scene })
+    if line > 0 and rng.below(8) == 0 {
+      manuscript.surprises.push(Surprise { setup: max(line - 1 - rng.below(6), 0), payoff: line })
+    }
+
+    if rng.below(3) == 0 {
+      lines = Span { start: max(line - rng.below(3), 0), end: line + 1 }
+      manuscript.refrains[rng.below(Placement.all.size)].occurrences.push(lines)
+    }
+  }
+
+  for _ in 0..line_count / 4 {
+    var picture = any_picture(edit rng, line_count)
+
+    // Otherwise nearly every long book would have a picture that can't fit, and be refused.
+    if picture.text_room() < manuscript.lines[picture.line].height
+        and picture.kind is not :facing_page {
+      picture.is_optional = true
+    }
+
+    manuscript.pictures.push(picture)
+  }
+
+  rng.shuffle(edit manuscript.surprises)
+  book = Book {
+    page_count: line_count / 3 + rng.below(line_count / 2),
+    first_page: 1 + rng.below(6),
+    page_height: 16 + rng.below(9),
+    min_art_height: rng.below(14),
+  }
+
+  (manuscript, book)
+}
+
 fn any_picture(edit rng: random.Rng, line_count: Size) -> Picture {
   room = rng.below(12)
   kinds = [PictureKind.facing_page, :full_page(room), :spread(room)]

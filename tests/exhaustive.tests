@@ -1,4 +1,5 @@
-// Compares the library with trying every way to make a small book.
+// Compares the library with trying every way to make a small book, and with a plain search of
+// longer ones.
 
 import /pageturns { Plan, plan }
 import /src/book { Book }
@@ -9,8 +10,8 @@ import /src/opening { Opening }
 import /src/refusal { Refusal }
 import /src/story { Story }
 import /src/wish { wishes_of }
-import ./books { small_book }
-import ./model { Draft, Report, legal_drafts, page_numbers }
+import ./books { long_book, small_book }
+import ./model { Draft, Report, least_cost, legal_drafts, page_numbers }
 
 test "a plan is the cheapest legal one and tells all, and a refusal is true" (seed: u64) {
   expect_best_plan(seed)
@@ -38,6 +39,49 @@ fn expect_best_plan(seed: u64) {
   // A small slip in a cost seldom changes which plan wins, so the losers' costs are compared too.
   expect rivals.map(library_cost) == costs
   expect_full_report(planned, chosen[0])
+}
+
+test "the plain search agrees with trying every way" {
+  for seed in 0..1000 {
+    (manuscript, book) = small_book(u64(seed))
+    rivals = legal_drafts(manuscript, book).filter(draft => not draft.delays_surprise())
+    expect least_cost(manuscript, book) == rivals.map(draft => draft.cost()).min()
+  }
+}
+
+test "a longer book's plan is the cheapest legal one and tells all" {
+  set_time_limit(120s)
+  var planned = 0
+  for seed in 0..150 {
+    if is_planned_well(u64(seed), line_count: 6 + seed % 15) { planned += 1 }
+  }
+
+  // There have to be plenty of both plans and refusals.
+  expect 50 < planned < 140
+}
+
+test "so is a full-length book's" {
+  set_time_limit(120s)
+  expect [0, 1, 2, 3].count(seed => is_planned_well(u64(seed), line_count: 60)) >= 2
+}
+
+// Returns false if the book is rightly refused.
+fn is_planned_well(seed: u64, line_count: Size) -> Bool {
+  (manuscript, book) = long_book(seed, line_count)
+  least = least_cost(manuscript, book)
+  planned = plan(manuscript, book) catch _ {
+    expect least is none
+    return false
+  }
+
+  page_of =
+    planned.pages.flat_map(page => List.filled(page.lines.end - page.lines.start, page.number))
+  shown = Set.of(planned.pages.filter_map(page => page.picture.map(at => Int(at)))).keys()
+  draft = Draft { manuscript, book, page_of, shown }
+  expect describes(planned, draft) and draft.is_legal_on(page_numbers(book))
+  expect least == draft.cost()
+  expect_full_report(planned, draft)
+  true
 }
 
 test "the fixed books reach every kind of compromise" {

@@ -9,22 +9,61 @@ import /src/manuscript { Manuscript, Picture, Placement, Span }
 pub data Draft { manuscript: Manuscript, book: Book, page_of: List<Int>, shown: List<Int> }
 
 pub fn legal_drafts(manuscript: Manuscript, book: Book) -> List<Draft> {
-  var pagings: List<List<Int>> = [[]]
-  for _ in manuscript.lines {
+  drafts_on(page_numbers(book), Span { start: 0, end: manuscript.lines.size }, manuscript, book)
+}
+
+// Returns each legal way to put these lines on the pages of some whole openings. The other lines
+// are heaped on the page before and the page after, without their pictures.
+fn drafts_on(pages: [Int], lines: Span, manuscript: Manuscript, book: Book) -> List<Draft> {
+  var pagings: List<List<Int>> = [List.filled(lines.start, pages[0] - 1)]
+  for _ in lines.start..lines.end {
     pagings = pagings.flat_map(paging => {
-      page_numbers(book).filter(page => page >= (paging.last() else 0)).map(page => paging + [page])
+      pages.filter(page => page >= (paging.last() else 0)).map(page => paging + [page])
     })
   }
 
   var selections: List<List<Int>> = [[]]
   for at, picture in manuscript.pictures {
+    if not lines.start <= picture.line < lines.end { continue }
     chosen = selections.map(selection => selection + [at])
     selections = if picture.is_optional { selections + chosen } else { chosen }
   }
 
+  later = List.filled(manuscript.lines.size - lines.end, pages[pages.size - 1] + 1)
   pagings
-    .flat_map(page_of => selections.map(shown => Draft { manuscript, book, page_of, shown }))
-    .filter(draft => draft.is_legal())
+    .flat_map(paging => selections.map(shown => Draft {
+      manuscript,
+      book,
+      page_of: paging + later,
+      shown,
+    }))
+    .filter(draft => draft.is_legal_on(pages))
+}
+
+// Returns what the best draft of a book costs, where there are too many to try them all. After each
+// opening, it keeps the cheapest way to have reached each line.
+pub fn least_cost(manuscript: Manuscript, book: Book) -> Int? {
+  var reached: Map<Size, Int> = Map.of_pairs([(0, 0)])
+  for pages in page_numbers(book).chunks_by(page => page / 2) {
+    var next = Map<Size, Int>()
+    for start, spent in reached {
+      for end in start..=manuscript.lines.size {
+        if manuscript.lines[start..end].sum(line => Int(line.height)) > 2 * book.page_height {
+          break
+        }
+
+        for draft in drafts_on(pages, Span { start, end }, manuscript, book) {
+          if draft.delays_surprise() { continue }
+          cost = spent + pages.sum(page => draft.cost_on(page))
+          next[end] = min(cost, next.get(end) else cost)
+        }
+      }
+    }
+
+    reached = next
+  }
+
+  reached.get(manuscript.lines.size)
 }
 
 pub fn page_numbers(book: Book) -> List<Int> {
@@ -74,8 +113,7 @@ pub fn Draft.pictures_on(self, page: Int) -> List<Int> {
   @shown.filter(at => @pages_under(@manuscript.pictures[at]).has(page))
 }
 
-fn Draft.is_legal(self) -> Bool {
-  pages = page_numbers(@book)
+pub fn Draft.is_legal_on(self, pages: [Int]) -> Bool {
   for at in @shown {
     picture = @manuscript.pictures[at]
     room = if picture.kind is :full_page(height) | :spread(height) { height } else { 0 }
@@ -88,7 +126,8 @@ fn Draft.is_legal(self) -> Bool {
 
   pages.all(page => @height_on(page) <= @book.page_height)
     and not @manuscript.surprises.any(surprise => {
-      are_seen_together(@page_of[surprise.setup], @page_of[surprise.payoff])
+      pages.has(@page_of[surprise.setup])
+        and are_seen_together(@page_of[surprise.setup], @page_of[surprise.payoff])
     })
 }
 
