@@ -41,6 +41,27 @@ pub fn small_book(seed: u64) -> (Manuscript, Book) {
   (manuscript, book)
 }
 
+// A small book whose numbers are at the ends of their ranges.
+pub fn extreme_book(seed: u64) -> (Manuscript, Book) {
+  var rng = random.new(seed), manuscript = small_book(seed).0
+  for edit line in manuscript.lines {
+    line.height = any_extreme(edit rng)
+    line.words = any_extreme(edit rng)
+  }
+
+  page_height = max(any_extreme(edit rng), any_extreme(edit rng))
+  book = Book {
+    page_count: 1 + rng.below(6),
+    first_page: max(any_extreme(edit rng), 1),
+    page_height,
+    min_art_height: min(any_extreme(edit rng), page_height),
+  }
+
+  (manuscript, book)
+}
+
+fn any_extreme(edit rng: random.Rng) -> Int { [0, 1, 2_147_483_646, 2_147_483_647][rng.below(4)] }
+
 // About two lines fall on each page, where five would fit.
 pub fn long_book(seed: u64, line_count: Size) -> (Manuscript, Book) {
   var rng = random.new(seed), manuscript = Manuscript { lines: [] }

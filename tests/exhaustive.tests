@@ -10,20 +10,25 @@ import /src/opening { Opening }
 import /src/refusal { Refusal }
 import /src/story { Story }
 import /src/wish { wishes_of }
-import ./books { long_book, small_book }
+import ./books { extreme_book, long_book, small_book }
 import ./model { Draft, Report, least_cost, legal_drafts, page_numbers }
 
 test "a plan is the cheapest legal one and tells all, and a refusal is true" (seed: u64) {
-  expect_best_plan(seed)
+  expect_best_plan(small_book(seed))
 }
 
 test "the same holds of thousands of fixed books" {
   set_time_limit(120s)
-  for seed in 0..5000 { expect_best_plan(u64(seed)) }
+  for seed in 0..5000 { expect_best_plan(small_book(u64(seed))) }
 }
 
-fn expect_best_plan(seed: u64) {
-  (manuscript, book) = small_book(seed)
+test "the same holds at the ends of the ranges" {
+  set_time_limit(120s)
+  for seed in 0..2000 { expect_best_plan(extreme_book(u64(seed))) }
+}
+
+fn expect_best_plan(request: (Manuscript, Book)) {
+  (manuscript, book) = request
   drafts = legal_drafts(manuscript, book)
   planned = plan(manuscript, book) catch refusal {
     expect drafts.is_empty() and is_true(refusal, manuscript, book)
@@ -109,9 +114,8 @@ fn expect_full_report(planned: Plan, draft: Draft) {
 }
 
 fn figures_in(sentence: Str) -> Text {
-  words =
-    sentence.replace("-", " ").words().map(word => copy word.trim_suffix(".").trim_suffix(","))
-  words.filter(word => word.to_float() is not none).join(" ")
+  bare = sentence.trim_suffix(".").replace("-", " ").replace(",", "")
+  bare.words().filter(word => word.to_float() is not none).join(" ")
 }
 
 fn describes(planned: Plan, draft: Draft) -> Bool {

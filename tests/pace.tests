@@ -16,6 +16,10 @@ test "a line that's slow to read gets an opening to itself" {
   expect lines_per_page(plan(manuscript, book_of(4))) == [1, 0, 2, 2]
 }
 
+test "the left page gets the odd line" {
+  expect lines_per_page(plan(plain_story(3), book_of(2))) == [2, 1]
+}
+
 test "spare pages are scattered through the book" {
   expect lines_per_page(plan(plain_story(2), book_of(6))) == [1, 0, 0, 0, 1, 0]
 }

@@ -72,6 +72,21 @@ test "an optional picture gives way to a required one" {
   expect pages_with(plan(manuscript, book_of(2)), 1) == [2, 3]
 }
 
+test "of two optional pictures that want the same place, the first listed wins" {
+  kind = each(PictureKind.facing_page, :full_page(50), :spread(50))
+  pictures = List.filled(2, Picture { line: 0, kind, is_optional: true })
+  planned = plan(Manuscript { lines: plain_lines(1), pictures }, book_of(2))
+  expect pages_with(planned, 0) != [] and pages_with(planned, 1) == []
+}
+
+test "a line with no height can sit on a picture that allows no text" {
+  var manuscript = story_with(2, [(0, :facing_page), (1, :facing_page)])
+  for edit line in manuscript.lines { line.height = 0 }
+  planned = plan(manuscript, book_of(2))
+  expect lines_per_page(planned) == [1, 1]
+  expect pages_with(planned, 0) == [3] and pages_with(planned, 1) == [2]
+}
+
 test "an optional picture is worth crowding a page a little, but not a lot" {
   pictures = [Picture { line: 0, kind: :facing_page, is_optional: true }]
   book = Book { ..book_of(2), min_art_height: 50 }

@@ -37,6 +37,16 @@ test "a refrain that can't have its place is reported" {
     == ["The refrain at line 4, on page 3, isn't alone on its page."]
 }
 
+test "lines that several refrains share are reported once for each place that they miss" {
+  var manuscript = story_with(3, [(1, 2), (1, 2)], :before_turn)
+  manuscript.refrains += story_with(3, [(1, 2)], :end_of_page).refrains
+  manuscript.refrains += story_with(3, [(1, 2)], :before_turn).refrains
+  expect explanations(plan(manuscript, book_of(1))) == [
+    "The refrain at line 2, on page 2, isn't just before a turn.",
+    "The refrain at line 2, on page 2, isn't at the end of its page.",
+  ]
+}
+
 test "each occurrence has to be lines of the story" {
   bad: (Size, Size) = each((1, 1), (2, 1), (2, 4))
   expect plan(story_with(3, [(0, 3), bad], :anywhere), book_of(2)) fails :bad_refrain(0)
