@@ -65,6 +65,13 @@ bool is_refused(const Manuscript &manuscript, Refusal::Kind kind, Int value) {
   return refusal && refusal->kind == kind && refusal->value == value;
 }
 
+bool reports(const Plan &planned, Compromise::Kind kind, const std::string &phrase) {
+  for (const Compromise &each : planned.compromises) {
+    if (each.kind == kind && each.explanation.find(phrase) != std::string::npos) return true;
+  }
+  return false;
+}
+
 void pages_arrive_with_their_pictures() {
   Manuscript manuscript = plain_story(3);
   manuscript.pictures = {spread(1, 10), facing_page(0), full_page(2, 10)};
@@ -93,6 +100,41 @@ void compromises_arrive_explained() {
   const Compromise &refrain = planned.compromises[2];
   CHECK(refrain.page == 7 && refrain.lines.start == 2 && refrain.lines.end == 4);
   CHECK(refrain.explanation == "The refrain at line 3, on page 7, isn't at the top of its page.");
+}
+
+void placements_keep_their_meaning() {
+  const auto plan_with = [](Placement placement) {
+    Manuscript manuscript = plain_story(3);
+    manuscript.refrains.push_back({{{1, 2}}, placement});
+    return plan(manuscript, book_of(1));
+  };
+
+  const auto misplaced = Compromise::Kind::refrain_misplaced;
+  CHECK(plan_with(Placement::anywhere).compromises.empty());
+  CHECK(reports(plan_with(Placement::top_of_page), misplaced, "at the top"));
+  CHECK(reports(plan_with(Placement::end_of_page), misplaced, "at the end"));
+  CHECK(reports(plan_with(Placement::own_page), misplaced, "alone"));
+  CHECK(reports(plan_with(Placement::before_turn), misplaced, "before a turn"));
+}
+
+void the_other_compromises_keep_their_kinds() {
+  using Kind = Compromise::Kind;
+  CHECK(reports(plan({}, book_of(2)), Kind::empty_opening, "No line falls"));
+
+  Manuscript uneven = plain_story(8);
+  uneven.surprises = {{0, 1}};
+  CHECK(reports(plan(uneven, book_of(4)), Kind::sparse_opening, "hurries"));
+  CHECK(reports(plan(uneven, book_of(4)), Kind::wordy_opening, "lingers"));
+
+  Manuscript full = plain_story(40);
+  full.lines[10].starts_scene = true;
+  full.pictures = {spread(0, 100)};
+  full.surprises = {{0, 25}};
+  full.refrains = {{{{0, 2}}, Placement::anywhere}, {{{29, 31}}, Placement::anywhere}};
+  const Plan planned = plan(full, book_of(4));
+  CHECK(reports(planned, Kind::scene_shares_spread, "shares the picture"));
+  CHECK(reports(planned, Kind::surprise_shown_early, "can be seen"));
+  CHECK(reports(planned, Kind::refrain_split, "lines 30-31"));
 }
 
 void refusals_are_thrown() {
@@ -175,6 +217,8 @@ void threads_can_plan_at_once() {
 int main() {
   pages_arrive_with_their_pictures();
   compromises_arrive_explained();
+  placements_keep_their_meaning();
+  the_other_compromises_keep_their_kinds();
   refusals_are_thrown();
   numbers_out_of_range_are_thrown();
   the_ends_of_the_ranges_work();
