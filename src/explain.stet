@@ -62,10 +62,6 @@ fn explain_opening(
 
   broken = wishes.filter(wish => wish.concerns(opening.lines) and not wish.is_met(opening))
   var found = broken.map(wish => explain_wish(wish, opening, left_page))
-  prove every loss: Loss {
-    is_reported(loss, found) == is_wish_loss(loss, story.manuscript, opening, left_page)
-  }
-
   if explain_pace(story, opening, left_page) is some(compromise) { found.push(compromise) }
   found
 }

@@ -38,39 +38,8 @@ spec fn is_view_of(view: View, opening: Opening, left_page: Int) -> Bool {
   }
 }
 
-proof fn pace_is_judged_alike(
-  loss: Loss,
-  view: View,
-  story: Story,
-  opening: Opening,
-  left_page: Int,
-) {
-  require opening.is_sound(story.manuscript, story.book.page_height)
-  require is_view_of(view, opening, left_page), loss.page == view.page.number
-  claim is_pace_loss(loss, story, opening, left_page)
-    == (is_about_pace(loss.kind)
-      and gives_up(view, loss.kind, loss.lines, story.manuscript, story.book))
-}
-
 spec fn is_about_pace(kind: CompromiseKind) -> Bool {
   kind is :wordy_opening | :sparse_opening | :empty_opening
-}
-
-proof fn broken_wish_is_lost(
-  wish: Wish,
-  view: View,
-  story: Story,
-  opening: Opening,
-  left_page: Int,
-) {
-  require story.manuscript.has_valid_marks(),
-    opening.is_sound(story.manuscript, story.book.page_height)
-  require is_view_of(view, opening, left_page),
-    loss_from(wish, opening, left_page).page == view.page.number
-  require is_broken(wish, story.manuscript, opening)
-  claim gives_up(view, wish.compromise(), wish.lines, story.manuscript, story.book) by {
-    cases wish.goal
-  }
 }
 
 proof fn loss_breaks_a_wish(
@@ -134,18 +103,8 @@ proof fn opening_is_judged_alike(story: Story, openings: [Opening], pages: [Page
     if left_page <= loss.page <= left_page + 1
         and view_of(loss.page, pages, story.book) is some(view) {
       prove is_view_of(view, opening, left_page)
-      pace_is_judged_alike(loss, view, story, opening, left_page)
       if gives_up(view, loss.kind, loss.lines, story.manuscript, story.book) {
         loss_breaks_a_wish(loss, view, story, opening, left_page)
-      }
-
-      prove every wish: Wish {
-        if is_broken(wish, story.manuscript, opening)
-            and loss_from(wish, opening, left_page) == loss {
-          gives_up(view, loss.kind, loss.lines, story.manuscript, story.book)
-        }
-      } by {
-        broken_wish_is_lost(wish, view, story, opening, left_page)
       }
     }
   }

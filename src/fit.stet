@@ -69,7 +69,6 @@ pub proof fn fewer_lines_fit(
 
     fewer_lines_are_shorter(manuscript, opening.left(), trimmed.left())
     fewer_lines_are_shorter(manuscript, opening.right(), trimmed.right())
-    prove trimmed.is_sound(manuscript, page_height)
   }
 }
 
@@ -116,8 +115,6 @@ pub proof fn can_finish_from_later(
       no_lines_fit(manuscript, book.page_height, later, book.sides(at))
       can_finish_from_later(manuscript, book, at + 1, end, later)
     }
-
-    prove can_start_with(manuscript, book, at, rest)
   }
 }
 
@@ -160,7 +157,5 @@ pub proof fn no_delay_is_needed(manuscript: Manuscript, book: Book, at: Size, st
   if 0 < start < manuscript.lines.size and can_finish(manuscript, book, at + 1, start) {
     next_line_fits(manuscript, book, at, start)
     can_finish_from_later(manuscript, book, at + 1, start, start + 1)
-    prove book.sides(at) is :both
-    prove can_start_with(manuscript, book, at, Span { start, end: start + 1 })
   }
 }

@@ -41,15 +41,11 @@ proof fn pages_finish(pages: [Page], manuscript: Manuscript, book: Book, at: Siz
 
   if at == book.opening_count() {
     read_in_order(pages)
-    prove pages[pages.size - 1].lines.end == manuscript.lines.size
   } else {
-    opening = opening_at(pages, book, at)
     pages_finish(pages, manuscript, book, at + 1)
     text_is_sound(pages, manuscript, book, at)
     pictures_are_sound(pages, manuscript, book, at)
     pictures_are_in_their_opening(pages, manuscript, book, at)
-    prove opening.is_sound(manuscript, book.page_height)
-    prove can_start_with(manuscript, book, at, opening.lines)
   }
 }
 

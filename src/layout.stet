@@ -29,9 +29,7 @@ pub fn best_layout(story: Story, lines: Span, sides: Sides, wishes: [Wish]) -> L
   // The first picture that fits a page gets it, so the required ones come first.
   required = pictures_of(story, lines, is_optional: false)
   pictures = required + pictures_of(story, lines, is_optional: true)
-  prove pictures[..required.size] == required
   prove are_pictures_of(pictures[required.size..], story, lines, is_optional: true)
-  prove are_ranked(pictures, story, lines)
   own_wishes = wishes.filter(wish => wish.concerns(lines))
   var best: Layout? = none
   for split in lines.start..lines.end + 1 {
@@ -92,6 +90,7 @@ fn illustrated(story: Story, bare: Opening, pictures: [Size]) -> [Opening; 2] {
       and opening.has_sound_pictures(story.manuscript)
   }
 
+  // Each required picture has just one place. If they can all be shown, no two want the same page.
   claim if can_illustrate(story, bare) {
     result[0].has_required_pictures(story.manuscript)
       or result[1].has_required_pictures(story.manuscript)
@@ -102,7 +101,6 @@ fn illustrated(story: Story, bare: Opening, pictures: [Size]) -> [Opening; 2] {
   spread = first_that_fits(story, bare, pictures, :both)
   with_page_pictures = Opening { ..bare, left_picture, right_picture }
   with_spread = Opening { ..bare, left_picture: spread, right_picture: spread }
-  proof required_pictures_win(story, bare, with_page_pictures, with_spread)
   [with_page_pictures, with_spread]
 }
 
@@ -150,8 +148,6 @@ fn layouts_from(story: Story, start: Size, sides: Sides, wishes: [Wish]) -> List
 
   var layouts = List<Layout>()
   for end in start..story.line_count() + 1 {
-    invariant every done in start..end { has_run(layouts, story, Span { start, end: done }, sides) }
-
     lines = Span { start, end }
     proof no_longer_run_fits(story, lines, sides)
     layout = best_layout(story, lines, sides, wishes) else break

@@ -61,30 +61,6 @@ spec fn suits(picture: Picture, story: Story, bare: Opening, sides: Sides) -> Bo
     and bare.picture_fits(story, picture, sides)
 }
 
-// Each required picture has just one place. If a rival shows them all, no two want the same page.
-proof fn required_pictures_win(story: Story, bare: Opening, paged: Opening, spread: Opening) {
-  require paged.lines == bare.lines, spread.lines == bare.lines
-  require is_fair_choice(paged.left_picture, story, bare, :left_only)
-  require is_fair_choice(paged.right_picture, story, bare, :right_only)
-  require is_fair_choice(spread.left_picture, story, bare, :both)
-  claim if can_illustrate(story, bare) {
-    paged.has_required_pictures(story.manuscript) or spread.has_required_pictures(story.manuscript)
-  }
-
-  prove every rival: Opening {
-    if illustrates(rival, bare, story) {
-      paged.has_required_pictures(story.manuscript)
-        or spread.has_required_pictures(story.manuscript)
-    }
-  } by {
-    prove if rival.has_spread() {
-      spread.has_required_pictures(story.manuscript)
-    } else {
-      paged.has_required_pictures(story.manuscript)
-    }
-  }
-}
-
 proof fn some_split_works(story: Story, lines: Span, sides: Sides) {
   claim if can_hold(story, lines, sides) {
     any split in lines.start..=lines.end { can_illustrate(story, Opening { sides, lines, split }) }

@@ -89,6 +89,7 @@ pub fn diagnose(story: Story) -> Refusal {
   proof filling_begins(story.manuscript, story.book, start, pages)
 
   while start < story.line_count() {
+    // No way of using the pages so far would leave the rest of the story better off.
     invariant has_filled(story.manuscript, story.book, start, pages)
 
     if reach(story, start, :left_only) == story.line_count() {
@@ -121,8 +122,6 @@ fn reach(story: Story, start: Size, sides: Sides) -> Size {
 
   proof fit.no_lines_fit(story.manuscript, story.book.page_height, start, sides)
   for end in start..story.line_count() {
-    invariant can_share(story.manuscript, story.book.page_height, Span { start, end }, sides)
-
     proof no_longer_run_fits(story, Span { start, end: end + 1 }, sides)
     if best_layout(story, Span { start, end: end + 1 }, sides, wishes: []) is none { return end }
   }

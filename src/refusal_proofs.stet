@@ -78,7 +78,6 @@ proof fn filling_goes_on(manuscript: Manuscript, book: Book, lines: Span, pages:
     loses_nothing(manuscript, Book { ..book, page_count }, lines.end, pages + 2)
   } by {
     other = Book { ..book, page_count }
-    prove loses_nothing(manuscript, other, lines.start, pages)
     spare_openings_stay_empty(manuscript, other, (pages + 1) / 2 + 1)
     if page_count >= pages + 2 {
       longest_run_is_best(manuscript, other, (pages + 1) / 2, lines)
@@ -100,10 +99,8 @@ proof fn one_more_page_is_enough(manuscript: Manuscript, book: Book, start: Size
     other = Book { ..book, page_count }
     rest = Span { start, end: manuscript.lines.size }
     at = (pages + 1) / 2
-    prove loses_nothing(manuscript, other, start, pages)
     fit.two_pages_fit(manuscript, book.page_height, rest, :left_only)
     spare_openings_stay_empty(manuscript, other, at + 1)
-    prove if page_count > pages { fit.can_start_with(manuscript, other, at, rest) }
   }
 }
 
@@ -125,7 +122,6 @@ proof fn no_page_count_is_enough(manuscript: Manuscript, book: Book, start: Size
   } by {
     other = Book { ..book, page_count }
     at = (pages + 1) / 2
-    prove loses_nothing(manuscript, other, start, pages)
     if can_finish(manuscript, other, at, start) { fit.next_line_fits(manuscript, other, at, start) }
   }
 }

@@ -59,7 +59,6 @@ proof fn route_is_found(routes: [Routes], story: Story, layouts: [Layout], at: S
       }
     } by {
       route_is_found(routes, story, layouts, at + 1, end)
-      prove has_run(layouts, story, Span { start, end }, story.book.sides(at))
     }
   }
 }

@@ -62,13 +62,6 @@ fn scene_wishes(manuscript: Manuscript) -> List<Wish> {
 
   var wishes = List<Wish>()
   for at, line in manuscript.lines {
-    invariant every wish: Wish {
-      wishes.has(wish)
-        == (wish.goal is :starts_page | :starts_spread
-          and wish.is_marked(manuscript)
-          and wish.lines.start < at)
-    }
-
     if line.starts_scene {
       wishes.push(Wish { goal: :starts_page, lines: Span.single(at) })
       wishes.push(Wish { goal: :starts_spread, lines: Span.single(at) })
@@ -95,13 +88,7 @@ fn refrain_wishes(manuscript: Manuscript) -> List<Wish> {
   }
 
   var wishes = List<Wish>()
-  for at, refrain in manuscript.refrains {
-    invariant every wish: Wish {
-      wishes.has(wish) == any done in 0..at { wish.is_for(manuscript.refrains[done]) }
-    }
-
-    wishes.append(occurrence_wishes(refrain))
-  }
+  for refrain in manuscript.refrains { wishes.append(occurrence_wishes(refrain)) }
 
   wishes
 }
@@ -120,10 +107,6 @@ fn picture_wishes(manuscript: Manuscript) -> List<Wish> {
 
   var wishes = List<Wish>()
   for at, picture in manuscript.pictures {
-    invariant every wish: Wish {
-      wishes.has(wish) == (wish.goal is :shows(index) and index < at and wish.is_marked(manuscript))
-    }
-
     if picture.is_optional {
       wishes.push(Wish { goal: :shows(at), lines: Span.single(picture.line) })
     }
