@@ -30,6 +30,9 @@ either end of the story.
 - `min_art_height` doesn't apply to a page that has a large picture.
 - A page has at most one large picture. Of two optional ones of the same size that would fit there,
   the first listed wins.
+- Text over a picture is measured by height alone, so a line with no height may sit on any picture.
 - A refrain that's split isn't also reported as out of place.
+- Surprises or refrains that ask for the same thing count once. Lines that are asked to sit in two
+  places are reported for each that they miss, and each dropped picture is reported by itself.
 - If facing pages can share their lines equally well in two ways, the left page gets more.
 - The same input always gives the same plan.
