@@ -66,6 +66,21 @@ test "an optional picture is placed if there's room, and reported if there isn't
   ]
 }
 
+test "a picture that's dropped from a lone page doesn't blame the text" {
+  var manuscript = story_with(1, [(0, each(PictureKind.facing_page, :spread(100)))])
+  manuscript.pictures[0].is_optional = true
+  expect explanations(plan(manuscript, book_of(1)))
+    == ["Picture 1, for line 1 on page 2, is left out because no page of the story faces that one."]
+}
+
+test "nor does a spread that's dropped for the sake of the scenes" {
+  var manuscript = story_with(4, [(0, :spread(100))])
+  manuscript.pictures[0].is_optional = true
+  for edit line in manuscript.lines { line.starts_scene = true }
+  expect explanations(plan(manuscript, book_of(2)))[1]
+    == "Picture 1, for line 1 on page 2, is left out because several scenes would have to share it."
+}
+
 test "an optional picture gives way to a required one" {
   var manuscript = story_with(1, [(0, :spread(50)), (0, :spread(50))])
   manuscript.pictures[0].is_optional = true
