@@ -89,15 +89,17 @@ fn is_planned_well(seed: u64, line_count: Size) -> Bool {
   true
 }
 
-test "the fixed books reach every kind of compromise" {
-  var kinds = Set<CompromiseKind>()
-  for seed in 0..1000 {
+test "the fixed books reach every kind of compromise, and every reason to drop a picture" {
+  var kinds = Set<CompromiseKind>(), reasons = Set<Text>()
+  for seed in 0..5000 {
     (manuscript, book) = small_book(u64(seed))
     planned = plan(manuscript, book) catch _ { continue }
     for compromise in planned.compromises { kinds.add(compromise.kind) }
+    for (_, reason) in dropped_pictures(planned) { reasons.add(reason) }
   }
 
   expect CompromiseKind.all.filter(kind => not kinds.has(kind)) == []
+  expect reasons.size == 3
 }
 
 fn expect_full_report(planned: Plan, draft: Draft) {
@@ -111,6 +113,18 @@ fn expect_full_report(planned: Plan, draft: Draft) {
   expect reports.map(report => (report.page, Int(report.kind))).is_sorted()
   expect reports.map(report => "{report}").sorted()
     == draft.reports().map(report => "{report}").sorted()
+  for (at, reason) in dropped_pictures(planned) {
+    expect draft.reasons_to_drop(draft.manuscript.pictures[at]).has(reason)
+  }
+}
+
+// Returns the index of each picture that's said to be left out, and the reason that's given.
+fn dropped_pictures(planned: Plan) -> List<(Int, Text)> {
+  planned.compromises.filter(compromise => compromise.kind is :picture_dropped).map(compromise => {
+    (subject, reason) = compromise.explanation.cut_text(" is left out ")
+    number = subject.trim_prefix("Picture ").cut(',').0.to_int() else panic("no picture is named")
+    (number - 1, copy (reason else panic("no reason is given")))
+  })
 }
 
 fn figures_in(sentence: Str) -> Text {

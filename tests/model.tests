@@ -109,6 +109,10 @@ fn Draft.pages_under(self, picture: Picture) -> List<Int> {
   }
 }
 
+fn room_on(picture: Picture) -> Int {
+  if picture.kind is :full_page(height) | :spread(height) { height } else { 0 }
+}
+
 pub fn Draft.pictures_on(self, page: Int) -> List<Int> {
   @shown.filter(at => @pages_under(@manuscript.pictures[at]).has(page))
 }
@@ -116,9 +120,8 @@ pub fn Draft.pictures_on(self, page: Int) -> List<Int> {
 pub fn Draft.is_legal_on(self, pages: [Int]) -> Bool {
   for at in @shown {
     picture = @manuscript.pictures[at]
-    room = if picture.kind is :full_page(height) | :spread(height) { height } else { 0 }
     for page in @pages_under(picture) {
-      if not pages.has(page) or @pictures_on(page) != [at] or @height_on(page) > room {
+      if not pages.has(page) or @pictures_on(page) != [at] or @height_on(page) > room_on(picture) {
         return false
       }
     }
@@ -194,6 +197,27 @@ fn Draft.line_reports(self, line: Size) -> List<Report> {
 
   lines = Span { start: line, end: line + 1 }
   found.map(((kind, figures)) => Report { kind, page, lines, figures })
+}
+
+// Returns each thing that could truly be said of why this picture is left out.
+pub fn Draft.reasons_to_drop(self, picture: Picture) -> List<Text> {
+  pages = @pages_under(picture)
+  if not pages.all(page => page_numbers(@book).has(page)) {
+    return ["because no page of the story faces that one."]
+  }
+
+  var reasons = List<Text>()
+  if pages.any(page => @height_on(page) > room_on(picture) or @pictures_on(page) != []) {
+    reasons.push("to make room for the text or for another picture.")
+  }
+
+  lines = pages.flat_map(page => @lines_on(page))
+  if picture.kind is :spread(_)
+      and lines.any(line => @manuscript.lines[line].starts_scene and lines.has(line - 1)) {
+    reasons.push("because several scenes would have to share it.")
+  }
+
+  reasons
 }
 
 // Lines that are marked twice are split once, but miss each place that was asked for them.
