@@ -10,7 +10,7 @@ either end of the story.
 - What does a refrain ask of the layout? Here it should stay whole, and sit in the same place each
   time, which the author chooses.
 - How far should an explanation go? Here it says what was wanted, what the plan does instead, and
-  where. It doesn't describe the plans that lost.
+  where, and for a dropped picture, what's in its way there. It doesn't describe the plans that lost.
 
 ## Rules that must always hold
 1. Every line of my story is printed once, and in order.

@@ -58,9 +58,7 @@ pub fn pace_compromise(story: Story, opening: Opening) -> CompromiseKind? {
   words = i128(story.words(opening.lines)) * story.book.page_count
   share = i128(story.total_words()) * opening.sides.page_count()
   if 2 * words > 3 * share { return :wordy_opening }
-
-  has_picture = opening.left_picture is not none or opening.right_picture is not none
-  if 2 * words < share and not has_picture { :sparse_opening } else { none }
+  if 2 * words < share and not opening.has_picture() { :sparse_opening } else { none }
 }
 
 // Returns how much of the height that's wanted for art a page's text takes. Text that's printed

@@ -6,7 +6,7 @@ import ./compromise { Compromise, CompromiseKind, art_shortfall, pace_compromise
 import ./loss {
   Loss, View, gives_up, is_lost, is_reported, loss_of, reports_just_what_is_lost, view_of,
 }
-import ./manuscript { Manuscript }
+import ./manuscript { Manuscript, Picture }
 import ./opening { Opening }
 import ./page { Page, are_pages_of }
 import ./promises
@@ -61,7 +61,7 @@ fn explain_opening(
   }
 
   broken = wishes.filter(wish => wish.concerns(opening.lines) and not wish.is_met(opening))
-  var found = broken.map(wish => explain_wish(wish, opening, left_page))
+  var found = broken.map(wish => explain_wish(story, wish, opening, left_page))
   if explain_pace(story, opening, left_page) is some(compromise) { found.push(compromise) }
   found
 }
@@ -99,7 +99,7 @@ fn words_against_share(story: Story, opening: Opening) -> Text {
   "{words} where an even pace would give {share.to_fixed(1)}"
 }
 
-fn explain_wish(wish: Wish, opening: Opening, left_page: Int) -> Compromise {
+fn explain_wish(story: Story, wish: Wish, opening: Opening, left_page: Int) -> Compromise {
   claim loss_of(result) == loss_from(wish, opening, left_page)
 
   page = if wish.lines.start < opening.split { left_page } else { left_page + 1 }
@@ -112,9 +112,22 @@ fn explain_wish(wish: Wish, opening: Opening, left_page: Int) -> Compromise {
       + "since the turn comes before line {opening.lines.start + 1}."
     :stays_whole => "The refrain at lines {line}-{wish.lines.end} runs past the end of page {page}."
     :sits(placement) => "The refrain at line {line}, on page {page}, isn't {placement.phrase}."
-    :shows(picture) => "Picture {picture + 1}, for line {line} on page {page}, is left out to "
-      + "make room for the text or for another picture."
+    :shows(picture) => "Picture {picture + 1}, for line {line} on page {page}, is left out "
+      + "{reason_to_drop(story, story.manuscript.pictures[picture], opening)}."
   }
 
   Compromise { kind: wish.compromise(), page, lines: wish.lines, explanation }
+}
+
+fn reason_to_drop(story: Story, picture: Picture, opening: Opening) -> Str {
+  if opening.sides is not :both and picture.kind is not :full_page(_) {
+    return "because no page of the story faces that one"
+  }
+
+  // All that can count against a picture that has room is the scenes that would share it.
+  if not opening.has_picture() and opening.picture_fits(story, picture, :both) {
+    return "because several scenes would have to share it"
+  }
+
+  "to make room for the text or for another picture"
 }

@@ -87,6 +87,8 @@ pub fn Opening.shows(self, picture: Size) -> Bool {
   @left_picture == picture or @right_picture == picture
 }
 
+pub fn Opening.has_picture(self) -> Bool { @left_picture is not none or @right_picture is not none }
+
 pub fn Opening.has_spread(self) -> Bool {
   @left_picture is not none and @left_picture == @right_picture
 }
