@@ -1,5 +1,5 @@
-import /pageturns { explain_refusal, plan }
-import /src/manuscript { Line, Manuscript }
+import /pageturns { Plan, explain_refusal, plan }
+import /src/manuscript { Line, Manuscript, Picture }
 import ./helpers { book_of, lines_per_page, plain_story }
 
 test "equal lines are shared equally, whichever side the story starts on" {
@@ -22,6 +22,24 @@ test "the left page gets the odd line" {
 
 test "spare pages are scattered through the book" {
   expect lines_per_page(plan(plain_story(2), book_of(6))) == [1, 0, 0, 0, 1, 0]
+}
+
+test "so are those of a book with few words, or none" {
+  var lines = List.filled(8, Line { height: 0, words: 0 })
+  lines[each(0, 7)].words = each(0, 4)
+  pictures = List.filled_by(8, line => Picture { line, kind: :spread(0) })
+  expect longest_gap(plan(Manuscript { lines, pictures }, book_of(28))) == 1
+}
+
+// Returns the most openings in a row that have no lines.
+fn longest_gap(planned: Plan) -> Int {
+  var longest = 0, gap = 0
+  for pages in planned.pages.chunks_by(page => page.number / 2) {
+    gap = if pages.all(page => page.lines.is_empty()) { gap + 1 } else { 0 }
+    longest = max(longest, gap)
+  }
+
+  longest
 }
 
 test "a story without words is divided by height" {
