@@ -1,3 +1,4 @@
+import random
 import /pageturns { Plan, explain_refusal, plan }
 import /src/manuscript { Line, Manuscript, Picture }
 import ./helpers { book_of, lines_per_page, plain_story }
@@ -29,6 +30,17 @@ test "so are those of a book with few words, or none" {
   lines[each(0, 7)].words = each(0, 4)
   pictures = List.filled_by(8, line => Picture { line, kind: :spread(0) })
   expect longest_gap(plan(Manuscript { lines, pictures }, book_of(28))) == 1
+}
+
+test "however the words fall, no gap is longer than one line's share of the book" (seed: u64) {
+  var rng = random.new(seed)
+  lines = List.filled_by(1 + rng.below(16), _ => Line {
+    height: rng.below(101),
+    words: [0, 0, 1, 5, 60][rng.below(5)],
+  })
+
+  book = book_of(2 * lines.size + rng.below(40), 1 + rng.below(2))
+  expect longest_gap(plan(Manuscript { lines }, book)) <= book.opening_count().ceil_div(lines.size)
 }
 
 // Returns the most openings in a row that have no lines.
