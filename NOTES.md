@@ -24,8 +24,9 @@ either end of the story.
 ## Other rules
 - An opening's share of the words is the story's words per page, times its one or two pages. It's
   reported above one and a half times that, and below half of it unless it has a large picture.
-- Spare pages are left to the art and scattered through the book, but an opening with no lines never
-  comes between a setup and its surprise. One page without text, facing one with text, isn't reported.
+- Spare pages are left to the art and scattered among the lines, wordless or not, but an opening with
+  no lines never comes between a setup and its surprise. One page without text, facing one with text,
+  isn't reported.
 - A manuscript with no lines gets a plan of empty pages.
 - `min_art_height` doesn't apply to a page that has a large picture.
 - A page has at most one large picture. Of two optional ones of the same size that would fit there,

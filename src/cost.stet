@@ -46,5 +46,12 @@ fn fill_cost(story: Story, lines: Span) -> Int {
 // A slight cost for starting an opening ahead of an even pace, or behind it. Without it, a short
 // story's spare pages would all collect at one end of the book.
 pub fn drift_cost(story: Story, opening: Size, first_line: Size) -> Int {
-  (story.even_position(first_line) - story.book.pages_before(opening) * whole_page).abs()
+  (due_position(story, first_line) - story.book.pages_before(opening) * whole_page).abs()
+}
+
+// A story with fewer lines than pages is spaced by its lines. Going by its words would heap the
+// spare pages around its longest lines, and leave none among its wordless pictures.
+fn due_position(story: Story, line: Size) -> Int {
+  if not 0 < story.line_count() < story.book.page_count { return story.even_position(line) }
+  line * story.book.page_count * whole_page / story.line_count()
 }

@@ -3,9 +3,10 @@
 import ./book { Book, Length }
 import ./manuscript { Line, Manuscript, WordCount }
 
-// Two lines and 40 words on four pages, so each opening's share is 20.
+// Four lines and 40 words on four pages, so each opening's share is 20.
 fn story_with(first: Line, min_art_height: Length = 0) -> Story {
-  lines = [first, Line { height: 0, words: 40 - first.words }]
+  blank = Line { height: 0, words: 0 }
+  lines = [first, Line { height: 0, words: 40 - first.words }, blank, blank]
   book = Book { page_count: 4, first_page: 2, page_height: 100, min_art_height }
   Story(Manuscript { lines }, book)
 }

@@ -300,7 +300,7 @@ fn Draft.cost_on(self, page: Int) -> Int {
   in_view = @pages_seen_with(page)
   if page == in_view[0] {
     gain = @lead_at(page + in_view.size) - @lead_at(page)
-    cost += @lead_at(page).abs() + gain.pow(2) * if in_view.size == 1 { 2 } else { 1 }
+    cost += @drift_at(page).abs() + gain.pow(2) * if in_view.size == 1 { 2 } else { 1 }
   }
 
   cost
@@ -311,4 +311,10 @@ fn Draft.lead_at(self, page: Int) -> Int {
   words_read = @manuscript.lines[..@first_line(page)].sum(line => Int(line.words))
   progress = if words_read == 0 { 0 } else { 1000 * @book.page_count * words_read / @total_words() }
   progress - 1000 * (page - @book.first_page)
+}
+
+// The same, but by lines where there are too few to give each page one.
+fn Draft.drift_at(self, page: Int) -> Int {
+  if @page_of.is_empty() or @page_of.size >= @book.page_count { return @lead_at(page) }
+  1000 * @book.page_count * @first_line(page) / @page_of.size - 1000 * (page - @book.first_page)
 }

@@ -32,7 +32,7 @@ test "so are those of a book with few words, or none" {
   expect longest_gap(plan(Manuscript { lines, pictures }, book_of(28))) == 1
 }
 
-test "however the words fall, no gap is longer than one line's share of the book" (seed: u64) {
+test "however the words fall, the gaps keep to one line's share of the book" (seed: u64) {
   var rng = random.new(seed)
   lines = List.filled_by(1 + rng.below(16), _ => Line {
     height: rng.below(101),
@@ -40,7 +40,15 @@ test "however the words fall, no gap is longer than one line's share of the book
   })
 
   book = book_of(2 * lines.size + rng.below(40), 1 + rng.below(2))
-  expect longest_gap(plan(Manuscript { lines }, book)) <= book.opening_count().ceil_div(lines.size)
+  planned = plan(Manuscript { lines }, book)
+  share = book.opening_count().ceil_div(lines.size)
+
+  // The pace may draw a few words to a lone page. That end's half share then joins the next gap.
+  has_lone_words = planned.pages.chunks_by(page => page.number / 2).any(pages => {
+    pages is [page] and lines[page.lines.start..page.lines.end].any(line => line.words > 0)
+  })
+
+  expect longest_gap(planned) <= if has_lone_words { share + share.ceil_div(2) } else { share }
 }
 
 // Returns the most openings in a row that have no lines.
