@@ -50,9 +50,19 @@ pub spec fn Refusal.is_true(self, manuscript: Manuscript, book: Book) -> Bool {
       and manuscript.lines[line].height <= book.page_height
       and not can_share(manuscript, book.page_height, Span.single(line), :both)
       and every page_count: PageCount { not can_be_made(manuscript, Book { ..book, page_count }) }
-    :too_few_pages(needed) => every page_count: PageCount {
-      can_be_made(manuscript, Book { ..book, page_count }) == (page_count >= needed)
-    }
+    // Without the first two, a count over the limit could be given for any hopeless story.
+    :too_few_pages(needed) => manuscript.has_valid_marks()
+      and each_line_fits(manuscript, book, end: count)
+      and every page_count: PageCount {
+        can_be_made(manuscript, Book { ..book, page_count }) == (page_count >= needed)
+      }
+  }
+}
+
+// Each line before `end` would fit on facing pages of its own, with the pictures that it requires.
+spec fn each_line_fits(manuscript: Manuscript, book: Book, end: Size) -> Bool {
+  every line in 0..end {
+    can_share(manuscript, book.page_height, Span.single(line), :both)
   }
 }
 
@@ -91,6 +101,7 @@ pub fn diagnose(story: Story) -> Refusal {
   while start < story.line_count() {
     // No way of using the pages so far would leave the rest of the story better off.
     invariant has_filled(story.manuscript, story.book, start, pages)
+    invariant each_line_fits(story.manuscript, story.book, end: start)
 
     if reach(story, start, :left_only) == story.line_count() {
       proof one_more_page_is_enough(story.manuscript, story.book, start, pages)
@@ -119,6 +130,11 @@ fn diagnose_line(story: Story, line: Size) -> Refusal {
 fn reach(story: Story, start: Size, sides: Sides) -> Size {
   proved require start <= story.line_count()
   claim is_longest_run(story.manuscript, story.book, Span { start, end: result }, sides)
+  claim if each_line_fits(story.manuscript, story.book, end: start) {
+    each_line_fits(story.manuscript, story.book, end: result)
+  } by {
+    lines_fit_alone(story.manuscript, story.book, Span { start, end: result }, sides)
+  }
 
   proof fit.no_lines_fit(story.manuscript, story.book.page_height, start, sides)
   for end in start..story.line_count() {

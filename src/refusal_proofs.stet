@@ -125,3 +125,13 @@ proof fn no_page_count_is_enough(manuscript: Manuscript, book: Book, start: Size
     if can_finish(manuscript, other, at, start) { fit.next_line_fits(manuscript, other, at, start) }
   }
 }
+
+proof fn lines_fit_alone(manuscript: Manuscript, book: Book, lines: Span, sides: Sides) {
+  require can_share(manuscript, book.page_height, lines, sides)
+  claim every line in lines.start..lines.end {
+    can_share(manuscript, book.page_height, Span.single(line), :both)
+  } by {
+    fit.two_pages_fit(manuscript, book.page_height, lines, sides)
+    fit.fewer_lines_fit(manuscript, book.page_height, lines, :both, Span.single(line))
+  }
+}
