@@ -138,6 +138,7 @@ fn reach(story: Story, start: Size, sides: Sides) -> Size {
 
   proof fit.no_lines_fit(story.manuscript, story.book.page_height, start, sides)
   for end in start..story.line_count() {
+    // The first run that doesn't fit ends the search, since no longer one can.
     proof no_longer_run_fits(story, Span { start, end: end + 1 }, sides)
     if best_layout(story, Span { start, end: end + 1 }, sides, wishes: []) is none { return end }
   }
