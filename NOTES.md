@@ -11,6 +11,11 @@ either end of the story.
   time, which the author chooses.
 - How far should an explanation go? Here it says what was wanted, what the plan does instead, and
   where, and for a dropped picture, what's in its way there. It doesn't describe the plans that lost.
+- Should an even pace outrank the author's marks when there are pages to spare? Here it can: the demo
+  has no compromises in 32 pages, but in 40 it splits two refrains. The marks could come first.
+- Is a line with no height text? Here it takes no room, so it may sit on a picture that allows no
+  text, even if it has words. Yet a scene that follows it is said to start partway down the page. It
+  could be kept off such pictures, and passed over in judging what starts a page.
 
 ## Rules that must always hold
 1. Every line of my story is printed once, and in order.
@@ -31,7 +36,6 @@ either end of the story.
 - `min_art_height` doesn't apply to a page that has a large picture.
 - A page has at most one large picture. Of two optional ones of the same size that would fit there,
   the first listed wins.
-- Text over a picture is measured by height alone, so a line with no height may sit on any picture.
 - A refrain that's split isn't also reported as out of place.
 - Surprises or refrains that ask for the same thing count once. Lines that are asked to sit in two
   places are reported for each that they miss, and each dropped picture is reported by itself.
