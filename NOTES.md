@@ -1,21 +1,9 @@
 # Notes
 An *opening* is what a reader sees between two page turns: two facing pages, or a lone page at
-either end of the story.
+either end of the story. The author's *requests* are the marks, and the height that's wanted for art.
 
 ## Open questions
-- May a request for a large picture be turned down? Here only if the caller marks it optional.
-  Otherwise the picture is placed, or the book is refused.
-- Does the page count include the title and copyright pages? Here it counts the story's pages alone,
-  and the caller gives the number of the first.
-- What does a refrain ask of the layout? Here it should stay whole, and sit in the same place each
-  time, which the author chooses.
-- How far should an explanation go? Here it says what was wanted, what the plan does instead, and
-  where, and for a dropped picture, what's in its way there. It doesn't describe the plans that lost.
-- Should an even pace outrank the author's marks when there are pages to spare? Here it can: the demo
-  has no compromises in 32 pages, but in 40 it splits two refrains. The marks could come first.
-- Is a line with no height text? Here it takes no room, so it may sit on a picture that allows no
-  text, even if it has words. Yet a scene that follows it is said to start partway down the page. It
-  could be kept off such pictures, and passed over in judging what starts a page.
+None.
 
 ## Rules that must always hold
 1. Every line of my story is printed once, and in order.
@@ -25,8 +13,25 @@ either end of the story.
 5. No page gets more text than it can hold.
 6. Nothing that I asked for is given up without my being told.
 7. My book is refused only if it can't be laid out.
+8. If my book can be laid out with every mark kept and the art's room left on every page, my plan
+   does that.
+9. Given more pages, with all else the same, my plan never gives up more of my requests, by their
+   weight.
 
 ## Other rules
+- Plans are ranked first by the weight of the requests that they give up, including how badly a page
+  is crowded. The pace, the balance of facing pages and the scattering of spare pages only decide
+  among those that tie for the least, however long the book or lopsided its words.
+- A picture is required unless it's marked optional.
+- The page count covers the story's pages alone.
+- A refrain should stay whole, in the place that the author chose.
+- An explanation says what was wanted, what the plan does instead, and where, and for a dropped
+  picture, what's in its way there. It needn't describe the plans that lost.
+- A line with no height may sit on any picture, even if it has words, since they may be lettered into
+  the art. It's still a line in judging what comes first or last on a page, so a refrain that follows
+  one there "isn't at the top of its page".
+- A scene that follows only lines with no height on its page is said to share the page with the scene
+  before, and not to start partway down it. The compromise has the same kind and weight.
 - An opening's share of the words is the story's words per page, times its one or two pages. It's
   reported above one and a half times that, and below half of it unless it has a large picture.
 - Spare pages are left to the art and scattered among the lines, wordless or not, but an opening with
