@@ -7,6 +7,11 @@ pub fn book_of(page_count: PageCount, first_page: FirstPage = 2) -> Book {
   Book { page_count, first_page, page_height: 100 }
 }
 
+// A book like the demo's, whose pages are crowded by a height of over 180.
+pub fn demo_book(page_count: PageCount) -> Book {
+  Book { page_count, first_page: 4, page_height: 480, min_art_height: 300 }
+}
+
 pub fn plain_lines(count: Size) -> List<Line> { List.filled(count, Line { height: 10, words: 5 }) }
 
 pub fn plain_story(count: Size) -> Manuscript { Manuscript { lines: plain_lines(count) } }

@@ -1,6 +1,6 @@
 import /pageturns { plan }
-import /src/manuscript { Manuscript, Picture }
-import ./helpers { book_of, explanations, lines_per_page, plain_story }
+import /src/manuscript { Line, Manuscript, Picture }
+import ./helpers { book_of, demo_book, explanations, lines_per_page, plain_story }
 
 fn story_with(line_count: Size, scene_starts: [Size]) -> Manuscript {
   var manuscript = plain_story(line_count)
@@ -16,6 +16,18 @@ test "pages break where scenes do" {
 test "with more scenes than pages, the one that shares a page is reported" {
   expect explanations(plan(story_with(6, [0, 3, 5]), book_of(2)))
     == ["The scene at line 6 starts partway down page 3."]
+}
+
+test "a scene starts partway down a page only if what's above it has some height" {
+  scene = Line { height: 24, words: 5, starts_scene: true }
+  var manuscript = Manuscript { lines: [Line { height: 0, words: 0 }, scene] }
+  planned = plan(manuscript, demo_book(1))
+  expect explanations(planned) == ["The scene at line 2 shares page 4 with the scene before."]
+  expect planned.compromises[0].kind == :scene_starts_mid_page
+
+  manuscript.lines[0].height = 24
+  expect explanations(plan(manuscript, demo_book(1)))
+    == ["The scene at line 2 starts partway down page 4."]
 }
 
 test "a new scene waits until after a spread, or is reported if it can't" {
