@@ -116,6 +116,11 @@ fn expect_full_report(planned: Plan, draft: Draft) {
   for (at, reason) in dropped_pictures(planned) {
     expect draft.reasons_to_drop(draft.manuscript.pictures[at]).has(reason)
   }
+
+  for scene in planned.compromises.filter(compromise => compromise.kind is :scene_starts_mid_page) {
+    phrase = if draft.is_partway_down(scene.lines.start) { "partway down" } else { "shares page" }
+    expect scene.explanation.contains(phrase)
+  }
 }
 
 // Returns the index of each picture that's said to be left out, and the reason that's given.

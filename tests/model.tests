@@ -199,6 +199,11 @@ fn Draft.line_reports(self, line: Size) -> List<Report> {
   found.map(((kind, figures)) => Report { kind, page, lines, figures })
 }
 
+// Returns whether this line is printed below the top of its page.
+pub fn Draft.is_partway_down(self, line: Size) -> Bool {
+  @lines_on(@page_of[line]).any(other => other < line and @manuscript.lines[other].height > 0)
+}
+
 // Returns each thing that could truly be said of why this picture is left out.
 pub fn Draft.reasons_to_drop(self, picture: Picture) -> List<Text> {
   pages = @pages_under(picture)
