@@ -16,7 +16,7 @@ pub table CompromiseKind | cost: Int {
   empty_opening          | 1_000_000
   // A page with no large picture leaves less than the wanted height for art.
   crowded_page           | 1_000_000
-  // A scene starts below the end of the one before.
+  // A scene starts on the page where the one before ends.
   scene_starts_mid_page  | 1_500_000
   // A scene starts partway through a spread, so one picture has to serve two scenes.
   scene_shares_spread    | 2_500_000

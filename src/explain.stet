@@ -6,7 +6,7 @@ import ./compromise { Compromise, CompromiseKind, art_shortfall, pace_compromise
 import ./loss {
   Loss, View, gives_up, is_lost, is_reported, loss_of, reports_just_what_is_lost, view_of,
 }
-import ./manuscript { Manuscript, Picture }
+import ./manuscript { Manuscript, Picture, Span }
 import ./opening { Opening }
 import ./page { Page, are_pages_of }
 import ./promises
@@ -105,6 +105,8 @@ fn explain_wish(story: Story, wish: Wish, opening: Opening, left_page: Int) -> C
   page = if wish.lines.start < opening.split { left_page } else { left_page + 1 }
   line = wish.lines.start + 1
   explanation: Text = match wish.goal {
+    :starts_page if height_above(story, opening, wish.lines.start) == 0 =>
+      "The scene at line {line} shares page {page} with the scene before."
     :starts_page => "The scene at line {line} starts partway down page {page}."
     :starts_spread => "The scene at line {line} shares the picture on pages "
       + "{left_page}-{left_page + 1} with the scene before."
@@ -117,6 +119,10 @@ fn explain_wish(story: Story, wish: Wish, opening: Opening, left_page: Int) -> C
   }
 
   Compromise { kind: wish.compromise(), page, lines: wish.lines, explanation }
+}
+
+fn height_above(story: Story, opening: Opening, line: Size) -> Int {
+  story.height(Span { start: opening.page_with(line).start, end: line })
 }
 
 fn reason_to_drop(story: Story, picture: Picture, opening: Opening) -> Str {

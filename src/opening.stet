@@ -83,6 +83,11 @@ pub fn Opening.left(self) -> Span { Span { start: @lines.start, end: @split } }
 
 pub fn Opening.right(self) -> Span { Span { start: @split, end: @lines.end } }
 
+// Returns the lines on the page that has this one.
+pub fn Opening.page_with(self, line: Size) -> Span {
+  if line < @split { @left() } else { @right() }
+}
+
 pub fn Opening.shows(self, picture: Size) -> Bool {
   @left_picture == picture or @right_picture == picture
 }

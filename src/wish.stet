@@ -120,7 +120,7 @@ pub fn Wish.concerns(self, lines: Span) -> Bool { lines.has(@lines.start) }
 
 // The wish has to concern the opening's lines.
 pub fn Wish.is_met(self, opening: Opening) -> Bool {
-  page = if @lines.start < opening.split { opening.left() } else { opening.right() }
+  page = opening.page_with(@lines.start)
   match @goal {
     :starts_page => @lines.start == page.start
     :starts_spread => @lines.start == opening.lines.start or not opening.has_spread()
