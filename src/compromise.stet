@@ -6,7 +6,8 @@ import ./manuscript { Manuscript, Span }
 import ./opening { Opening }
 import ./story { Story }
 
-// For scale, facing pages with half as many words again as their share cost 1,000,000.
+// The first three count as unevenness, where facing pages with half as many words again as their
+// share cost 1,000,000. The rest are the author's requests, which are weighed among themselves.
 pub table CompromiseKind | cost: Int {
   // An opening has over one and a half times its share of the words.
   wordy_opening          | 300_000

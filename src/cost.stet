@@ -6,13 +6,37 @@ import ./opening { Opening }
 import ./story { Story, whole_page }
 import ./wish { Wish }
 
+// Costs are compared field by field, so no gain in the second makes up for any loss in the first.
+pub data Cost {
+  // The weight of the author's requests that are given up: the marks, and the room for art.
+  requests: Int = 0,
+  // How unevenly the words, the text of facing pages and the spare pages are spread.
+  unevenness: Int = 0,
+}
+
+pub Cost is Ordered
+
+pub fn Cost.plus(self, other: Cost) -> Cost {
+  Cost { requests: @requests + other.requests, unevenness: @unevenness + other.unevenness }
+}
+
 // `wishes` are those that concern the opening's lines.
-pub fn opening_cost(story: Story, opening: Opening, wishes: [Wish]) -> Int {
+pub fn opening_cost(story: Story, opening: Opening, wishes: [Wish]) -> Cost {
+  Cost {
+    requests: request_cost(story, opening, wishes),
+    unevenness: unevenness_cost(story, opening),
+  }
+}
+
+fn request_cost(story: Story, opening: Opening, wishes: [Wish]) -> Int {
   wishes.sum(wish => if wish.is_met(opening) { 0 } else { wish.compromise().cost })
-    + pace_cost(story, opening)
-    + (pace_compromise(story, opening)?.cost else 0)
     + crowding_cost(story, opening.left(), opening.left_picture)
     + crowding_cost(story, opening.right(), opening.right_picture)
+}
+
+fn unevenness_cost(story: Story, opening: Opening) -> Int {
+  pace_cost(story, opening)
+    + (pace_compromise(story, opening)?.cost else 0)
     + fill_cost(story, opening.left())
     + fill_cost(story, opening.right())
 }
@@ -45,8 +69,9 @@ fn fill_cost(story: Story, lines: Span) -> Int {
 
 // A slight cost for starting an opening ahead of an even pace, or behind it. Without it, a short
 // story's spare pages would all collect at one end of the book.
-pub fn drift_cost(story: Story, opening: Size, first_line: Size) -> Int {
-  (due_position(story, first_line) - story.book.pages_before(opening) * whole_page).abs()
+pub fn drift_cost(story: Story, opening: Size, first_line: Size) -> Cost {
+  lead = due_position(story, first_line) - story.book.pages_before(opening) * whole_page
+  Cost { unevenness: lead.abs() }
 }
 
 // A story with fewer lines than pages is spaced by its lines. Going by its words would heap the

@@ -11,27 +11,29 @@ fn story_with(first: Line, min_art_height: Length = 0) -> Story {
   Story(Manuscript { lines }, book)
 }
 
-fn first_opening_cost(words: WordCount, height: Length, min_art_height: Length) -> Int {
+// Returns the weight of the requests that are given up, and the unevenness.
+fn first_opening_cost(words: WordCount, height: Length, min_art_height: Length) -> (Int, Int) {
   opening = Opening { sides: :both, lines: Span.single(0), split: 1 }
-  opening_cost(story_with(Line { height, words }, min_art_height), opening, wishes: [])
+  cost = opening_cost(story_with(Line { height, words }, min_art_height), opening, wishes: [])
+  (cost.requests, cost.unevenness)
 }
 
 test first_opening_cost {
-  20, 0, 0    => 0
-  30, 0, 0    => 1_000_000
-  10, 0, 0    => 1_000_000
-  40, 0, 0    => 4_300_000
-  0, 0, 0     => 4_300_000
-  20, 100, 0  => 250_000
-  20, 60, 40  => 90_000
-  20, 80, 40  => 7_160_000
-  20, 100, 40 => 13_250_000
+  20, 0, 0    => (0, 0)
+  30, 0, 0    => (0, 1_000_000)
+  10, 0, 0    => (0, 1_000_000)
+  40, 0, 0    => (0, 4_300_000)
+  0, 0, 0     => (0, 4_300_000)
+  20, 100, 0  => (0, 250_000)
+  20, 60, 40  => (0, 90_000)
+  20, 80, 40  => (7_000_000, 160_000)
+  20, 100, 40 => (13_000_000, 250_000)
 }
 
-fn drift_after(words: WordCount) -> Int { drift_cost(story_with(Line { height: 0, words }), 1, 1) }
+fn drift_after(words: WordCount) -> Cost { drift_cost(story_with(Line { height: 0, words }), 1, 1) }
 
 test drift_after {
-  20 => 0
-  30 => 1000
-  15 => 500
+  20 => Cost { requests: 0, unevenness: 0 }
+  30 => Cost { requests: 0, unevenness: 1000 }
+  15 => Cost { requests: 0, unevenness: 500 }
 }

@@ -3,14 +3,14 @@
 part layout_proofs
 
 import ./book { Sides }
-import ./cost { opening_cost }
+import ./cost { Cost, opening_cost }
 import ./fit { can_share, fewer_lines_fit }
 import ./manuscript { Picture, Span }
 import ./opening { Opening, delays_surprise, spoils_surprise }
 import ./story { Story }
 import ./wish { Wish, wishes_of }
 
-pub data Layout { opening: Opening, cost: Int }
+pub data Layout { opening: Opening, cost: Cost }
 
 spec fn is_layout_of(layout: Layout, story: Story, lines: Span, sides: Sides) -> Bool {
   layout.opening.lines == lines

@@ -3,7 +3,7 @@
 
 part search_proofs
 
-import ./cost { drift_cost }
+import ./cost { Cost, drift_cost }
 import ./fit { can_finish, can_start_with, no_delay_is_needed }
 import ./layout { Layout, all_layouts, has_every_run, has_run }
 import ./manuscript { Span }
@@ -12,7 +12,7 @@ import ./story { Story }
 
 // The cheapest way to finish the book from some opening and line, and the index of the layout that
 // it starts with.
-data Route { cost: Int, layout: Size }
+data Route { cost: Cost, layout: Size }
 
 // An opening's route for each line that it might start at, or none if the rest wouldn't fit.
 type Routes = List<Route?>
@@ -54,7 +54,7 @@ fn all_routes(story: Story, layouts: [Layout]) -> List<Routes> {
   var routes = List.filled(count + 1, no_routes(story))
 
   // Past the last opening, every line has to be used up. This route's layout is never read.
-  routes[count][story.line_count()] = Route { cost: 0, layout: 0 }
+  routes[count][story.line_count()] = Route { cost: Cost {}, layout: 0 }
   for at in reverse 0..count { routes[at] = routes_from(story, layouts, at, routes[at + 1]) }
   routes
 }
@@ -71,7 +71,7 @@ fn routes_from(story: Story, layouts: [Layout], at: Size, onward: Routes) -> Rou
     if layout.opening.sides != sides { continue }
     lines = layout.opening.lines
     rest = onward[lines.end] else continue
-    cost = drift[lines.start] + layout.cost + rest.cost
+    cost = drift[lines.start].plus(layout.cost).plus(rest.cost)
     if routes[lines.start] is some(rival) and rival.cost < cost { continue }
     routes[lines.start] = Route { cost, layout: index }
   }

@@ -18,6 +18,15 @@ compile demo
 $out/demo > $out/demo.txt
 diff hosts/cpp/demo.txt $out/demo.txt
 
+# With pages to spare, all that the demo gives up is an even pace.
+for pages in $(seq 13 64); do
+  $out/demo "$pages" > $out/roomy.txt
+  if sed '1,/^Compromises: /d' $out/roomy.txt | grep -Ev 'lingers on|hurries past|No line falls'; then
+    echo "The demo gives up a request in $pages pages." >&2
+    exit 1
+  fi
+done
+
 status=0
 $out/demo 4 2> $out/refusal.txt || status=$?
 test $status = 1

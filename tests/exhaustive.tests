@@ -4,14 +4,14 @@
 import /pageturns { Plan, plan }
 import /src/book { Book }
 import /src/compromise { CompromiseKind }
-import /src/cost { drift_cost, opening_cost }
+import /src/cost { Cost, drift_cost, opening_cost }
 import /src/manuscript { Manuscript, Picture }
 import /src/opening { Opening }
 import /src/refusal { Refusal }
 import /src/story { Story }
 import /src/wish { wishes_of }
 import ./books { extreme_book, long_book, small_book }
-import ./model { Draft, Report, least_cost, legal_drafts, page_numbers }
+import ./model { Draft, Report, Score, least_cost, legal_drafts, page_numbers }
 
 test "a plan is the cheapest legal one and tells all, and a refusal is true" (seed: u64) {
   expect_best_plan(small_book(seed))
@@ -147,10 +147,10 @@ fn describes(planned: Plan, draft: Draft) -> Bool {
 
 fn picture_on(draft: Draft, page: Int) -> Size? { Size(try draft.pictures_on(page).first()) }
 
-fn library_cost(draft: Draft) -> Int {
+fn library_cost(draft: Draft) -> Score {
   story = Story(draft.manuscript, draft.book)
   wishes = wishes_of(draft.manuscript)
-  var total = 0
+  var total = Cost {}
   for at in 0..draft.book.opening_count() {
     left = draft.book.left_page(at)
     opening = Opening {
@@ -161,11 +161,12 @@ fn library_cost(draft: Draft) -> Int {
       right_picture: picture_on(draft, left + 1),
     }
 
-    total += drift_cost(story, at, opening.lines.start)
-    total += opening_cost(story, opening, wishes.filter(wish => wish.concerns(opening.lines)))
+    own_wishes = wishes.filter(wish => wish.concerns(opening.lines))
+    total = total.plus(drift_cost(story, at, opening.lines.start))
+    total = total.plus(opening_cost(story, opening, own_wishes))
   }
 
-  total
+  (total.requests, total.unevenness)
 }
 
 fn is_true(refusal: Refusal, manuscript: Manuscript, book: Book) -> Bool {

@@ -42,10 +42,10 @@ fn drafts_on(pages: [Int], lines: Span, manuscript: Manuscript, book: Book) -> L
 
 // Returns what the best draft of a book costs, where there are too many to try them all. After each
 // opening, it keeps the cheapest way to have reached each line.
-pub fn least_cost(manuscript: Manuscript, book: Book) -> Int? {
-  var reached: Map<Size, Int> = Map.of_pairs([(0, 0)])
+pub fn least_cost(manuscript: Manuscript, book: Book) -> Score? {
+  var reached: Map<Size, Score> = Map.of_pairs([(0, (0, 0))])
   for pages in page_numbers(book).chunks_by(page => page / 2) {
-    var next = Map<Size, Int>()
+    var next = Map<Size, Score>()
     for start, spent in reached {
       for end in start..=manuscript.lines.size {
         if manuscript.lines[start..end].sum(line => Int(line.height)) > 2 * book.page_height {
@@ -54,7 +54,7 @@ pub fn least_cost(manuscript: Manuscript, book: Book) -> Int? {
 
         for draft in drafts_on(pages, Span { start, end }, manuscript, book) {
           if draft.delays_surprise() { continue }
-          cost = spent + pages.sum(page => draft.cost_on(page))
+          cost = total(pages.map(page => draft.cost_on(page)) + [spent])
           next[end] = min(cost, next.get(end) else cost)
         }
       }
@@ -287,28 +287,42 @@ table price(kind: CompromiseKind) -> Int {
   :picture_dropped                       => 6_000_000
 }
 
-pub fn Draft.cost(self) -> Int { page_numbers(@book).sum(page => @cost_on(page)) }
+pub fn is_request(kind: CompromiseKind) -> Bool {
+  kind is not :wordy_opening | :sparse_opening | :empty_opening
+}
+
+// The weight of the requests that are given up, and then that of all the rest, which breaks ties.
+pub type Score = (Int, Int)
+
+fn total(scores: [Score]) -> Score { (scores.sum(score => score.0), scores.sum(score => score.1)) }
+
+pub fn Draft.cost(self) -> Score { total(page_numbers(@book).map(page => @cost_on(page))) }
 
 // What an opening costs as a whole is charged to its first page.
-fn Draft.cost_on(self, page: Int) -> Int {
+fn Draft.cost_on(self, page: Int) -> Score {
   height = @height_on(page)
   fill = if height == 0 { 0 } else { 1000 * height / @book.page_height }
-  var cost = fill.pow(2) / 4
+  var requests = 0, rest = fill.pow(2) / 4
   for report in @reports_on(page) {
-    cost += price(report.kind)
+    if is_request(report.kind) {
+      requests += price(report.kind)
+    } else {
+      rest += price(report.kind)
+    }
+
     if report.kind is :crowded_page {
       art_height = @book.page_height - height
-      cost += 12_000_000 * (@book.min_art_height - art_height) / @book.min_art_height
+      requests += 12_000_000 * (@book.min_art_height - art_height) / @book.min_art_height
     }
   }
 
   in_view = @pages_seen_with(page)
   if page == in_view[0] {
     gain = @lead_at(page + in_view.size) - @lead_at(page)
-    cost += @drift_at(page).abs() + gain.pow(2) * if in_view.size == 1 { 2 } else { 1 }
+    rest += @drift_at(page).abs() + gain.pow(2) * if in_view.size == 1 { 2 } else { 1 }
   }
 
-  cost
+  (requests, rest)
 }
 
 // How far ahead of an even pace the reader is on reaching a page, in thousandths of a page.

@@ -1,7 +1,7 @@
 import /pageturns { Plan, plan }
 import /src/book { Book }
 import /src/manuscript { Line, Manuscript, Picture, PictureKind, Surprise }
-import ./helpers { book_of, explanations, lines_per_page, plain_lines }
+import ./helpers { book_of, demo_book, explanations, lines_per_page, plain_lines }
 
 fn story_with(line_count: Size, requests: [(Size, PictureKind)]) -> Manuscript {
   pictures = requests.map(((line, kind)) => Picture { line, kind })
@@ -100,6 +100,14 @@ test "a line with no height can sit on a picture that allows no text" {
   planned = plan(manuscript, book_of(2))
   expect lines_per_page(planned) == [1, 1]
   expect pages_with(planned, 0) == [3] and pages_with(planned, 1) == [2]
+}
+
+test "so can one whose words are lettered into its own picture" {
+  var manuscript = story_with(1, [(0, :full_page(0))])
+  manuscript.lines[0] = Line { height: 0, words: 3 }
+  planned = plan(manuscript, demo_book(1))
+  expect lines_per_page(planned) == [1] and pages_with(planned, 0) == [4]
+  expect planned.compromises.is_empty()
 }
 
 test "an optional picture is worth crowding a page a little, but not a lot" {

@@ -182,6 +182,15 @@ void the_ends_of_the_ranges_work() {
   CHECK(planned.pages.size() == 1'000'000 && page_of_each_line(planned).size() == 2);
 }
 
+// Splitting the refrain would gain over 10^17 in pace.
+void a_mark_outranks_the_pace_of_the_longest_book() {
+  Manuscript manuscript;
+  manuscript.lines.assign(2, {10, INT32_MAX});
+  manuscript.refrains.push_back({{{0, 2}}, Placement::anywhere});
+  const std::vector<Int> page_of = page_of_each_line(plan(manuscript, book_of(1'000'000)));
+  CHECK(page_of.at(0) == page_of.at(1));
+}
+
 void a_long_anthology_keeps_the_rules() {
   const Manuscript manuscript = marked_story(3000);
   const Plan planned = plan(manuscript, {800, 5, 100, 50});
@@ -222,6 +231,7 @@ int main() {
   refusals_are_thrown();
   numbers_out_of_range_are_thrown();
   the_ends_of_the_ranges_work();
+  a_mark_outranks_the_pace_of_the_longest_book();
   a_long_anthology_keeps_the_rules();
   threads_can_plan_at_once();
 }
