@@ -11,7 +11,7 @@ import /src/refusal { Refusal }
 import /src/story { Story }
 import /src/wish { wishes_of }
 import ./books { extreme_book, long_book, small_book }
-import ./model { Draft, Report, Score, least_cost, legal_drafts, page_numbers }
+import ./model { Draft, Report, Score, is_request, least_cost, legal_drafts, page_numbers }
 
 test "a plan is the cheapest legal one and tells all, and a refusal is true" (seed: u64) {
   expect_best_plan(small_book(seed))
@@ -33,6 +33,11 @@ fn expect_best_plan(request: (Manuscript, Book)) {
   planned = plan(manuscript, book) catch refusal {
     expect drafts.is_empty() and is_true(refusal, manuscript, book)
     return
+  }
+
+  // Whatever the weights, a request is given up only if every way to make the book gives one up.
+  if planned.compromises.any(compromise => is_request(compromise.kind)) {
+    expect drafts.all(draft => draft.reports().any(report => is_request(report.kind)))
   }
 
   rivals = drafts.filter(draft => not draft.delays_surprise())
@@ -79,14 +84,36 @@ fn is_planned_well(seed: u64, line_count: Size) -> Bool {
     return false
   }
 
-  page_of =
-    planned.pages.flat_map(page => List.filled(page.lines.end - page.lines.start, page.number))
-  shown = Set.of(planned.pages.filter_map(page => page.picture.map(at => Int(at)))).keys()
-  draft = Draft { manuscript, book, page_of, shown }
+  draft = draft_of(planned, manuscript, book)
   expect describes(planned, draft) and draft.is_legal_on(page_numbers(book))
   expect least == draft.cost()
   expect_full_report(planned, draft)
   true
+}
+
+fn draft_of(planned: Plan, manuscript: Manuscript, book: Book) -> Draft {
+  page_of =
+    planned.pages.flat_map(page => List.filled(page.lines.end - page.lines.start, page.number))
+  shown = Set.of(planned.pages.filter_map(page => page.picture.map(at => Int(at)))).keys()
+  Draft { manuscript, book, page_of, shown }
+}
+
+test "more pages never give up more of the requests" (seed: u64) {
+  set_time_limit(120s)
+  for (manuscript, first_book) in [small_book(seed), extreme_book(seed), long_book(seed, 12)] {
+    var weights = List<Int>()
+    for page_count in 1..=2 * manuscript.lines.size + 2 {
+      book = Book { ..first_book, page_count }
+      planned = plan(manuscript, book) catch _ {
+        expect weights.is_empty()
+        continue
+      }
+
+      weights.push(draft_of(planned, manuscript, book).cost().0)
+    }
+
+    expect weights.reversed().is_sorted()
+  }
 }
 
 test "the fixed books reach every kind of compromise, and every reason to drop a picture" {
