@@ -17,6 +17,10 @@ data Route { cost: Cost, layout: Size }
 // An opening's route for each line that it might start at, or none if the rest wouldn't fit.
 type Routes = List<Route?>
 
+// The first layout of the route from each opening and line. The routes themselves are kept only for
+// the proofs, since their costs would take twice as much memory again.
+data Chart { has_plan: Bool, first_layouts: List<List<Size>>, routes: ProofOnly<List<Routes>> }
+
 // Returns the book's openings in order, or none if the story doesn't fit.
 pub fn best_openings(story: Story) -> List<Opening>? {
   proved require story.manuscript.has_valid_marks()
@@ -25,17 +29,17 @@ pub fn best_openings(story: Story) -> List<Opening>? {
   claim if result is some(found) { have_no_delay(found, story.manuscript) }
 
   layouts = all_layouts(story)
-  routes = all_routes(story, layouts)
+  chart = chart_routes(story, layouts)
+  spec routes = chart.routes
   proof route_is_found(routes, story, layouts, 0, 0)
-  if routes[0][0] is none { return none }
+  if not chart.has_plan { return none }
 
   var openings = List<Opening>(), line: Size = 0
   for at in 0..story.book.opening_count() {
     invariant openings.size == at and begin_book(openings, story.manuscript, story.book, line)
     invariant line < routes[at].size and routes[at][line] is not none
 
-    route = routes[at][line] else panic("a route always leads to another")
-    opening = layouts[route.layout].opening
+    opening = layouts[chart.first_layouts[at][line]].opening
     openings.push(opening)
     line = opening.lines.end
   }
@@ -43,20 +47,34 @@ pub fn best_openings(story: Story) -> List<Opening>? {
   openings
 }
 
-fn all_routes(story: Story, layouts: [Layout]) -> List<Routes> {
+fn chart_routes(story: Story, layouts: [Layout]) -> Chart {
   spec last = story.book.opening_count()
 
-  claim are_all_routes(result, story, layouts)
-  claim every line, entry in result[last] { entry is none or line == story.line_count() }
-  claim every at in 0..last { lead_on(result[at], result[at + 1], story, layouts, at) }
+  claim are_all_routes(result.routes, story, layouts)
+  claim every line, entry in result.routes[last] { entry is none or line == story.line_count() }
+  claim every at in 0..last {
+    lead_on(result.routes[at], result.routes[at + 1], story, layouts, at)
+  }
+
+  claim agrees_with_routes(result)
 
   count = story.book.opening_count()
-  var routes = List.filled(count + 1, no_routes(story))
+  var first_layouts = List.filled(count, List<Size>()), onward = no_routes(story)
 
   // Past the last opening, every line has to be used up. This route's layout is never read.
-  routes[count][story.line_count()] = Route { cost: Cost {}, layout: 0 }
-  for at in reverse 0..count { routes[at] = routes_from(story, layouts, at, routes[at + 1]) }
-  routes
+  onward[story.line_count()] = Route { cost: Cost {}, layout: 0 }
+  spec var routes = range_list(0, count + 1).map(_ => onward)
+  for at in reverse 0..count {
+    invariant routes.size == count + 1 and routes[at] == onward
+
+    onward = routes_from(story, layouts, at, onward)
+    spec routes[at] = onward
+
+    // No route leads to a line that has none, so its 0 is never read.
+    first_layouts[at] = onward.map(route => route?.layout else 0)
+  }
+
+  Chart { has_plan: onward[0] is not none, first_layouts, routes: proof_only(routes) }
 }
 
 // Returns the routes from the opening `at`, given those from the next.

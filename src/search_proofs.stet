@@ -42,6 +42,20 @@ spec fn are_all_routes(routes: [Routes], story: Story, layouts: [Layout]) -> Boo
     and every at in 0..last { miss_nothing(routes[at], routes[at + 1], story, layouts, at) }
 }
 
+spec fn agrees_with_routes(chart: Chart) -> Bool {
+  chart.routes.size == chart.first_layouts.size + 1
+    and chart.has_plan == has_route(chart.routes[0], 0)
+    and every at, first_layouts in chart.first_layouts {
+      start_with(chart.routes[at], first_layouts)
+    }
+}
+
+spec fn start_with(routes: Routes, first_layouts: [Size]) -> Bool {
+  first_layouts.size == routes.size and every line, entry in routes {
+    if entry is some(route) { first_layouts[line] == route.layout }
+  }
+}
+
 proof fn route_is_found(routes: [Routes], story: Story, layouts: [Layout], at: Size, start: Size) {
   require story.manuscript.has_valid_marks(),
     has_every_run(layouts, story),
