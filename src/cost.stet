@@ -4,6 +4,7 @@ import ./compromise { CompromiseKind, art_shortfall, pace_compromise }
 import ./manuscript { Span }
 import ./opening { Opening }
 import ./story { Story, whole_page }
+import ./weight { opening_weight, page_weight }
 import ./wish { Wish }
 
 // Costs are compared field by field, so no gain in the second makes up for any loss in the first.
@@ -22,6 +23,10 @@ pub fn Cost.plus(self, other: Cost) -> Cost {
 
 // `wishes` are those that concern the opening's lines.
 pub fn opening_cost(story: Story, opening: Opening, wishes: [Wish]) -> Cost {
+  claim if every wish in wishes { wish.concerns(opening.lines) } {
+    result.requests == opening_weight(opening, wishes, story.manuscript, story.book)
+  }
+
   Cost {
     requests: request_cost(story, opening, wishes),
     unevenness: unevenness_cost(story, opening),
@@ -52,9 +57,11 @@ fn pace_cost(story: Story, opening: Opening) -> Int {
 
 // What a crowded page adds if it loses all of the height that was wanted for art. One that loses a
 // part adds that part of it.
-const lost_art_cost = 12_000_000
+pub const lost_art_cost = 12_000_000
 
 fn crowding_cost(story: Story, lines: Span, picture: Size?) -> Int {
+  claim result == page_weight(lines, picture, story.manuscript, story.book)
+
   shortfall = art_shortfall(story, lines, picture)
   if shortfall == 0 { return 0 }
   CompromiseKind.crowded_page.cost + lost_art_cost * shortfall / story.book.min_art_height

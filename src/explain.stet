@@ -4,7 +4,8 @@ part explain_proofs
 
 import ./compromise { Compromise, CompromiseKind, art_shortfall, pace_compromise, pace_of }
 import ./loss {
-  Loss, View, gives_up, is_lost, is_reported, loss_of, reports_just_what_is_lost, view_of,
+  Loss, View, gives_up, is_about_pace, is_lost, is_reported, loss_of, reports_just_what_is_lost,
+  view_of,
 }
 import ./manuscript { Manuscript, Picture, Span }
 import ./opening { Opening }

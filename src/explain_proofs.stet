@@ -38,10 +38,6 @@ spec fn is_view_of(view: View, opening: Opening, left_page: Int) -> Bool {
   }
 }
 
-spec fn is_about_pace(kind: CompromiseKind) -> Bool {
-  kind is :wordy_opening | :sparse_opening | :empty_opening
-}
-
 proof fn loss_breaks_a_wish(
   loss: Loss,
   view: View,

@@ -8,7 +8,8 @@ import ./fit { can_share, fewer_lines_fit }
 import ./manuscript { Picture, Span }
 import ./opening { Opening, delays_surprise, spoils_surprise }
 import ./story { Story }
-import ./wish { Wish, wishes_of }
+import ./weight { is_as_illustrated, only_own_wishes_weigh, opening_weight, pictures_add_no_weight }
+import ./wish { Wish, are_wishes_of, wishes_of }
 
 pub data Layout { opening: Opening, cost: Cost }
 
@@ -23,6 +24,9 @@ pub fn best_layout(story: Story, lines: Span, sides: Sides, wishes: [Wish]) -> L
   require lines.end <= story.line_count()
   claim (result is not none) == can_share(story.manuscript, story.book.page_height, lines, sides)
   claim if result is some(found) { is_layout_of(found, story, lines, sides) }
+  claim if result is some(found) and are_wishes_of(wishes, story.manuscript) {
+    is_lightest(found, story, wishes)
+  }
 
   if spoils_surprise(story, lines) { return none }
 
@@ -41,6 +45,9 @@ pub fn best_layout(story: Story, lines: Span, sides: Sides, wishes: [Wish]) -> L
       }
     }
 
+    invariant if best is some(found) { has_true_weight(found, story, wishes) }
+    invariant beats_earlier_splits(best, Opening { sides, lines, split }, story, wishes)
+
     bare = Opening { sides, lines, split }
     if not bare.text_fits(story) { continue }
 
@@ -54,13 +61,24 @@ pub fn best_layout(story: Story, lines: Span, sides: Sides, wishes: [Wish]) -> L
           and every tried in 0..at { not choices[tried].has_required_pictures(story.manuscript) }
       }
 
+      invariant if best is some(found) { has_true_weight(found, story, wishes) }
+      invariant beats_earlier_splits(best, bare, story, wishes)
+      invariant every tried in 0..at {
+        if choices[tried].has_required_pictures(story.manuscript) {
+          is_as_light(best, choices[tried], story, wishes)
+        }
+      }
+
       if not required.all(picture => opening.shows(picture)) { continue }
 
       // A tie goes to the later split, which leaves the art more of the right-hand page.
       cost = opening_cost(story, opening, own_wishes)
+      proof only_own_wishes_weigh(opening, wishes, own_wishes, story.manuscript, story.book)
       if best is some(rival) and rival.cost < cost { continue }
       best = Layout { opening, cost }
     }
+
+    proof choices_are_enough(best, bare, choices, story, wishes)
   }
 
   proof some_split_works(story, lines, sides)
@@ -96,6 +114,8 @@ fn illustrated(story: Story, bare: Opening, pictures: [Size]) -> [Opening; 2] {
       or result[1].has_required_pictures(story.manuscript)
   }
 
+  claim match_every_rival(result, bare, story)
+
   left_picture = first_that_fits(story, bare, pictures, :left_only)
   right_picture = first_that_fits(story, bare, pictures, :right_only)
   spread = first_that_fits(story, bare, pictures, :both)
@@ -115,6 +135,7 @@ fn first_that_fits(story: Story, bare: Opening, pictures: [Size], sides: Sides) 
 // Returns the best layout of each run of lines that can share an opening, including the empty runs.
 pub fn all_layouts(story: Story) -> List<Layout> {
   claim every found in result { is_usable(found, story) }
+  claim every found in result { is_lightest(found, story, wishes_of(story.manuscript)) }
   claim has_every_run(result, story)
 
   wishes = wishes_of(story.manuscript)
@@ -144,6 +165,10 @@ pub fn all_layouts(story: Story) -> List<Layout> {
 
 fn layouts_from(story: Story, start: Size, sides: Sides, wishes: [Wish]) -> List<Layout> {
   claim every found in result { is_usable(found, story) }
+  claim if are_wishes_of(wishes, story.manuscript) {
+    every found in result { is_lightest(found, story, wishes) }
+  }
+
   claim has_runs_from(result, story, start, sides)
 
   var layouts = List<Layout>()

@@ -1,4 +1,4 @@
-// Why the layouts that are tried include a sound one, if there is any.
+// Why the layouts that are tried include a sound one, if there is any, and one that gives up least.
 
 part of layout
 
@@ -39,7 +39,8 @@ spec fn are_ranked(indexes: [Size], story: Story, lines: Span) -> Bool {
   }
 }
 
-// The chosen picture fits these sides, and is a required one if any of those fits them.
+// A picture is chosen just if any fits these sides. It fits them, and is a required one if any of
+// those does.
 spec fn is_fair_choice(chosen: Size?, story: Story, bare: Opening, sides: Sides) -> Bool {
   pictures = story.manuscript.pictures
   (if chosen is some(at) {
@@ -48,10 +49,8 @@ spec fn is_fair_choice(chosen: Size?, story: Story, bare: Opening, sides: Sides)
       and suits(pictures[at], story, bare, sides)
   })
     and every picture in pictures {
-      if bare.lines.has(picture.line)
-          and not picture.is_optional
-          and suits(picture, story, bare, sides) {
-        chosen is some(at) and not pictures[at].is_optional
+      if bare.lines.has(picture.line) and suits(picture, story, bare, sides) {
+        chosen is some(at) and (picture.is_optional or not pictures[at].is_optional)
       }
     }
 }
@@ -87,5 +86,72 @@ pub proof fn no_longer_run_fits(story: Story, lines: Span, sides: Sides) {
       sides,
       lines,
     )
+  }
+}
+
+spec fn has_true_weight(layout: Layout, story: Story, wishes: [Wish]) -> Bool {
+  layout.cost.requests == opening_weight(layout.opening, wishes, story.manuscript, story.book)
+}
+
+spec fn is_as_light(best: Layout?, rival: Opening, story: Story, wishes: [Wish]) -> Bool {
+  best is some(found)
+    and found.cost.requests <= opening_weight(rival, wishes, story.manuscript, story.book)
+}
+
+// The rival is sound, and has the same lines on the same sides.
+spec fn rearranges(rival: Opening, opening: Opening, story: Story) -> Bool {
+  rival.sides == opening.sides
+    and rival.lines == opening.lines
+    and rival.is_sound(story.manuscript, story.book.page_height)
+}
+
+// No other way to arrange the layout's lines gives up less of the requests.
+pub spec fn is_lightest(layout: Layout, story: Story, wishes: [Wish]) -> Bool {
+  opaque
+  has_true_weight(layout, story, wishes) and every rival: Opening {
+    if rearranges(rival, layout.opening, story) { is_as_light(layout, rival, story, wishes) }
+  }
+}
+
+spec fn beats_earlier_splits(best: Layout?, bare: Opening, story: Story, wishes: [Wish]) -> Bool {
+  not are_wishes_of(wishes, story.manuscript) or every rival: Opening {
+    if rearranges(rival, bare, story) and rival.split < bare.split {
+      is_as_light(best, rival, story, wishes)
+    }
+  }
+}
+
+spec fn stands_in_for(opening: Opening, rival: Opening, story: Story) -> Bool {
+  is_as_illustrated(opening, rival) and opening.is_sound(story.manuscript, story.book.page_height)
+}
+
+spec fn match_every_rival(choices: [Opening; 2], bare: Opening, story: Story) -> Bool {
+  opaque
+  every rival: Opening {
+    if illustrates(rival, bare, story) {
+      stands_in_for(choices[if rival.has_spread() { 1 } else { 0 }], rival, story)
+    }
+  }
+}
+
+proof fn choices_are_enough(
+  best: Layout?,
+  bare: Opening,
+  choices: [Opening; 2],
+  story: Story,
+  wishes: [Wish],
+) {
+  require match_every_rival(choices, bare, story)
+  require every choice in choices {
+    if choice.has_required_pictures(story.manuscript) { is_as_light(best, choice, story, wishes) }
+  }
+
+  claim every rival: Opening {
+    if are_wishes_of(wishes, story.manuscript) and illustrates(rival, bare, story) {
+      is_as_light(best, rival, story, wishes)
+    }
+  } by {
+    choice = choices[if rival.has_spread() { 1 } else { 0 }]
+    pictures_add_no_weight(choice, rival, wishes, story.manuscript, story.book)
   }
 }

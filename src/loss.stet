@@ -35,6 +35,11 @@ pub spec fn is_lost(loss: Loss, pages: [Page], manuscript: Manuscript, book: Boo
     and gives_up(view, loss.kind, loss.lines, manuscript, book)
 }
 
+// Every other kind gives up one of the author's requests.
+pub spec fn is_about_pace(kind: CompromiseKind) -> Bool {
+  kind is :wordy_opening | :sparse_opening | :empty_opening
+}
+
 // A page, and the first and last of the pages that are seen with it. A lone page is all three.
 pub spec data View { page: Page, first: Page, last: Page }
 

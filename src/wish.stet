@@ -44,9 +44,18 @@ spec fn Wish.is_for(self, refrain: Refrain) -> Bool {
   refrain.occurrences.has(@lines) and (@goal is :stays_whole or @goal == :sits(refrain.placement))
 }
 
+// Each wish that's marked is listed once, and nothing else is.
+pub spec fn are_wishes_of(wishes: [Wish], manuscript: Manuscript) -> Bool {
+  opaque
+  every wish: Wish {
+    wishes.count_of(wish) == if wish.is_marked(manuscript) { 1 } else { 0 }
+  }
+}
+
 // Marks that ask for the same thing make one wish.
 pub fn wishes_of(manuscript: Manuscript) -> List<Wish> {
   claim every wish: Wish { result.has(wish) == wish.is_marked(manuscript) }
+  claim are_wishes_of(result, manuscript)
 
   wishes = scene_wishes(manuscript)
     + surprise_wishes(manuscript)

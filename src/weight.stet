@@ -1,0 +1,98 @@
+// The weight of the requests that a plan gives up. None of this runs. It's what the first step of
+// the ranking is proved against.
+
+part weight_proofs
+
+import ./book { Book }
+import ./compromise { Compromise, CompromiseKind }
+import ./cost { lost_art_cost }
+import ./loss { is_about_pace }
+import ./manuscript { Manuscript, Span }
+import ./opening { Opening, have_no_delay, is_whole_book }
+import ./promises { text_height }
+import ./wish { Wish, are_wishes_of }
+
+pub spec fn reported_weight(compromises: [Compromise], manuscript: Manuscript, book: Book) -> Int {
+  compromises.sum(compromise => compromise_weight(compromise, manuscript, book))
+}
+
+pub spec fn compromise_weight(compromise: Compromise, manuscript: Manuscript, book: Book) -> Int {
+  if is_about_pace(compromise.kind) { return 0 }
+  if compromise.kind is :crowded_page { return crowded_weight(compromise.lines, manuscript, book) }
+  compromise.kind.cost
+}
+
+pub spec fn lost_art_height(lines: Span, manuscript: Manuscript, book: Book) -> Int {
+  if not lines.start <= lines.end <= manuscript.lines.size { return 0 }
+  max(book.min_art_height - (book.page_height - text_height(manuscript, lines)), 0)
+}
+
+pub spec fn crowded_weight(lines: Span, manuscript: Manuscript, book: Book) -> Int {
+  opaque
+
+  claim result > 0
+
+  CompromiseKind.crowded_page.cost
+    + lost_art_cost * lost_art_height(lines, manuscript, book) / max(book.min_art_height, 1)
+}
+
+pub spec fn page_weight(lines: Span, picture: Size?, manuscript: Manuscript, book: Book) -> Int {
+  is_crowded = picture is none and lost_art_height(lines, manuscript, book) > 0
+  if is_crowded { crowded_weight(lines, manuscript, book) } else { 0 }
+}
+
+pub spec fn art_weight(opening: Opening, manuscript: Manuscript, book: Book) -> Int {
+  page_weight(opening.left(), opening.left_picture, manuscript, book)
+    + page_weight(opening.right(), opening.right_picture, manuscript, book)
+}
+
+pub spec fn wish_weight(opening: Opening, wish: Wish) -> Int {
+  if wish.concerns(opening.lines) and not wish.is_met(opening) { wish.compromise().cost } else { 0 }
+}
+
+pub spec fn marks_weight(opening: Opening, wishes: [Wish]) -> Int {
+  wishes.sum(wish => wish_weight(opening, wish))
+}
+
+pub spec fn opening_weight(
+  opening: Opening,
+  wishes: [Wish],
+  manuscript: Manuscript,
+  book: Book,
+) -> Int {
+  opaque
+  marks_weight(opening, wishes) + art_weight(opening, manuscript, book)
+}
+
+pub spec fn total_weight(
+  openings: [Opening],
+  wishes: [Wish],
+  manuscript: Manuscript,
+  book: Book,
+) -> Int {
+  openings.sum(opening => opening_weight(opening, wishes, manuscript, book))
+}
+
+// These openings keep every rule, whether or not the planner would think of them.
+pub spec fn is_candidate(openings: [Opening], manuscript: Manuscript, book: Book) -> Bool {
+  is_whole_book(openings, manuscript, book) and have_no_delay(openings, manuscript)
+}
+
+// Some way to make the book gives up just this weight, and none gives up less.
+pub spec fn is_least_weight(
+  weight: Int,
+  wishes: [Wish],
+  manuscript: Manuscript,
+  book: Book,
+) -> Bool {
+  opaque
+  (any openings: List<Opening> {
+    is_candidate(openings, manuscript, book)
+      and total_weight(openings, wishes, manuscript, book) == weight
+  })
+    and every rival: List<Opening> {
+      if is_candidate(rival, manuscript, book) {
+        weight <= total_weight(rival, wishes, manuscript, book)
+      }
+    }
+}

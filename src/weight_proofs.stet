@@ -1,0 +1,83 @@
+// Why neither another picture nor another page adds any weight.
+
+part of weight
+
+// The two differ only in their pictures. The first has one wherever the rival does, and a spread
+// just if the rival does.
+pub spec fn is_as_illustrated(opening: Opening, rival: Opening) -> Bool {
+  opening.lines == rival.lines
+    and opening.split == rival.split
+    and opening.has_spread() == rival.has_spread()
+    and (opening.left_picture is not none or rival.left_picture is none)
+    and (opening.right_picture is not none or rival.right_picture is none)
+}
+
+spec fn wishes_for(index: Size?, wishes: [Wish], manuscript: Manuscript) -> Int {
+  at = index else return 0
+  picture = manuscript.pictures.get(at) else return 0
+  if picture.line >= manuscript.lines.size { return 0 }
+  wishes.count_of(Wish { goal: :shows(at), lines: Span.single(picture.line) })
+}
+
+spec fn pictures_granted(opening: Opening, wishes: [Wish], manuscript: Manuscript) -> Int {
+  wishes_for(opening.left_picture, wishes, manuscript)
+    + if opening.has_spread() { 0 } else { wishes_for(opening.right_picture, wishes, manuscript) }
+}
+
+// Every dropped picture weighs the same, so all that matters is how many are shown.
+proof fn pictures_weigh_alike(
+  opening: Opening,
+  rival: Opening,
+  wishes: [Wish],
+  manuscript: Manuscript,
+) {
+  require is_as_illustrated(opening, rival), opening.lines.end <= manuscript.lines.size
+  require shows_own_pictures(opening, manuscript), shows_own_pictures(rival, manuscript)
+  require every wish in wishes { wish.is_marked(manuscript) }
+  claim marks_weight(rival, wishes) - marks_weight(opening, wishes)
+    == CompromiseKind.picture_dropped.cost * (
+      pictures_granted(opening, wishes, manuscript) - pictures_granted(rival, wishes, manuscript)
+    )
+
+  if wishes.size > 0 {
+    pictures_weigh_alike(opening, rival, wishes[..wishes.size - 1], manuscript)
+  }
+}
+
+spec fn shows_own_pictures(opening: Opening, manuscript: Manuscript) -> Bool {
+  every at, picture in manuscript.pictures {
+    if opening.shows(at) { opening.lines.has(picture.line) }
+  }
+}
+
+pub proof fn pictures_add_no_weight(
+  opening: Opening,
+  rival: Opening,
+  wishes: [Wish],
+  manuscript: Manuscript,
+  book: Book,
+) {
+  require are_wishes_of(wishes, manuscript), is_as_illustrated(opening, rival)
+  require opening.is_sound(manuscript, book.page_height),
+    rival.is_sound(manuscript, book.page_height)
+  claim opening_weight(opening, wishes, manuscript, book)
+    <= opening_weight(rival, wishes, manuscript, book)
+
+  pictures_weigh_alike(opening, rival, wishes, manuscript)
+  prove wishes_for(opening.left_picture, wishes, manuscript)
+    >= wishes_for(rival.left_picture, wishes, manuscript)
+  prove wishes_for(opening.right_picture, wishes, manuscript)
+    >= wishes_for(rival.right_picture, wishes, manuscript)
+}
+
+pub proof fn only_own_wishes_weigh(
+  opening: Opening,
+  wishes: [Wish],
+  own: [Wish],
+  manuscript: Manuscript,
+  book: Book,
+) {
+  require own == wishes.filter(wish => wish.concerns(opening.lines))
+  claim opening_weight(opening, own, manuscript, book)
+    == opening_weight(opening, wishes, manuscript, book)
+}
