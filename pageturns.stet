@@ -11,11 +11,13 @@ import ./src/promises
 import ./src/refusal { Refusal, check_marks, diagnose }
 import ./src/search { best_openings }
 import ./src/story { Story }
+import ./src/weight { gives_up_least }
+import ./src/wish { wishes_of }
 
 // Both lists are in order of page number.
 pub data Plan { pages: List<Page>, compromises: List<Compromise> }
 
-// Returns the plan that best balances the reading pace against room for art.
+// Returns the most even of the plans that give up least of the marks and the room for art.
 export fn plan(manuscript: Manuscript, book: Book) -> Plan fails Refusal {
   claim terminates
   claim succeeds == (manuscript.has_valid_marks() and promises.can_be_made(manuscript, book))
@@ -35,6 +37,10 @@ export fn plan(manuscript: Manuscript, book: Book) -> Plan fails Refusal {
   claim if succeeds { promises.delays_no_surprise(result.pages, manuscript) }
   claim if succeeds {
     result.compromises.map(compromise => compromise.page).is_sorted()
+  }
+
+  claim if succeeds {
+    gives_up_least(result.compromises, wishes_of(manuscript), manuscript, book)
   }
 
   check_marks(manuscript)

@@ -12,6 +12,9 @@ import ./opening { Opening }
 import ./page { Page, are_pages_of }
 import ./promises
 import ./story { Story }
+import ./weight {
+  art_weight, compromise_weight, marks_weight, page_weight, reported_weight, total_weight,
+}
 import ./wish { Wish, wishes_of }
 
 // Returns the compromises in order of their pages.
@@ -19,6 +22,8 @@ pub fn list_compromises(story: Story, openings: [Opening], pages: [Page]) -> Lis
   proved require story.manuscript.has_valid_marks(),
     are_pages_of(pages, openings, story.manuscript, story.book)
   claim reports_just_what_is_lost(result, pages, story.manuscript, story.book)
+  claim reported_weight(result, story.manuscript, story.book)
+    == total_weight(openings, wishes_of(story.manuscript), story.manuscript, story.book)
 
   wishes = wishes_of(story.manuscript)
   var found = explain_pages(story, pages)
@@ -29,10 +34,14 @@ pub fn list_compromises(story: Story, openings: [Opening], pages: [Page]) -> Lis
           and (loss.kind is :crowded_page or loss.page < story.book.left_page(at)))
     }
 
+    invariant reported_weight(found, story.manuscript, story.book)
+      == crowding_of(pages, story) + openings[..at].sum(done => marks_weight(done, wishes))
+
     proof opening_is_judged_alike(story, openings, pages, at)
     found.append(explain_opening(story, opening, story.book.left_page(at), wishes))
   }
 
+  proof weights_add_up(story, openings, pages, wishes, openings.size)
   found.sorted_by(compromise => (compromise.page, Int(compromise.kind)))
 }
 
@@ -44,6 +53,8 @@ fn explain_pages(story: Story, pages: [Page]) -> List<Compromise> {
     is_reported(loss, result)
       == (loss.kind is :crowded_page and is_lost(loss, pages, story.manuscript, story.book))
   }
+
+  claim reported_weight(result, story.manuscript, story.book) == crowding_of(pages, story)
 
   pages.filter_map(page => explain_crowding(story, page))
 }
@@ -60,6 +71,8 @@ fn explain_opening(
       == (is_pace_loss(loss, story, opening, left_page)
         or is_wish_loss(loss, story.manuscript, opening, left_page))
   }
+
+  claim reported_weight(result, story.manuscript, story.book) == marks_weight(opening, wishes)
 
   broken = wishes.filter(wish => wish.concerns(opening.lines) and not wish.is_met(opening))
   var found = broken.map(wish => explain_wish(story, wish, opening, left_page))

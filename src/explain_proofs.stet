@@ -105,3 +105,23 @@ proof fn opening_is_judged_alike(story: Story, openings: [Opening], pages: [Page
     }
   }
 }
+
+spec fn crowding_of(pages: [Page], story: Story) -> Int {
+  pages.sum(page => page_weight(page.lines, page.picture, story.manuscript, story.book))
+}
+
+// The first `count` openings give up what their pages and their wishes do.
+proof fn weights_add_up(
+  story: Story,
+  openings: [Opening],
+  pages: [Page],
+  wishes: [Wish],
+  count: Size,
+) {
+  require are_pages_of(pages, openings, story.manuscript, story.book), count <= openings.size
+  claim total_weight(openings[..count], wishes, story.manuscript, story.book)
+    == crowding_of(pages[..min(story.book.pages_before(count), pages.size)], story)
+      + openings[..count].sum(opening => marks_weight(opening, wishes))
+
+  if count > 0 { weights_add_up(story, openings, pages, wishes, count - 1) }
+}

@@ -5,10 +5,12 @@ part search_proofs
 
 import ./cost { Cost, drift_cost }
 import ./fit { can_finish, can_start_with, no_delay_is_needed }
-import ./layout { Layout, all_layouts, has_every_run, has_run }
+import ./layout { Layout, all_layouts, has_every_run, has_run, is_lightest }
 import ./manuscript { Span }
 import ./opening { Opening, begin_book, delays_surprise, have_no_delay, is_whole_book }
 import ./story { Story }
+import ./weight { is_candidate, is_least_weight, opening_weight, total_weight }
+import ./wish { Wish, wishes_of }
 
 // The cheapest way to finish the book from some opening and line, and the index of the layout that
 // it starts with.
@@ -24,9 +26,20 @@ data Chart { has_plan: Bool, first_layouts: List<List<Size>>, routes: ProofOnly<
 // Returns the book's openings in order, or none if the story doesn't fit.
 pub fn best_openings(story: Story) -> List<Opening>? {
   proved require story.manuscript.has_valid_marks()
+
+  spec wishes = wishes_of(story.manuscript)
+
   claim if result is none { not can_finish(story.manuscript, story.book, 0, 0) }
   claim if result is some(found) { is_whole_book(found, story.manuscript, story.book) }
   claim if result is some(found) { have_no_delay(found, story.manuscript) }
+  claim if result is some(found) {
+    is_least_weight(
+      total_weight(found, wishes, story.manuscript, story.book),
+      wishes,
+      story.manuscript,
+      story.book,
+    )
+  }
 
   layouts = all_layouts(story)
   chart = chart_routes(story, layouts)
@@ -38,10 +51,21 @@ pub fn best_openings(story: Story) -> List<Opening>? {
   for at in 0..story.book.opening_count() {
     invariant openings.size == at and begin_book(openings, story.manuscript, story.book, line)
     invariant line < routes[at].size and routes[at][line] is not none
+    invariant total_weight(openings, wishes, story.manuscript, story.book)
+        + route_weight(routes[at], line)
+      == route_weight(routes[0], 0)
 
     opening = layouts[chart.first_layouts[at][line]].opening
     openings.push(opening)
     line = opening.lines.end
+  }
+
+  prove every rival: List<Opening> {
+    if is_candidate(rival, story.manuscript, story.book) {
+      route_weight(routes[0], 0) <= total_weight(rival, wishes, story.manuscript, story.book)
+    }
+  } by {
+    route_is_lightest(routes, story, layouts, wishes, rival, 0)
   }
 
   openings

@@ -1,4 +1,5 @@
-// Why every route leads to the end of the book, and no way to the end is missed.
+// Why every route leads to the end of the book, no way to the end is missed, and none gives up
+// less.
 
 part of search
 
@@ -11,11 +12,13 @@ spec fn lead_on(routes: Routes, onward: Routes, story: Story, layouts: [Layout],
         and layouts[route.layout].opening.lines.start == line
         and layouts[route.layout].opening.lines.end < onward.size
         and onward[layouts[route.layout].opening.lines.end] is not none
+        and route.cost.requests == weight_via(layouts[route.layout], onward)
     }
   }
 }
 
-// Each layout that suits the opening `at` and joins an onward route gives its first line a route.
+// Each layout that suits the opening `at` and joins an onward route gives its first line a route,
+// which gives up no more than that way would.
 spec fn miss_nothing(
   routes: Routes,
   onward: Routes,
@@ -27,6 +30,7 @@ spec fn miss_nothing(
     if layout.opening.sides == story.book.sides(at)
         and has_route(onward, layout.opening.lines.end) {
       has_route(routes, layout.opening.lines.start)
+        and route_weight(routes, layout.opening.lines.start) <= weight_via(layout, onward)
     }
   }
 }
@@ -35,10 +39,19 @@ spec fn has_route(routes: Routes, line: Size) -> Bool {
   line < routes.size and routes[line] is not none
 }
 
+spec fn route_weight(routes: Routes, line: Size) -> Int {
+  if line < routes.size and routes[line] is some(route) { route.cost.requests } else { 0 }
+}
+
+spec fn weight_via(layout: Layout, onward: Routes) -> Int {
+  layout.cost.requests + route_weight(onward, layout.opening.lines.end)
+}
+
 spec fn are_all_routes(routes: [Routes], story: Story, layouts: [Layout]) -> Bool {
   last = story.book.opening_count()
   routes.size == last + 1
     and has_route(routes[last], story.line_count())
+    and route_weight(routes[last], story.line_count()) == 0
     and every at in 0..last { miss_nothing(routes[at], routes[at + 1], story, layouts, at) }
 }
 
@@ -73,6 +86,38 @@ proof fn route_is_found(routes: [Routes], story: Story, layouts: [Layout], at: S
       }
     } by {
       route_is_found(routes, story, layouts, at + 1, end)
+    }
+  }
+}
+
+// From wherever the rival has reached at the opening `at`, there's a route that gives up no more.
+proof fn route_is_lightest(
+  routes: [Routes],
+  story: Story,
+  layouts: [Layout],
+  wishes: [Wish],
+  rival: [Opening],
+  at: Size,
+) {
+  require has_every_run(layouts, story), are_all_routes(routes, story, layouts)
+  require every layout in layouts { is_lightest(layout, story, wishes) }
+  require is_candidate(rival, story.manuscript, story.book), at <= rival.size
+
+  spec start = if at == 0 { 0 } else { rival[at - 1].lines.end }
+
+  claim has_route(routes[at], start)
+    and route_weight(routes[at], start)
+      <= total_weight(rival[at..], wishes, story.manuscript, story.book)
+
+  decreases rival.size - at
+
+  if at < rival.size {
+    route_is_lightest(routes, story, layouts, wishes, rival, at + 1)
+    prove has_run(layouts, story, rival[at].lines, rival[at].sides)
+    prove any layout in layouts {
+      layout.opening.lines == rival[at].lines
+        and layout.opening.sides == rival[at].sides
+        and layout.cost.requests <= opening_weight(rival[at], wishes, story.manuscript, story.book)
     }
   }
 }

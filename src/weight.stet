@@ -78,6 +78,15 @@ pub spec fn is_candidate(openings: [Opening], manuscript: Manuscript, book: Book
   is_whole_book(openings, manuscript, book) and have_no_delay(openings, manuscript)
 }
 
+pub spec fn gives_up_least(
+  compromises: [Compromise],
+  wishes: [Wish],
+  manuscript: Manuscript,
+  book: Book,
+) -> Bool {
+  is_least_weight(reported_weight(compromises, manuscript, book), wishes, manuscript, book)
+}
+
 // Some way to make the book gives up just this weight, and none gives up less.
 pub spec fn is_least_weight(
   weight: Int,
