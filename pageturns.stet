@@ -1,17 +1,17 @@
 // Divides a picture book's manuscript among a fixed number of pages.
 
-import ./src/book { Book }
+import ./src/book { Book, PageCount }
 import ./src/compromise { Compromise }
-import ./src/explain { list_compromises }
+import ./src/explain { list_compromises, nothing_is_lost_needlessly }
 import ./src/fit { fits_just_if_it_can_be_made }
-import ./src/loss { reports_just_what_is_lost }
+import ./src/loss { can_keep_every_request, is_about_pace, reports_just_what_is_lost }
 import ./src/manuscript { Manuscript }
 import ./src/page { Page, pages_of }
 import ./src/promises
 import ./src/refusal { Refusal, check_marks, diagnose }
 import ./src/search { best_openings }
 import ./src/story { Story }
-import ./src/weight { gives_up_least }
+import ./src/weight { gives_up_least, more_pages_add_no_weight, reported_weight }
 import ./src/wish { wishes_of }
 
 // Both lists are in order of page number.
@@ -43,13 +43,34 @@ export fn plan(manuscript: Manuscript, book: Book) -> Plan fails Refusal {
     gives_up_least(result.compromises, wishes_of(manuscript), manuscript, book)
   }
 
+  claim if succeeds and can_keep_every_request(manuscript, book) {
+    every compromise in result.compromises { is_about_pace(compromise.kind) }
+  }
+
   check_marks(manuscript)
   proof fits_just_if_it_can_be_made(manuscript, book)
   story = Story(manuscript, book)
   openings = best_openings(story) else fail diagnose(story)
   pages = pages_of(story, openings)
   compromises = list_compromises(story, openings, pages)
+  proof nothing_is_lost_needlessly(story, compromises, wishes_of(manuscript))
   Plan { pages, compromises }
+}
+
+pub proof fn more_pages_give_up_no_more(manuscript: Manuscript, book: Book, page_count: PageCount) {
+  require page_count >= book.page_count
+
+  spec longer = Book { ..book, page_count }
+
+  claim if plan(manuscript, book) returns _ { not (plan(manuscript, longer) fails _) }
+  claim if plan(manuscript, book) returns tight and plan(manuscript, longer) returns roomy {
+    reported_weight(roomy.compromises, manuscript, longer)
+      <= reported_weight(tight.compromises, manuscript, book)
+  }
+
+  if plan(manuscript, book) returns tight {
+    more_pages_add_no_weight(tight.compromises, wishes_of(manuscript), manuscript, book, page_count)
+  }
 }
 
 // Returns a sentence that tells the author why the book was refused.

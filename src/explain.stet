@@ -3,9 +3,10 @@
 part explain_proofs
 
 import ./compromise { Compromise, CompromiseKind, art_shortfall, pace_compromise, pace_of }
+import ./fit { openings_of, pages_make_openings }
 import ./loss {
-  Loss, View, gives_up, is_about_pace, is_lost, is_reported, loss_of, reports_just_what_is_lost,
-  view_of,
+  Loss, View, can_keep_every_request, gives_up, is_about_pace, is_lost, is_reported,
+  keeps_every_request, loss_of, reports_just_what_is_lost, view_of,
 }
 import ./manuscript { Manuscript, Picture, Span }
 import ./opening { Opening }
@@ -13,7 +14,8 @@ import ./page { Page, are_pages_of }
 import ./promises
 import ./story { Story }
 import ./weight {
-  art_weight, compromise_weight, marks_weight, page_weight, reported_weight, total_weight,
+  art_weight, compromise_weight, gives_up_least, marks_weight, opening_weight, page_weight,
+  reported_weight, total_weight,
 }
 import ./wish { Wish, wishes_of }
 

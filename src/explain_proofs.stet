@@ -125,3 +125,69 @@ proof fn weights_add_up(
 
   if count > 0 { weights_add_up(story, openings, pages, wishes, count - 1) }
 }
+
+proof fn opening_weighs_nothing(
+  story: Story,
+  openings: [Opening],
+  pages: [Page],
+  wishes: [Wish],
+  at: Size,
+) {
+  require story.manuscript.has_valid_marks(),
+    are_pages_of(pages, openings, story.manuscript, story.book),
+    at < openings.size
+  require keeps_every_request(pages, story.manuscript, story.book)
+  require every wish in wishes { wish.is_marked(story.manuscript) }
+  claim opening_weight(openings[at], wishes, story.manuscript, story.book) == 0
+
+  (manuscript, book, opening) = (story.manuscript, story.book, openings[at])
+  opening_is_judged_alike(story, openings, pages, at)
+  prove every wish in wishes { not is_broken(wish, manuscript, opening) } by {
+    prove not is_wish_loss(
+      loss_from(wish, opening, book.left_page(at)),
+      manuscript,
+      opening,
+      book.left_page(at),
+    )
+  }
+
+  prove every page in pages { page_weight(page.lines, page.picture, manuscript, book) == 0 } by {
+    prove not is_lost(
+      Loss { kind: :crowded_page, page: page.number, lines: page.lines },
+      pages,
+      manuscript,
+      book,
+    )
+  }
+
+  left = book.left_page(at) - book.first_page
+  prove opening.sides is :right_only or pages[left].lines == opening.left()
+  prove opening.sides is :left_only or pages[left + 1].lines == opening.right()
+}
+
+// Pages that keep every request weigh nothing, and each request that's given up weighs something.
+pub proof fn nothing_is_lost_needlessly(story: Story, compromises: [Compromise], wishes: [Wish]) {
+  require story.manuscript.has_valid_marks(),
+    gives_up_least(compromises, wishes, story.manuscript, story.book)
+  require every wish in wishes { wish.is_marked(story.manuscript) }
+  claim if can_keep_every_request(story.manuscript, story.book) {
+    every compromise in compromises { is_about_pace(compromise.kind) }
+  }
+
+  (manuscript, book) = (story.manuscript, story.book)
+  prove every pages: List<Page> {
+    if keeps_every_request(pages, manuscript, book) {
+      reported_weight(compromises, manuscript, book) <= 0
+    }
+  } by {
+    pages_make_openings(pages, manuscript, book)
+    openings = openings_of(pages, book)
+    prove every at, opening in openings {
+      opening_weight(opening, wishes, manuscript, book) == 0
+    } by {
+      opening_weighs_nothing(story, openings, pages, wishes, at)
+    }
+
+    prove total_weight(openings, wishes, manuscript, book) == 0
+  }
+}

@@ -32,6 +32,25 @@ spec fn opening_at(pages: [Page], book: Book, at: Size) -> Opening {
   }
 }
 
+pub spec fn openings_of(pages: [Page], book: Book) -> List<Opening> {
+  range_list(0, book.opening_count()).map(at => opening_at(pages, book, at))
+}
+
+pub proof fn pages_make_openings(pages: [Page], manuscript: Manuscript, book: Book) {
+  require keeps_every_rule(pages, manuscript, book), promises.delays_no_surprise(pages, manuscript)
+  claim are_pages_of(pages, openings_of(pages, book), manuscript, book)
+  claim have_no_delay(openings_of(pages, book), manuscript)
+
+  read_in_order(pages)
+  prove every at in 0..book.opening_count() {
+    opening_at(pages, book, at).is_sound(manuscript, book.page_height)
+  } by {
+    text_is_sound(pages, manuscript, book, at)
+    pictures_are_sound(pages, manuscript, book, at)
+    pictures_are_in_their_opening(pages, manuscript, book, at)
+  }
+}
+
 proof fn pages_finish(pages: [Page], manuscript: Manuscript, book: Book, at: Size) {
   require manuscript.has_valid_marks(),
     keeps_every_rule(pages, manuscript, book),
@@ -80,7 +99,7 @@ proof fn pictures_are_in_their_opening(
 }
 
 // Adds one opening at a time, and then reads off their pages.
-proof fn openings_make_a_book(
+pub proof fn openings_make_a_book(
   openings: [Opening],
   manuscript: Manuscript,
   book: Book,

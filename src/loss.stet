@@ -5,7 +5,7 @@ import ./book { Book }
 import ./compromise { Compromise, CompromiseKind }
 import ./manuscript { Manuscript, Placement, Span }
 import ./page { Page }
-import ./promises { picture_on, prints }
+import ./promises { delays_no_surprise, keeps_every_rule, picture_on, prints }
 
 // A compromise, without its wording.
 pub spec data Loss { kind: CompromiseKind, page: Int, lines: Span }
@@ -38,6 +38,20 @@ pub spec fn is_lost(loss: Loss, pages: [Page], manuscript: Manuscript, book: Boo
 // Every other kind gives up one of the author's requests.
 pub spec fn is_about_pace(kind: CompromiseKind) -> Bool {
   kind is :wordy_opening | :sparse_opening | :empty_opening
+}
+
+pub spec fn keeps_every_request(pages: [Page], manuscript: Manuscript, book: Book) -> Bool {
+  keeps_every_rule(pages, manuscript, book)
+    and delays_no_surprise(pages, manuscript)
+    and every loss: Loss {
+      if is_lost(loss, pages, manuscript, book) { is_about_pace(loss.kind) }
+    }
+}
+
+// There are such pages, whether or not the planner would think of them.
+pub spec fn can_keep_every_request(manuscript: Manuscript, book: Book) -> Bool {
+  opaque
+  any pages: List<Page> { keeps_every_request(pages, manuscript, book) }
 }
 
 // A page, and the first and last of the pages that are seen with it. A lone page is all three.

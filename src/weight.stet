@@ -3,13 +3,14 @@
 
 part weight_proofs
 
-import ./book { Book }
+import ./book { Book, PageCount }
 import ./compromise { Compromise, CompromiseKind }
 import ./cost { lost_art_cost }
+import ./fit { openings_make_a_book }
 import ./loss { is_about_pace }
 import ./manuscript { Manuscript, Span }
 import ./opening { Opening, have_no_delay, is_whole_book }
-import ./promises { text_height }
+import ./promises { can_be_made, text_height }
 import ./wish { Wish, are_wishes_of }
 
 pub spec fn reported_weight(compromises: [Compromise], manuscript: Manuscript, book: Book) -> Int {

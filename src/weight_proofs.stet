@@ -81,3 +81,75 @@ pub proof fn only_own_wishes_weigh(
   claim opening_weight(opening, own, manuscript, book)
     == opening_weight(opening, wishes, manuscript, book)
 }
+
+// The new pages can all be left empty, after the end of the story.
+proof fn padding_weighs_nothing(wishes: [Wish], manuscript: Manuscript, book: Book, longer: Book) {
+  require manuscript.has_valid_marks()
+  require longer == Book { ..book, page_count: longer.page_count },
+    longer.page_count >= book.page_count
+  claim every openings: List<Opening> {
+    if is_candidate(openings, manuscript, book) {
+      any padded: List<Opening> {
+        is_candidate(padded, manuscript, longer)
+          and total_weight(padded, wishes, manuscript, longer)
+            == total_weight(openings, wishes, manuscript, book)
+      }
+    }
+  } by {
+    padded = range_list(0, longer.opening_count())
+      .map(at => padded_opening(openings, manuscript, longer, at))
+    prove is_candidate(padded, manuscript, longer)
+    prove every at, opening in padded {
+      opening_weight(opening, wishes, manuscript, longer)
+        == if at < openings.size {
+          opening_weight(openings[at], wishes, manuscript, book)
+        } else {
+          0
+        }
+    }
+
+    prove total_weight(padded[..openings.size], wishes, manuscript, longer)
+      == total_weight(openings, wishes, manuscript, book)
+    prove total_weight(padded[openings.size..], wishes, manuscript, longer) == 0
+    prove total_weight(padded, wishes, manuscript, longer)
+      == total_weight(openings, wishes, manuscript, book)
+  }
+}
+
+spec fn padded_opening(
+  openings: [Opening],
+  manuscript: Manuscript,
+  longer: Book,
+  at: Size,
+) -> Opening {
+  (sides, end) = (longer.sides(at), manuscript.lines.size)
+  if at < openings.size { return Opening { ..openings[at], sides } }
+  Opening { sides, lines: Span { start: end, end }, split: end }
+}
+
+pub proof fn more_pages_add_no_weight(
+  compromises: [Compromise],
+  wishes: [Wish],
+  manuscript: Manuscript,
+  book: Book,
+  page_count: PageCount,
+) {
+  require manuscript.has_valid_marks(), gives_up_least(compromises, wishes, manuscript, book)
+  require page_count >= book.page_count
+
+  spec longer = Book { ..book, page_count }
+
+  claim can_be_made(manuscript, longer)
+  claim every others: List<Compromise> {
+    if gives_up_least(others, wishes, manuscript, longer) {
+      reported_weight(others, manuscript, longer) <= reported_weight(compromises, manuscript, book)
+    }
+  }
+
+  padding_weighs_nothing(wishes, manuscript, book, longer)
+  prove every padded: List<Opening> {
+    if is_candidate(padded, manuscript, longer) { can_be_made(manuscript, longer) }
+  } by {
+    openings_make_a_book(padded, manuscript, longer, manuscript.lines.size)
+  }
+}
