@@ -187,7 +187,5 @@ pub proof fn nothing_is_lost_needlessly(story: Story, compromises: [Compromise],
     } by {
       opening_weighs_nothing(story, openings, pages, wishes, at)
     }
-
-    prove total_weight(openings, wishes, manuscript, book) == 0
   }
 }

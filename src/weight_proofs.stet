@@ -64,10 +64,6 @@ pub proof fn pictures_add_no_weight(
     <= opening_weight(rival, wishes, manuscript, book)
 
   pictures_weigh_alike(opening, rival, wishes, manuscript)
-  prove wishes_for(opening.left_picture, wishes, manuscript)
-    >= wishes_for(rival.left_picture, wishes, manuscript)
-  prove wishes_for(opening.right_picture, wishes, manuscript)
-    >= wishes_for(rival.right_picture, wishes, manuscript)
 }
 
 pub proof fn only_own_wishes_weigh(
@@ -108,11 +104,7 @@ proof fn padding_weighs_nothing(wishes: [Wish], manuscript: Manuscript, book: Bo
         }
     }
 
-    prove total_weight(padded[..openings.size], wishes, manuscript, longer)
-      == total_weight(openings, wishes, manuscript, book)
     prove total_weight(padded[openings.size..], wishes, manuscript, longer) == 0
-    prove total_weight(padded, wishes, manuscript, longer)
-      == total_weight(openings, wishes, manuscript, book)
   }
 }
 
