@@ -14,8 +14,7 @@ import ./page { Page, are_pages_of }
 import ./promises
 import ./story { Story }
 import ./weight {
-  art_weight, compromise_weight, gives_up_least, marks_weight, opening_weight, page_weight,
-  reported_weight, total_weight,
+  gives_up_least, marks_weight, opening_weight, page_weight, reported_weight, total_weight,
 }
 import ./wish { Wish, wishes_of }
 

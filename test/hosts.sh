@@ -19,9 +19,10 @@ $out/demo > $out/demo.txt
 diff hosts/cpp/demo.txt $out/demo.txt
 
 # With pages to spare, all that the demo gives up is an even pace.
+about_pace='lingers on|hurries past|No line falls'
 for pages in $(seq 13 64); do
   $out/demo "$pages" > $out/roomy.txt
-  if sed '1,/^Compromises: /d' $out/roomy.txt | grep -Ev 'lingers on|hurries past|No line falls'; then
+  if sed '1,/^Compromises: /d' $out/roomy.txt | grep -Ev "$about_pace"; then
     echo "The demo gives up a request in $pages pages." >&2
     exit 1
   fi
