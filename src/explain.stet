@@ -128,6 +128,8 @@ fn explain_wish(story: Story, wish: Wish, opening: Opening, left_page: Int) -> C
     :follows_turn => "The surprise at line {line} can be seen on page {page} before it's read, "
       + "since the turn comes before line {opening.lines.start + 1}."
     :stays_whole => "The refrain at lines {line}-{wish.lines.end} runs past the end of page {page}."
+    :sits(:top_of_page) if height_above(story, opening, wish.lines.start) == 0 =>
+      "The refrain at line {line}, on page {page}, isn't first on its page."
     :sits(placement) => "The refrain at line {line}, on page {page}, isn't {placement.phrase}."
     :shows(picture) => "Picture {picture + 1}, for line {line} on page {page}, is left out "
       + "{reason_to_drop(story, story.manuscript.pictures[picture], opening)}."

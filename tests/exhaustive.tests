@@ -148,6 +148,11 @@ fn expect_full_report(planned: Plan, draft: Draft) {
     phrase = if draft.is_partway_down(scene.lines.start) { "partway down" } else { "shares page" }
     expect scene.explanation.contains(phrase)
   }
+
+  for refrain in planned.compromises.filter(compromise => compromise.kind is :refrain_misplaced) {
+    wrong = if draft.is_partway_down(refrain.lines.start) { "first on" } else { "at the top" }
+    expect not refrain.explanation.contains(wrong)
+  }
 }
 
 // Returns the index of each picture that's said to be left out, and the reason that's given.

@@ -1,6 +1,7 @@
 import /pageturns { plan }
-import /src/manuscript { Manuscript, Placement, Refrain, Span }
-import ./helpers { book_of, explanations, lines_per_page, plain_lines }
+import /src/book { Length }
+import /src/manuscript { Line, Manuscript, Placement, Refrain, Span }
+import ./helpers { book_of, demo_book, explanations, lines_per_page, plain_lines }
 
 fn story_with(line_count: Size, spans: [(Size, Size)], placement: Placement) -> Manuscript {
   occurrences = spans.map(((start, end)) => Span { start, end })
@@ -35,6 +36,23 @@ test "a refrain that's longer than a page is reported as split, and not as mispl
 test "a refrain that can't have its place is reported" {
   expect explanations(plan(story_with(6, [(3, 5)], :own_page), book_of(2)))
     == ["The refrain at line 4, on page 3, isn't alone on its page."]
+}
+
+// Returns what's said of a refrain that follows wordless lines of these heights on its page.
+fn said_after(heights: [Length], placement: Placement) -> Text {
+  var manuscript = story_with(1, [(heights.size, heights.size + 1)], placement)
+  manuscript.lines = heights.map(height => Line { height, words: 0 }) + manuscript.lines
+  planned = plan(manuscript, demo_book(1))
+  expect planned.compromises.map(compromise => compromise.kind) == [:refrain_misplaced]
+  planned.compromises[0].explanation
+}
+
+test said_after {
+  [0], :top_of_page     => "The refrain at line 2, on page 4, isn't first on its page."
+  [0, 0], :top_of_page  => "The refrain at line 3, on page 4, isn't first on its page."
+  [24], :top_of_page    => "The refrain at line 2, on page 4, isn't at the top of its page."
+  [24, 0], :top_of_page => "The refrain at line 3, on page 4, isn't at the top of its page."
+  [0], :own_page        => "The refrain at line 2, on page 4, isn't alone on its page."
 }
 
 test "lines that several refrains share are reported once for each place that they miss" {
