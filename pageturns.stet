@@ -8,7 +8,7 @@ import ./src/loss { can_keep_every_request, is_about_pace, reports_just_what_is_
 import ./src/manuscript { Manuscript }
 import ./src/page { Page, pages_of }
 import ./src/promises
-import ./src/refusal { Refusal, check_marks, diagnose }
+import ./src/refusal { Refusal, check_marks, check_pins, diagnose }
 import ./src/search { best_openings }
 import ./src/story { Story }
 import ./src/weight { gives_up_least, more_pages_add_no_weight, reported_weight }
@@ -20,7 +20,10 @@ pub data Plan { pages: List<Page>, compromises: List<Compromise> }
 // Returns the most even of the plans that give up least of the marks and the room for art.
 export fn plan(manuscript: Manuscript, book: Book) -> Plan fails Refusal {
   claim terminates
-  claim succeeds == (manuscript.has_valid_marks() and promises.can_be_made(manuscript, book))
+  claim succeeds
+    == (manuscript.has_valid_marks()
+      and manuscript.has_valid_pins(book)
+      and promises.can_be_made(manuscript, book))
   claim if fails refusal { refusal.is_true(manuscript, book) }
   claim if succeeds { promises.has_requested_pages(result.pages, book) }
   claim if succeeds { promises.has_every_line_in_order(result.pages, manuscript) }
@@ -48,6 +51,7 @@ export fn plan(manuscript: Manuscript, book: Book) -> Plan fails Refusal {
   }
 
   check_marks(manuscript)
+  check_pins(manuscript, book)
   proof fits_just_if_it_can_be_made(manuscript, book)
   story = Story(manuscript, book)
   openings = best_openings(story) else fail diagnose(story)

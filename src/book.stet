@@ -27,6 +27,8 @@ pub fn Book.opening_of(self, number: Int) -> Int { number / 2 - @first_page / 2 
 
 pub fn Book.last_page(self) -> Int { @first_page + @page_count - 1 }
 
+pub fn Book.has_page(self, number: Int) -> Bool { @first_page <= number <= @last_page() }
+
 pub fn Book.opening_count(self) -> Size { @opening_of(@last_page()) + 1 }
 
 // Returns the number of an opening's left page, which may come just before the story.

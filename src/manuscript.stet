@@ -1,6 +1,6 @@
 // The story as the caller describes it. Lines are named by their indexes, from 0.
 
-import ./book { Length }
+import ./book { Book, Length }
 
 pub type WordCount = Int where 0 <= it <= 2_147_483_647
 
@@ -68,18 +68,53 @@ pub fn Picture.text_room(self) -> Length {
   }
 }
 
+// What a pin asks of its page.
+pub type PinKind =
+  // It has all of these lines, and may have others.
+  | has(Span)
+  // It has all of these lines, and no others.
+  | has_only(Span)
+  // It has no lines, though it may have a picture.
+  | has_no_lines
+
+pub data Pin {
+  // The page's number in the plan.
+  page: Int,
+  kind: PinKind,
+  // Whether the plan may miss it, as a compromise.
+  is_optional: Bool = false,
+}
+
+pub fn Pin.run(self) -> Span? {
+  match @kind {
+    :has(run) | :has_only(run) => run
+    :has_no_lines => none
+  }
+}
+
 // The marks may come in any order, and may overlap.
 pub data Manuscript {
   lines: List<Line>,
   surprises: List<Surprise> = [],
   refrains: List<Refrain> = [],
   pictures: List<Picture> = [],
+  pins: List<Pin> = [],
 }
 
+// This leaves out the pins, which can only be judged against a book.
 pub spec fn Manuscript.has_valid_marks(self) -> Bool {
   (every surprise in @surprises { surprise.setup < surprise.payoff < @lines.size })
     and (every picture in @pictures { picture.line < @lines.size })
     and every refrain in @refrains {
       every lines in refrain.occurrences { lines.start < lines.end <= @lines.size }
     }
+}
+
+pub spec fn Pin.is_valid(self, manuscript: Manuscript, book: Book) -> Bool {
+  0 <= @page - book.first_page < book.page_count
+    and if @run() is some(run) { run.start < run.end <= manuscript.lines.size }
+}
+
+pub spec fn Manuscript.has_valid_pins(self, book: Book) -> Bool {
+  every pin in @pins { pin.is_valid(self, book) }
 }

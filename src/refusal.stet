@@ -22,6 +22,8 @@ pub type Refusal =
   | pictures_dont_fit(Size)
   // The story needs at least this many pages, starting from the same first page.
   | too_few_pages(Int)
+  // The pin with this index names a page outside the book, an empty run or a missing line.
+  | bad_pin(Size)
 
 // These are for an author to read, so they count from 1.
 pub Refusal is Shown {
@@ -30,6 +32,7 @@ pub Refusal is Shown {
       :bad_surprise(at) => "Surprise {at + 1} has to be a line of the story that follows its setup."
       :bad_refrain(at) => "Each occurrence of refrain {at + 1} has to be lines of the story."
       :bad_picture(at) => "Picture {at + 1} has to belong to a line of the story."
+      :bad_pin(at) => "Pin {at + 1} has to name a page of the book, and only lines of the story."
       :line_too_tall(line) => "Line {line + 1} is taller than a page."
       :pictures_dont_fit(line) => "Line {line + 1} and its pictures don't fit on two facing pages."
       :too_few_pages(needed) => "The story needs at least {needed} pages."
@@ -45,6 +48,9 @@ pub spec fn Refusal.is_true(self, manuscript: Manuscript, book: Book) -> Bool {
     :bad_refrain(at) => manuscript.refrains.get(at) is some(refrain)
       and any lines in refrain.occurrences { lines.end <= lines.start or lines.end > count }
     :bad_picture(at) => manuscript.pictures.get(at) is some(picture) and picture.line >= count
+    :bad_pin(at) => manuscript.pins.get(at) is some(pin)
+      and not pin.is_valid(manuscript, book)
+      and every earlier in manuscript.pins[..at] { earlier.is_valid(manuscript, book) }
     :line_too_tall(line) => line < count and manuscript.lines[line].height > book.page_height
     :pictures_dont_fit(line) => line < count
       and manuscript.lines[line].height <= book.page_height
@@ -85,6 +91,16 @@ pub fn check_marks(manuscript: Manuscript) fails Refusal {
 
   for at, picture in manuscript.pictures {
     if picture.line >= count { fail :bad_picture(at) }
+  }
+}
+
+pub fn check_pins(manuscript: Manuscript, book: Book) fails Refusal {
+  claim succeeds == manuscript.has_valid_pins(book)
+  claim if fails refusal { refusal.is_true(manuscript, book) }
+
+  for at, pin in manuscript.pins {
+    has_bad_run = pin.run() is some(run) and not run.start < run.end <= manuscript.lines.size
+    if has_bad_run or not book.has_page(pin.page) { fail :bad_pin(at) }
   }
 }
 

@@ -213,7 +213,7 @@ fn is_true(refusal: Refusal, manuscript: Manuscript, book: Book) -> Bool {
       roomy = Book { ..book, page_count: 4 }
       can_make(alone, roomy) and not can_make(Manuscript { ..alone, pictures }, roomy)
     }
-    :bad_surprise(_) | :bad_refrain(_) | :bad_picture(_) => false
+    :bad_surprise(_) | :bad_refrain(_) | :bad_picture(_) | :bad_pin(_) => false
   }
 }
 

@@ -77,11 +77,38 @@ inline Picture if_room(Picture picture) {
   return picture;
 }
 
+struct Pin {
+  enum class Kind : std::uint8_t {
+    has = pageturns_PinKind_has,
+    has_only = pageturns_PinKind_has_only,
+    has_no_lines = pageturns_PinKind_has_no_lines,
+  };
+
+  // The page's number in the plan.
+  Int page = 0;
+  Kind kind = Kind::has;
+  // The run that the page is to have, unless it's to have no lines.
+  Span lines = {};
+  bool is_optional = false;
+};
+
+inline Pin page_has(Int page, Span lines) { return {page, Pin::Kind::has, lines}; }
+inline Pin page_has_only(Int page, Span lines) { return {page, Pin::Kind::has_only, lines}; }
+inline Pin page_has_no_lines(Int page) { return {page, Pin::Kind::has_no_lines}; }
+
+// Lets the plan miss the pin, as a compromise.
+inline Pin preferably(Pin pin) {
+  pin.is_optional = true;
+  return pin;
+}
+
 struct Manuscript {
   std::vector<Line> lines;
   std::vector<Surprise> surprises;
   std::vector<Refrain> refrains;
   std::vector<Picture> pictures;
+  // The initializer spares a warning to callers that list only the other four fields.
+  std::vector<Pin> pins = {};
 };
 
 struct Page {
@@ -125,6 +152,7 @@ struct Refusal : std::runtime_error {
     line_too_tall = pageturns_Refusal_line_too_tall,
     pictures_dont_fit = pageturns_Refusal_pictures_dont_fit,
     too_few_pages = pageturns_Refusal_too_few_pages,
+    bad_pin = pageturns_Refusal_bad_pin,
   };
 
   Refusal(Kind why, Int number, const std::string &message)
@@ -166,6 +194,13 @@ inline pageturns_Picture to_c(Picture picture) {
   return {picture.line, kind, picture.is_optional};
 }
 
+inline pageturns_Pin to_c(Pin pin) {
+  pageturns_PinKind kind{static_cast<std::uint8_t>(pin.kind), {}};
+  if (pin.kind == Pin::Kind::has) kind.has = to_c(pin.lines);
+  if (pin.kind == Pin::Kind::has_only) kind.has_only = to_c(pin.lines);
+  return {pin.page, kind, pin.is_optional};
+}
+
 template <class Item> auto to_c(const std::vector<Item> &items) {
   std::vector<decltype(to_c(items[0]))> converted;
   for (const Item &item : items) converted.push_back(to_c(item));
@@ -187,6 +222,7 @@ inline Int value_of(const pageturns_Refusal &refusal) {
   case Refusal::Kind::line_too_tall: return refusal.line_too_tall;
   case Refusal::Kind::pictures_dont_fit: return refusal.pictures_dont_fit;
   case Refusal::Kind::too_few_pages: return refusal.too_few_pages;
+  case Refusal::Kind::bad_pin: return refusal.bad_pin;
   }
   throw std::logic_error("pageturns.hpp is older than the library");
 }
@@ -222,6 +258,7 @@ inline Plan plan(const Manuscript &manuscript, const Book &book) {
   auto lines = to_c(manuscript.lines);
   auto surprises = to_c(manuscript.surprises);
   auto pictures = to_c(manuscript.pictures);
+  auto pins = to_c(manuscript.pins);
   std::vector<std::vector<pageturns_Span>> occurrences(manuscript.refrains.size());
   std::vector<pageturns_Refrain> refrains;
   for (std::size_t at = 0; at < manuscript.refrains.size(); ++at) {
@@ -231,7 +268,8 @@ inline Plan plan(const Manuscript &manuscript, const Book &book) {
   }
   const pageturns_Manuscript c_manuscript{
       lend<pageturns_LineList>(lines), lend<pageturns_SurpriseList>(surprises),
-      lend<pageturns_RefrainList>(refrains), lend<pageturns_PictureList>(pictures)};
+      lend<pageturns_RefrainList>(refrains), lend<pageturns_PictureList>(pictures),
+      lend<pageturns_PinList>(pins)};
   const pageturns_Book c_book = to_c(book);
 
   detail::Heap heap;

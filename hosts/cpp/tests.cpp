@@ -148,6 +148,8 @@ void refusals_are_thrown() {
   CHECK(is_refused(manuscript, Refusal::Kind::pictures_dont_fit, 7));
   manuscript.lines[3].height = 101;
   CHECK(is_refused(manuscript, Refusal::Kind::line_too_tall, 3));
+  manuscript.pins = {page_has(2, {0, 1}), page_has_no_lines(-1)};
+  CHECK(is_refused(manuscript, Refusal::Kind::bad_pin, 1));
   manuscript.pictures.push_back(facing_page(41));
   CHECK(is_refused(manuscript, Refusal::Kind::bad_picture, 1));
   manuscript.refrains.push_back({{{40, 42}}, Placement::anywhere});
@@ -162,15 +164,22 @@ void numbers_out_of_range_are_thrown() {
     CHECK(error_from<std::logic_error>(plain_story(1), book).has_value());
   }
 
-  std::vector<Manuscript> bad(5, plain_story(2));
+  std::vector<Manuscript> bad(6, plain_story(2));
   bad[0].lines[0].height = -1;
   bad[1].lines[0].words = INT64_MAX;
   bad[2].surprises = {{-1, 1}};
   bad[3].pictures = {spread(0, -1)};
   bad[4].refrains.push_back({{}, Placement{99}});
+  bad[5].pins = {page_has(2, {-1, 1})};
   for (const Manuscript &manuscript : bad) {
     CHECK(error_from<std::logic_error>(manuscript, book_of(2)).has_value());
   }
+}
+
+// This is built with warnings as errors.
+void a_caller_need_not_mention_pins() {
+  const Manuscript manuscript{{{10, 5}}, {}, {}, {}};
+  CHECK(plan(manuscript, book_of(1)).compromises.empty());
 }
 
 void the_ends_of_the_ranges_work() {
@@ -230,6 +239,7 @@ int main() {
   the_other_compromises_keep_their_kinds();
   refusals_are_thrown();
   numbers_out_of_range_are_thrown();
+  a_caller_need_not_mention_pins();
   the_ends_of_the_ranges_work();
   a_mark_outranks_the_pace_of_the_longest_book();
   a_long_anthology_keeps_the_rules();

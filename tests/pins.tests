@@ -1,0 +1,63 @@
+// As in the sentences for the author, lines count from 1 in these pins, and a run includes its
+// last.
+
+import /pageturns { plan }
+import /src/book { Length, PageCount }
+import /src/manuscript { Line, Manuscript, Picture, Pin, Span, Surprise }
+import ./helpers { demo_book }
+
+fn has(page: Int, first: Size, last: Size) -> Pin {
+  Pin { page, kind: :has(Span { start: first - 1, end: last }) }
+}
+
+fn has_only(page: Int, first: Size, last: Size) -> Pin {
+  Pin { page, kind: :has_only(Span { start: first - 1, end: last }) }
+}
+
+fn has_no_lines(page: Int) -> Pin { Pin { page, kind: :has_no_lines } }
+
+fn optional(pin: Pin) -> Pin { Pin { ..pin, is_optional: true } }
+
+fn story(line_count: Size, pins: List<Pin>, height: Length = 24) -> Manuscript {
+  Manuscript { lines: List.filled(line_count, Line { height, words: 5 }), pins }
+}
+
+// Line 1 sets up a surprise at line 2.
+fn joke(pins: List<Pin>) -> Manuscript {
+  Manuscript { ..story(2, pins), surprises: [Surprise { setup: 0, payoff: 1 }] }
+}
+
+fn joke_with_spread(pins: List<Pin>) -> Manuscript {
+  Manuscript { ..joke(pins), pictures: [Picture { line: 1, kind: :spread(48) }] }
+}
+
+fn refusal_of(manuscript: Manuscript, page_count: PageCount) -> Text {
+  _ = plan(manuscript, demo_book(page_count)) catch refusal { return refusal.text() }
+  panic("the book wasn't refused")
+}
+
+test "even an optional pin has to name a page of the book" {
+  expect refusal_of(joke_with_spread([optional(has(8, 1, 1))]), 4)
+    == "Pin 1 has to name a page of the book, and only lines of the story."
+}
+
+test "the first pin that makes no sense is refused" {
+  bad = each(
+    has(3, 1, 1),
+    has_only(6, 1, 1),
+    has_no_lines(Int.min_value()),
+    has_no_lines(Int.max_value()),
+    has(4, 2, 1),
+    has_only(4, 3, 1),
+    has(4, 2, 3),
+    has_only(4, 3, 3),
+  )
+  expect plan(story(2, [has(5, 1, 2), bad, bad]), demo_book(2)) fails :bad_pin(1)
+}
+
+test "a bad pin is noticed after a bad picture, and before a line that's too tall" {
+  var manuscript = story(1, [has_no_lines(9)], height: 481)
+  expect plan(manuscript, demo_book(2)) fails :bad_pin(0)
+  manuscript.pictures.push(Picture { line: 1, kind: :facing_page })
+  expect plan(manuscript, demo_book(2)) fails :bad_picture(0)
+}
