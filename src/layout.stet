@@ -1,4 +1,4 @@
-// Finds the best way to arrange a run of lines within one opening.
+// Finds the best ways to arrange a run of lines within one opening.
 
 part layout_proofs
 
@@ -7,6 +7,7 @@ import ./cost { Cost, opening_cost }
 import ./fit { can_share, fewer_lines_fit }
 import ./manuscript { Picture, Span }
 import ./opening { Opening, delays_surprise, spoils_surprise }
+import ./pin { Pin, distinct_pins, keep_same_pins }
 import ./story { Story }
 import ./weight { is_as_illustrated, only_own_wishes_weigh, opening_weight, pictures_add_no_weight }
 import ./wish { Wish, are_wishes_of, wishes_of }
@@ -19,70 +20,88 @@ spec fn is_layout_of(layout: Layout, story: Story, lines: Span, sides: Sides) ->
     and layout.opening.is_sound(story.manuscript, story.book.page_height)
 }
 
-// Returns none if these lines can't share an opening. No longer run that has them can either.
-pub fn best_layout(story: Story, lines: Span, sides: Sides, wishes: [Wish]) -> Layout? {
+// A pin may rule out the best layout of these lines, or add to its cost, so this returns the best
+// for each set of pins that they could keep. It's empty if the lines can't share an opening. No
+// longer run that has them can either.
+pub fn best_layouts(
+  story: Story,
+  lines: Span,
+  sides: Sides,
+  wishes: [Wish],
+  pins: [Pin],
+) -> List<Layout> {
   require lines.end <= story.line_count()
-  claim (result is not none) == can_share(story.manuscript, story.book.page_height, lines, sides)
-  claim if result is some(found) { is_layout_of(found, story, lines, sides) }
-  claim if result is some(found) and are_wishes_of(wishes, story.manuscript) {
-    is_lightest(found, story, wishes)
-  }
+  claim (result.size > 0) == can_share(story.manuscript, story.book.page_height, lines, sides)
+  claim every found in result { is_layout_of(found, story, lines, sides) }
+  claim every found in result { has_true_weight(found, story, wishes) }
+  claim beat_earlier_splits(
+    result,
+    Opening { sides, lines, split: lines.end + 1 },
+    story,
+    wishes,
+    pins,
+  )
 
-  if spoils_surprise(story, lines) { return none }
+  if spoils_surprise(story, lines) { return [] }
 
   // The first picture that fits a page gets it, so the required ones come first.
   required = pictures_of(story, lines, is_optional: false)
   pictures = required + pictures_of(story, lines, is_optional: true)
   prove are_pictures_of(pictures[required.size..], story, lines, is_optional: true)
   own_wishes = wishes.filter(wish => wish.concerns(lines))
-  var best: Layout? = none
+  own_pins = pins.filter(pin => pin.may_be_kept(lines))
+  var best = List<Layout>()
   for split in lines.start..lines.end + 1 {
-    invariant if best is some(found) {
-      is_layout_of(found, story, lines, sides)
-    } else {
-      every tried in lines.start..split {
-        not can_illustrate(story, Opening { sides, lines, split: tried })
-      }
+    invariant every found in best { is_layout_of(found, story, lines, sides) }
+    invariant best.size > 0 or every tried in lines.start..split {
+      not can_illustrate(story, Opening { sides, lines, split: tried })
     }
 
-    invariant if best is some(found) { has_true_weight(found, story, wishes) }
-    invariant beats_earlier_splits(best, Opening { sides, lines, split }, story, wishes)
+    invariant every found in best { has_true_weight(found, story, wishes) }
+    invariant beat_earlier_splits(best, Opening { sides, lines, split }, story, wishes, pins)
 
     bare = Opening { sides, lines, split }
     if not bare.text_fits(story) { continue }
 
     choices = illustrated(story, bare, pictures)
-    spec had_best = best is not none
+    spec had_best = best.size > 0
     for at, opening in choices {
-      invariant if best is some(found) {
-        is_layout_of(found, story, lines, sides)
-      } else {
-        not had_best
-          and every tried in 0..at { not choices[tried].has_required_pictures(story.manuscript) }
-      }
+      invariant every found in best { is_layout_of(found, story, lines, sides) }
+      invariant best.size > 0
+        or (not had_best
+          and every tried in 0..at { not choices[tried].has_required_pictures(story.manuscript) })
 
-      invariant if best is some(found) { has_true_weight(found, story, wishes) }
-      invariant beats_earlier_splits(best, bare, story, wishes)
+      invariant every found in best { has_true_weight(found, story, wishes) }
+      invariant beat_earlier_splits(best, bare, story, wishes, pins)
       invariant every tried in 0..at {
         if choices[tried].has_required_pictures(story.manuscript) {
-          is_as_light(best, choices[tried], story, wishes)
+          has_match(best, choices[tried], story, wishes, pins)
         }
       }
 
       if not required.all(picture => opening.shows(picture)) { continue }
 
-      // A tie goes to the later split, which leaves the art more of the right-hand page.
       cost = opening_cost(story, opening, own_wishes)
       proof only_own_wishes_weigh(opening, wishes, own_wishes, story.manuscript, story.book)
-      if best is some(rival) and rival.cost < cost { continue }
-      best = Layout { opening, cost }
+      offer(edit best, Layout { opening, cost }, own_pins)
     }
 
-    proof choices_are_enough(best, bare, choices, story, wishes)
+    proof choices_are_enough(best, bare, choices, story, wishes, pins)
   }
 
   proof some_split_works(story, lines, sides)
   best
+}
+
+// Adds a layout, or if the last one keeps the same pins, keeps just the better of the two.
+fn offer(edit layouts: List<Layout>, layout: Layout, pins: [Pin]) {
+  last = layouts.size - 1
+  if last < 0 or not keep_same_pins(layouts[last].opening, layout.opening, pins) {
+    layouts.push(layout)
+  } else if layout.cost <= layouts[last].cost {
+    // A tie goes to the later split, which leaves the art more of the right-hand page.
+    layouts[last] = layout
+  }
 }
 
 // Returns the indexes of these lines' optional pictures, or of their required ones.
@@ -132,76 +151,91 @@ fn first_that_fits(story: Story, bare: Opening, pictures: [Size], sides: Sides) 
   pictures.first_where(at => bare.picture_fits(story, story.manuscript.pictures[at], sides))
 }
 
-// Returns the best layout of each run of lines that can share an opening, including the empty runs.
+// Returns the best layouts of each run of lines that can share an opening, including the empty
+// runs.
 pub fn all_layouts(story: Story) -> List<Layout> {
-  claim every found in result { is_usable(found, story) }
-  claim every found in result { is_lightest(found, story, wishes_of(story.manuscript)) }
-  claim has_every_run(result, story)
+  claim are_all_layouts(result, story, wishes_of(story.manuscript))
 
   wishes = wishes_of(story.manuscript)
+  pins = distinct_pins(story.manuscript.pins)
   var layouts = List<Layout>()
   for at, sides in Sides.all {
     invariant every done in 0..at {
       every start in 0..=story.line_count() {
-        has_runs_from(layouts, story, start, Sides.all[done])
+        has_runs_from(layouts, story, start, Sides.all[done], wishes, pins)
       }
     }
 
     for start in 0..story.line_count() + 1 {
       invariant every done in 0..at {
         every line in 0..=story.line_count() {
-          has_runs_from(layouts, story, line, Sides.all[done])
+          has_runs_from(layouts, story, line, Sides.all[done], wishes, pins)
         }
       }
 
-      invariant every done in 0..start { has_runs_from(layouts, story, done, sides) }
+      invariant every done in 0..start { has_runs_from(layouts, story, done, sides, wishes, pins) }
 
-      layouts.append(layouts_from(story, start, sides, wishes))
+      layouts.append(layouts_from(story, start, sides, wishes, pins))
     }
   }
 
   layouts
 }
 
-fn layouts_from(story: Story, start: Size, sides: Sides, wishes: [Wish]) -> List<Layout> {
-  claim every found in result { is_usable(found, story) }
-  claim if are_wishes_of(wishes, story.manuscript) {
-    every found in result { is_lightest(found, story, wishes) }
+fn layouts_from(
+  story: Story,
+  start: Size,
+  sides: Sides,
+  wishes: [Wish],
+  pins: [Pin],
+) -> List<Layout> {
+  proved require are_wishes_of(wishes, story.manuscript)
+  claim every found in result {
+    is_usable(found.opening, story) and has_true_weight(found, story, wishes)
   }
 
-  claim has_runs_from(result, story, start, sides)
+  claim has_runs_from(result, story, start, sides, wishes, pins)
 
   var layouts = List<Layout>()
   for end in start..story.line_count() + 1 {
     lines = Span { start, end }
     proof no_longer_run_fits(story, lines, sides)
-    layout = best_layout(story, lines, sides, wishes) else break
-    if not delays_surprise(story.manuscript, lines) { layouts.push(layout) }
+    best = best_layouts(story, lines, sides, wishes, pins)
+    if best.is_empty() { break }
+    if not delays_surprise(story.manuscript, lines) { layouts.append(best) }
   }
 
   layouts
 }
 
-pub spec fn is_usable(layout: Layout, story: Story) -> Bool {
-  layout.opening.is_sound(story.manuscript, story.book.page_height)
-    and not delays_surprise(story.manuscript, layout.opening.lines)
+pub spec fn is_usable(opening: Opening, story: Story) -> Bool {
+  opening.is_sound(story.manuscript, story.book.page_height)
+    and not delays_surprise(story.manuscript, opening.lines)
 }
 
-// The lines have one of these layouts, unless they don't fit or would delay a surprise.
-pub spec fn has_run(layouts: [Layout], story: Story, lines: Span, sides: Sides) -> Bool {
-  not can_hold(story, lines, sides)
-    or delays_surprise(story.manuscript, lines)
-    or any layout in layouts {
-      layout.opening.lines == lines and layout.opening.sides == sides
+// Each of these layouts is usable, and every usable opening has its match among them.
+pub spec fn are_all_layouts(layouts: [Layout], story: Story, wishes: [Wish]) -> Bool {
+  (every layout in layouts {
+    is_usable(layout.opening, story) and has_true_weight(layout, story, wishes)
+  })
+    and every rival: Opening {
+      if is_usable(rival, story) {
+        has_match(layouts, rival, story, wishes, story.manuscript.pins)
+      }
     }
 }
 
-pub spec fn has_every_run(layouts: [Layout], story: Story) -> Bool {
-  every sides: Sides {
-    every start in 0..=story.line_count() { has_runs_from(layouts, story, start, sides) }
+spec fn has_runs_from(
+  layouts: [Layout],
+  story: Story,
+  start: Size,
+  sides: Sides,
+  wishes: [Wish],
+  pins: [Pin],
+) -> Bool {
+  every rival: Opening {
+    if is_usable(rival, story) and rival.lines.start == start and rival.sides == sides {
+      has_match(layouts, rival, story, wishes, pins)
+    }
   }
-}
-
-pub spec fn has_runs_from(layouts: [Layout], story: Story, start: Size, sides: Sides) -> Bool {
-  every end in start..=story.line_count() { has_run(layouts, story, Span { start, end }, sides) }
 }

@@ -89,13 +89,28 @@ pub proof fn no_longer_run_fits(story: Story, lines: Span, sides: Sides) {
   }
 }
 
-spec fn has_true_weight(layout: Layout, story: Story, wishes: [Wish]) -> Bool {
+pub spec fn has_true_weight(layout: Layout, story: Story, wishes: [Wish]) -> Bool {
   layout.cost.requests == opening_weight(layout.opening, wishes, story.manuscript, story.book)
 }
 
-spec fn is_as_light(best: Layout?, rival: Opening, story: Story, wishes: [Wish]) -> Bool {
-  best is some(found)
-    and found.cost.requests <= opening_weight(rival, wishes, story.manuscript, story.book)
+// One of the layouts could take the rival's place anywhere in the book, and give up no more.
+pub spec fn has_match(
+  layouts: [Layout],
+  rival: Opening,
+  story: Story,
+  wishes: [Wish],
+  pins: [Pin],
+) -> Bool {
+  has_like(layouts, rival, opening_weight(rival, wishes, story.manuscript, story.book), pins)
+}
+
+pub spec fn has_like(layouts: [Layout], rival: Opening, weight: Int, pins: [Pin]) -> Bool {
+  any layout in layouts {
+    layout.opening.lines == rival.lines
+      and layout.opening.sides == rival.sides
+      and layout.cost.requests <= weight
+      and every pin in pins { pin.is_kept(layout.opening) == pin.is_kept(rival) }
+  }
 }
 
 // The rival is sound, and has the same lines on the same sides.
@@ -105,18 +120,16 @@ spec fn rearranges(rival: Opening, opening: Opening, story: Story) -> Bool {
     and rival.is_sound(story.manuscript, story.book.page_height)
 }
 
-// No other way to arrange the layout's lines gives up less of the requests.
-pub spec fn is_lightest(layout: Layout, story: Story, wishes: [Wish]) -> Bool {
-  opaque
-  has_true_weight(layout, story, wishes) and every rival: Opening {
-    if rearranges(rival, layout.opening, story) { is_as_light(layout, rival, story, wishes) }
-  }
-}
-
-spec fn beats_earlier_splits(best: Layout?, bare: Opening, story: Story, wishes: [Wish]) -> Bool {
+spec fn beat_earlier_splits(
+  best: [Layout],
+  bare: Opening,
+  story: Story,
+  wishes: [Wish],
+  pins: [Pin],
+) -> Bool {
   not are_wishes_of(wishes, story.manuscript) or every rival: Opening {
     if rearranges(rival, bare, story) and rival.split < bare.split {
-      is_as_light(best, rival, story, wishes)
+      has_match(best, rival, story, wishes, pins)
     }
   }
 }
@@ -135,20 +148,23 @@ spec fn match_every_rival(choices: [Opening; 2], bare: Opening, story: Story) ->
 }
 
 proof fn choices_are_enough(
-  best: Layout?,
+  best: [Layout],
   bare: Opening,
   choices: [Opening; 2],
   story: Story,
   wishes: [Wish],
+  pins: [Pin],
 ) {
   require match_every_rival(choices, bare, story)
   require every choice in choices {
-    if choice.has_required_pictures(story.manuscript) { is_as_light(best, choice, story, wishes) }
+    if choice.has_required_pictures(story.manuscript) {
+      has_match(best, choice, story, wishes, pins)
+    }
   }
 
   claim every rival: Opening {
     if are_wishes_of(wishes, story.manuscript) and illustrates(rival, bare, story) {
-      is_as_light(best, rival, story, wishes)
+      has_match(best, rival, story, wishes, pins)
     }
   } by {
     choice = choices[if rival.has_spread() { 1 } else { 0 }]

@@ -1,6 +1,7 @@
 // The story as the caller describes it. Lines are named by their indexes, from 0.
 
 import ./book { Book, Length }
+import ./pin { Pin }
 
 pub type WordCount = Int where 0 <= it <= 2_147_483_647
 
@@ -22,6 +23,8 @@ pub fn Span.single(line: Size) -> Span { Span { start: line, end: line + 1 } }
 pub fn Span.is_empty(self) -> Bool { @start == @end }
 
 pub fn Span.has(self, line: Size) -> Bool { @start <= line < @end }
+
+pub fn Span.covers(self, other: Span) -> Bool { @start <= other.start and other.end <= @end }
 
 // The reader has to turn a page somewhere between these two lines.
 pub data Surprise {
@@ -68,30 +71,6 @@ pub fn Picture.text_room(self) -> Length {
   }
 }
 
-// What a pin asks of its page.
-pub type PinKind =
-  // It has all of these lines, and may have others.
-  | has(Span)
-  // It has all of these lines, and no others.
-  | has_only(Span)
-  // It has no lines, though it may have a picture.
-  | has_no_lines
-
-pub data Pin {
-  // The page's number in the plan.
-  page: Int,
-  kind: PinKind,
-  // Whether the plan may miss it, as a compromise.
-  is_optional: Bool = false,
-}
-
-pub fn Pin.run(self) -> Span? {
-  match @kind {
-    :has(run) | :has_only(run) => run
-    :has_no_lines => none
-  }
-}
-
 // The marks may come in any order, and may overlap.
 pub data Manuscript {
   lines: List<Line>,
@@ -108,11 +87,6 @@ pub spec fn Manuscript.has_valid_marks(self) -> Bool {
     and every refrain in @refrains {
       every lines in refrain.occurrences { lines.start < lines.end <= @lines.size }
     }
-}
-
-pub spec fn Pin.is_valid(self, manuscript: Manuscript, book: Book) -> Bool {
-  0 <= @page - book.first_page < book.page_count
-    and if @run() is some(run) { run.start < run.end <= manuscript.lines.size }
 }
 
 pub spec fn Manuscript.has_valid_pins(self, book: Book) -> Bool {

@@ -4,7 +4,7 @@ part refusal_proofs
 
 import ./book { Book, PageCount, Sides }
 import ./fit { can_finish, can_share }
-import ./layout { best_layout, no_longer_run_fits }
+import ./layout { best_layouts, no_longer_run_fits }
 import ./manuscript { Manuscript, Span }
 import ./promises { can_be_made }
 import ./story { Story }
@@ -156,8 +156,15 @@ fn reach(story: Story, start: Size, sides: Sides) -> Size {
   for end in start..story.line_count() {
     // The first run that doesn't fit ends the search, since no longer one can.
     proof no_longer_run_fits(story, Span { start, end: end + 1 }, sides)
-    if best_layout(story, Span { start, end: end + 1 }, sides, wishes: []) is none { return end }
+    if not fits(story, Span { start, end: end + 1 }, sides) { return end }
   }
 
   story.line_count()
+}
+
+fn fits(story: Story, lines: Span, sides: Sides) -> Bool {
+  proved require lines.end <= story.line_count()
+  claim result == can_share(story.manuscript, story.book.page_height, lines, sides)
+
+  not best_layouts(story, lines, sides, wishes: [], pins: []).is_empty()
 }

@@ -5,7 +5,7 @@ part search_proofs
 
 import ./cost { Cost, drift_cost }
 import ./fit { can_finish, can_start_with, no_delay_is_needed }
-import ./layout { Layout, all_layouts, has_every_run, has_run, is_lightest }
+import ./layout { Layout, all_layouts, are_all_layouts, has_match }
 import ./manuscript { Span }
 import ./opening { Opening, begin_book, delays_surprise, have_no_delay, is_whole_book }
 import ./story { Story }

@@ -71,7 +71,7 @@ spec fn start_with(routes: Routes, first_layouts: [Size]) -> Bool {
 
 proof fn route_is_found(routes: [Routes], story: Story, layouts: [Layout], at: Size, start: Size) {
   require story.manuscript.has_valid_marks(),
-    has_every_run(layouts, story),
+    are_all_layouts(layouts, story, wishes_of(story.manuscript)),
     are_all_routes(routes, story, layouts)
   require at < routes.size, at > 0 or start == 0
   claim if can_finish(story.manuscript, story.book, at, start) { has_route(routes[at], start) }
@@ -99,8 +99,7 @@ proof fn route_is_lightest(
   rival: [Opening],
   at: Size,
 ) {
-  require has_every_run(layouts, story), are_all_routes(routes, story, layouts)
-  require every layout in layouts { is_lightest(layout, story, wishes) }
+  require are_all_layouts(layouts, story, wishes), are_all_routes(routes, story, layouts)
   require is_candidate(rival, story.manuscript, story.book), at <= rival.size
 
   spec start = if at == 0 { 0 } else { rival[at - 1].lines.end }
@@ -113,7 +112,7 @@ proof fn route_is_lightest(
 
   if at < rival.size {
     route_is_lightest(routes, story, layouts, wishes, rival, at + 1)
-    prove has_run(layouts, story, rival[at].lines, rival[at].sides)
+    prove has_match(layouts, rival[at], story, wishes, story.manuscript.pins)
     prove any layout in layouts {
       layout.opening.lines == rival[at].lines
         and layout.opening.sides == rival[at].sides

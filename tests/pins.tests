@@ -1,9 +1,9 @@
-// As in the sentences for the author, lines count from 1 in these pins, and a run includes its
-// last.
+// These helpers count lines from 1, as the author does, and a run includes its last line.
 
 import /pageturns { plan }
 import /src/book { Length, PageCount }
-import /src/manuscript { Line, Manuscript, Picture, Pin, Span, Surprise }
+import /src/manuscript { Line, Manuscript, Picture, Span, Surprise }
+import /src/pin { Pin }
 import ./helpers { demo_book }
 
 fn has(page: Int, first: Size, last: Size) -> Pin {

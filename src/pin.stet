@@ -1,0 +1,64 @@
+// Pins hold lines to pages. Unlike a wish, a pin is judged in the opening that has its page,
+// wherever its lines have gone.
+
+import ./book { Book }
+import ./manuscript { Manuscript, Span }
+import ./opening { Opening }
+
+// What a pin asks of its page.
+pub type PinKind =
+  // It has all of these lines, and may have others.
+  | has(Span)
+  // It has all of these lines, and no others.
+  | has_only(Span)
+  // It has no lines, though it may have a picture.
+  | has_no_lines
+
+pub data Pin {
+  // The page's number in the plan.
+  page: Int,
+  kind: PinKind,
+  // Whether the plan may miss it, as a compromise.
+  is_optional: Bool = false,
+}
+
+pub fn Pin.run(self) -> Span? {
+  match @kind {
+    :has(run) | :has_only(run) => run
+    :has_no_lines => none
+  }
+}
+
+pub spec fn Pin.is_valid(self, manuscript: Manuscript, book: Book) -> Bool {
+  0 <= @page - book.first_page < book.page_count
+    and if @run() is some(run) { run.start < run.end <= manuscript.lines.size }
+}
+
+// Returns the lines on the pinned page, supposing that it's in this opening.
+pub fn Pin.page_lines(self, opening: Opening) -> Span {
+  if @page % 2 == 0 { opening.left() } else { opening.right() }
+}
+
+pub fn Pin.is_kept(self, opening: Opening) -> Bool {
+  page = @page_lines(opening)
+  match @kind {
+    :has(run) => page.covers(run)
+    :has_only(run) => page == run
+    :has_no_lines => page.is_empty()
+  }
+}
+
+// Returns false if an opening with these lines misses the pin however they're arranged.
+pub fn Pin.may_be_kept(self, lines: Span) -> Bool {
+  run = @run() else return true
+  lines.covers(run)
+}
+
+pub fn keep_same_pins(opening: Opening, other: Opening, pins: [Pin]) -> Bool {
+  pins.all(pin => pin.is_kept(opening) == pin.is_kept(other))
+}
+
+// Returns one pin for each thing that's asked of some left page, or of some right page.
+pub fn distinct_pins(pins: [Pin]) -> List<Pin> {
+  Set.of(pins.map(pin => Pin { page: pin.page % 2, kind: pin.kind })).keys()
+}
