@@ -62,3 +62,22 @@ pub fn keep_same_pins(opening: Opening, other: Opening, pins: [Pin]) -> Bool {
 pub fn distinct_pins(pins: [Pin]) -> List<Pin> {
   Set.of(pins.map(pin => Pin { page: pin.page % 2, kind: pin.kind })).keys()
 }
+
+// `pins` are those on the opening's pages.
+pub fn keeps_required(opening: Opening, pins: [Pin]) -> Bool {
+  pins.all(pin => pin.is_optional or pin.is_kept(opening))
+}
+
+pub spec fn pins_at(pins: [Pin], book: Book, at: Int) -> [Pin] {
+  pins.filter(pin => book.opening_of(pin.page) == at)
+}
+
+// Returns the pins on each of the book's openings.
+pub fn pins_by_opening(pins: [Pin], book: Book) -> List<List<Pin>> {
+  claim result.size == book.opening_count()
+  claim every at, own in result { own == pins_at(pins, book, at) }
+
+  var found = List.filled(book.opening_count(), List<Pin>())
+  for pin in pins { found[book.opening_of(pin.page)].push(pin) }
+  found
+}

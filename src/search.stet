@@ -8,6 +8,7 @@ import ./fit { can_finish, can_start_with, no_delay_is_needed }
 import ./layout { Layout, all_layouts, are_all_layouts, has_match }
 import ./manuscript { Span }
 import ./opening { Opening, begin_book, delays_surprise, have_no_delay, is_whole_book }
+import ./pin { Pin, keeps_required, pins_by_opening }
 import ./story { Story }
 import ./weight { is_candidate, is_least_weight, opening_weight, total_weight }
 import ./wish { Wish, wishes_of }
@@ -83,6 +84,7 @@ fn chart_routes(story: Story, layouts: [Layout]) -> Chart {
   claim agrees_with_routes(result)
 
   count = story.book.opening_count()
+  pins = pins_by_opening(story.manuscript.pins, story.book)
   var first_layouts = List.filled(count, List<Size>()), onward = no_routes(story)
 
   // Past the last opening, every line has to be used up. This route's layout is never read.
@@ -91,7 +93,7 @@ fn chart_routes(story: Story, layouts: [Layout]) -> Chart {
   for at in reverse 0..count {
     invariant routes.size == count + 1 and routes[at] == onward
 
-    onward = routes_from(story, layouts, at, onward)
+    onward = routes_from(story, layouts, at, pins[at], onward)
     spec routes[at] = onward
 
     // No route leads to a line that has none, so its 0 is never read.
@@ -101,8 +103,8 @@ fn chart_routes(story: Story, layouts: [Layout]) -> Chart {
   Chart { has_plan: onward[0] is not none, first_layouts, routes: proof_only(routes) }
 }
 
-// Returns the routes from the opening `at`, given those from the next.
-fn routes_from(story: Story, layouts: [Layout], at: Size, onward: Routes) -> Routes {
+// Returns the routes from the opening `at`, given its pins and the routes from the next.
+fn routes_from(story: Story, layouts: [Layout], at: Size, pins: [Pin], onward: Routes) -> Routes {
   claim lead_on(result, onward, story, layouts, at)
   claim miss_nothing(result, onward, story, layouts, at)
 
@@ -113,6 +115,7 @@ fn routes_from(story: Story, layouts: [Layout], at: Size, onward: Routes) -> Rou
     if layout.opening.sides != sides { continue }
     lines = layout.opening.lines
     rest = onward[lines.end] else continue
+    if not keeps_required(layout.opening, pins) { continue }
     cost = drift[lines.start].plus(layout.cost).plus(rest.cost)
     if routes[lines.start] is some(rival) and rival.cost < cost { continue }
     routes[lines.start] = Route { cost, layout: index }

@@ -4,7 +4,7 @@ import /pageturns { plan }
 import /src/book { Length, PageCount }
 import /src/manuscript { Line, Manuscript, Picture, Span, Surprise }
 import /src/pin { Pin }
-import ./helpers { demo_book }
+import ./helpers { demo_book, explanations, lines_per_page }
 
 fn has(page: Int, first: Size, last: Size) -> Pin {
   Pin { page, kind: :has(Span { start: first - 1, end: last }) }
@@ -22,6 +22,12 @@ fn story(line_count: Size, pins: List<Pin>, height: Length = 24) -> Manuscript {
   Manuscript { lines: List.filled(line_count, Line { height, words: 5 }), pins }
 }
 
+// Line 1 has an optional facing picture.
+fn story_with_picture(pin: Pin) -> Manuscript {
+  picture = Picture { line: 0, kind: :facing_page, is_optional: true }
+  Manuscript { ..story(2, [pin]), pictures: [picture] }
+}
+
 // Line 1 sets up a surprise at line 2.
 fn joke(pins: List<Pin>) -> Manuscript {
   Manuscript { ..story(2, pins), surprises: [Surprise { setup: 0, payoff: 1 }] }
@@ -34,6 +40,40 @@ fn joke_with_spread(pins: List<Pin>) -> Manuscript {
 fn refusal_of(manuscript: Manuscript, page_count: PageCount) -> Text {
   _ = plan(manuscript, demo_book(page_count)) catch refusal { return refusal.text() }
   panic("the book wasn't refused")
+}
+
+test "a page has its pinned line, with others or alone" {
+  expect lines_per_page(plan(story(8, [has(5, 3, 3)]), demo_book(4))) == [2, 2, 2, 2]
+  expect lines_per_page(plan(story(8, [has_only(5, 3, 3)]), demo_book(4))) == [2, 1, 3, 2]
+  expect explanations(plan(story(8, [each(has(5, 3, 3), has_only(5, 3, 3))]), demo_book(4))) == []
+}
+
+test "a page that's pinned to have no lines may have a picture" {
+  var manuscript = Manuscript {
+    ..story(1, []),
+    pictures: [Picture { line: 0, kind: :facing_page }],
+  }
+
+  free = plan(manuscript, demo_book(2))
+  expect lines_per_page(free) == [1, 0] and free.pages[1].picture == 0
+
+  manuscript.pins.push(has_no_lines(4))
+  pinned = plan(manuscript, demo_book(2))
+  expect lines_per_page(pinned) == [0, 1] and pinned.pages[0].picture == 0
+  expect explanations(free) == [] and explanations(pinned) == []
+}
+
+test "a required pin is kept though it crowds its page" {
+  planned = plan(story(2, [has(5, 1, 2)], height: 150), demo_book(2))
+  expect lines_per_page(planned) == [0, 2]
+  expect explanations(planned)
+    == ["The text on page 5 leaves a height of 180 for art, where 300 was wanted."]
+}
+
+test "a required pin is kept though it costs a picture" {
+  planned = plan(story_with_picture(has_only(4, 1, 1)), demo_book(2))
+  expect lines_per_page(planned) == [1, 1]
+  expect planned.compromises.map(compromise => compromise.kind) == [:picture_dropped]
 }
 
 test "even an optional pin has to name a page of the book" {
