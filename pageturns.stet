@@ -3,7 +3,8 @@
 import ./src/book { Book, PageCount }
 import ./src/compromise { Compromise }
 import ./src/explain { list_compromises, nothing_is_lost_needlessly }
-import ./src/fit { fits_just_if_it_can_be_made }
+import ./src/fit { fits_just_if_it_has_room }
+import ./src/layout { all_layouts }
 import ./src/loss { can_keep_every_request, is_about_pace, reports_just_what_is_lost }
 import ./src/manuscript { Manuscript }
 import ./src/page { Page, pages_of }
@@ -23,7 +24,7 @@ export fn plan(manuscript: Manuscript, book: Book) -> Plan fails Refusal {
   claim succeeds
     == (manuscript.has_valid_marks()
       and manuscript.has_valid_pins(book)
-      and promises.can_be_made(manuscript, book))
+      and promises.can_be_made(manuscript.pins, manuscript, book))
   claim if fails refusal { refusal.is_true(manuscript, book) }
   claim if succeeds { promises.has_requested_pages(result.pages, book) }
   claim if succeeds { promises.has_every_line_in_order(result.pages, manuscript) }
@@ -52,9 +53,10 @@ export fn plan(manuscript: Manuscript, book: Book) -> Plan fails Refusal {
 
   check_marks(manuscript)
   check_pins(manuscript, book)
-  proof fits_just_if_it_can_be_made(manuscript, book)
+  proof fits_just_if_it_has_room(manuscript, book)
   story = Story(manuscript, book)
-  openings = best_openings(story) else fail diagnose(story)
+  layouts = all_layouts(story)
+  openings = best_openings(story, layouts) else fail diagnose(story, layouts)
   pages = pages_of(story, openings)
   compromises = list_compromises(story, openings, pages)
   proof nothing_is_lost_needlessly(story, compromises, wishes_of(manuscript))

@@ -41,6 +41,11 @@ pub fn Book.sides(self, opening: Size) -> Sides {
   if left < @first_page { :right_only } else if left == @last_page() { :left_only } else { :both }
 }
 
+// Returns the sides that an opening would have if pages were added to the book without end.
+pub fn Book.endless_sides(self, opening: Size) -> Sides {
+  if @left_page(opening) < @first_page { :right_only } else { :both }
+}
+
 pub fn Sides.page_count(self) -> Int {
   if self is :both { 2 } else { 1 }
 }

@@ -7,7 +7,7 @@ import ./book { Book, Sides }
 import ./manuscript { Manuscript, Span }
 import ./opening { Opening, begin_book, delays_surprise, have_no_delay, is_whole_book }
 import ./page { Page, are_pages_of, every_rule_is_kept, read_in_order }
-import ./promises { can_be_made, keeps_every_rule, text_height }
+import ./promises { has_room, keeps_every_rule, text_height }
 
 pub spec fn can_share(manuscript: Manuscript, page_height: Int, lines: Span, sides: Sides) -> Bool {
   opaque

@@ -2,9 +2,9 @@
 
 part of fit
 
-pub proof fn fits_just_if_it_can_be_made(manuscript: Manuscript, book: Book) {
+pub proof fn fits_just_if_it_has_room(manuscript: Manuscript, book: Book) {
   require manuscript.has_valid_marks()
-  claim can_be_made(manuscript, book) == can_finish(manuscript, book, 0, 0)
+  claim has_room(manuscript, book) == can_finish(manuscript, book, 0, 0)
 
   if can_finish(manuscript, book, 0, 0) { openings_make_a_book([], manuscript, book, 0) }
   prove every pages: List<Page> {
@@ -108,7 +108,7 @@ pub proof fn openings_make_a_book(
   require manuscript.has_valid_marks(), openings.size <= book.opening_count()
   require begin_book(openings, manuscript, book, start),
     can_finish(manuscript, book, openings.size, start)
-  claim can_be_made(manuscript, book)
+  claim has_room(manuscript, book)
   decreases book.opening_count() - openings.size
 
   if openings.size == book.opening_count() {
@@ -120,7 +120,7 @@ pub proof fn openings_make_a_book(
           and next.lines.start == start
           and next.sides == book.sides(openings.size)
           and can_finish(manuscript, book, openings.size + 1, next.lines.end) {
-        can_be_made(manuscript, book)
+        has_room(manuscript, book)
       }
     } by {
       openings_make_a_book(openings + [next], manuscript, book, next.lines.end)

@@ -68,6 +68,12 @@ pub fn keeps_required(opening: Opening, pins: [Pin]) -> Bool {
   pins.all(pin => pin.is_optional or pin.is_kept(opening))
 }
 
+pub spec fn keeps_pins_at(opening: Opening, at: Int, pins: [Pin], book: Book) -> Bool {
+  every pin in pins {
+    if not pin.is_optional and book.opening_of(pin.page) == at { pin.is_kept(opening) }
+  }
+}
+
 pub spec fn pins_at(pins: [Pin], book: Book, at: Int) -> [Pin] {
   pins.filter(pin => book.opening_of(pin.page) == at)
 }

@@ -3,6 +3,7 @@
 import ./book { Book }
 import ./manuscript { Manuscript, Picture, Span }
 import ./page { Page }
+import ./pin { Pin }
 
 pub spec fn has_requested_pages(pages: [Page], book: Book) -> Bool {
   pages.size == book.page_count and every at, page in pages { page.number == book.first_page + at }
@@ -140,8 +141,34 @@ pub spec fn keeps_every_rule(pages: [Page], manuscript: Manuscript, book: Book) 
     and all_text_fits(pages, manuscript, book)
 }
 
-// There are pages that keep every rule, whether or not the planner would think of them.
-pub spec fn can_be_made(manuscript: Manuscript, book: Book) -> Bool {
+pub spec fn is_as_pinned(page: Page, pin: Pin) -> Bool {
+  match pin.kind {
+    :has(run) => prints(page, run.start) and prints(page, run.end - 1)
+    :has_only(run) => page.lines == run
+    :has_no_lines => not prints(page, page.lines.start)
+  }
+}
+
+pub spec fn keeps_required_pins(pages: [Page], pins: [Pin]) -> Bool {
+  every pin in pins {
+    pin.is_optional or any page in pages { page.number == pin.page and is_as_pinned(page, pin) }
+  }
+}
+
+pub spec fn are_acceptable(pages: [Page], pins: [Pin], manuscript: Manuscript, book: Book) -> Bool {
+  keeps_every_rule(pages, manuscript, book)
+    and delays_no_surprise(pages, manuscript)
+    and keeps_required_pins(pages, pins)
+}
+
+// There are such pages, whether or not the planner would think of them.
+pub spec fn can_be_made(pins: [Pin], manuscript: Manuscript, book: Book) -> Bool {
+  opaque
+  any pages: List<Page> { are_acceptable(pages, pins, manuscript, book) }
+}
+
+// The same, if pins were ignored and surprises could be delayed.
+pub spec fn has_room(manuscript: Manuscript, book: Book) -> Bool {
   opaque
   any pages: List<Page> { keeps_every_rule(pages, manuscript, book) }
 }

@@ -3,9 +3,11 @@
 part refusal_proofs
 
 import ./book { Book, PageCount, Sides }
+import ./endless { can_be_kept, furthest_line, pinned_openings }
 import ./fit { can_finish, can_share }
-import ./layout { best_layouts, no_longer_run_fits }
+import ./layout { Layout, best_layouts, no_longer_run_fits }
 import ./manuscript { Manuscript, Span }
+import ./pin { Pin }
 import ./promises { can_be_made }
 import ./story { Story }
 
@@ -24,6 +26,10 @@ pub type Refusal =
   | too_few_pages(Int)
   // The pin with this index names a page outside the book, an empty run or a missing line.
   | bad_pin(Size)
+  // The required pin with this index can't be kept even by itself, however many pages are added.
+  | impossible_pin(Size)
+  // It could be kept by itself, but not along with the required pins before it.
+  | conflicting_pin(Size)
 
 // These are for an author to read, so they count from 1.
 pub Refusal is Shown {
@@ -35,6 +41,8 @@ pub Refusal is Shown {
       :bad_pin(at) => "Pin {at + 1} has to name a page of the book, and only lines of the story."
       :line_too_tall(line) => "Line {line + 1} is taller than a page."
       :pictures_dont_fit(line) => "Line {line + 1} and its pictures don't fit on two facing pages."
+      :impossible_pin(at) => "Pin {at + 1} can't be kept."
+      :conflicting_pin(at) => "Pin {at + 1} can't be kept along with the pins before it."
       :too_few_pages(needed) => "The story needs at least {needed} pages."
     }
   }
@@ -55,12 +63,20 @@ pub spec fn Refusal.is_true(self, manuscript: Manuscript, book: Book) -> Bool {
     :pictures_dont_fit(line) => line < count
       and manuscript.lines[line].height <= book.page_height
       and not can_share(manuscript, book.page_height, Span.single(line), :both)
-      and every page_count: PageCount { not can_be_made(manuscript, Book { ..book, page_count }) }
-    // Without the first two, a count over the limit could be given for any hopeless story.
+      and every page_count: PageCount {
+        not can_be_made(manuscript.pins, manuscript, Book { ..book, page_count })
+      }
+    :impossible_pin(at) => is_first_to_fail(at, manuscript, book)
+      and are_hopeless([manuscript.pins[at]], manuscript, book)
+    :conflicting_pin(at) => is_first_to_fail(at, manuscript, book)
+      and can_be_kept([manuscript.pins[at]], manuscript, book)
+    // Without the first three, a count over the limit could be given for any hopeless story.
     :too_few_pages(needed) => manuscript.has_valid_marks()
       and each_line_fits(manuscript, book, end: count)
+      and can_be_kept(manuscript.pins, manuscript, book)
       and every page_count: PageCount {
-        can_be_made(manuscript, Book { ..book, page_count }) == (page_count >= needed)
+        can_be_made(manuscript.pins, manuscript, Book { ..book, page_count })
+          == (page_count >= needed)
       }
   }
 }
@@ -70,6 +86,19 @@ spec fn each_line_fits(manuscript: Manuscript, book: Book, end: Size) -> Bool {
   every line in 0..end {
     can_share(manuscript, book.page_height, Span.single(line), :both)
   }
+}
+
+spec fn are_hopeless(pins: [Pin], manuscript: Manuscript, book: Book) -> Bool {
+  not can_be_kept(pins, manuscript, book) and every page_count: PageCount {
+    not can_be_made(pins, manuscript, Book { ..book, page_count })
+  }
+}
+
+spec fn is_first_to_fail(at: Size, manuscript: Manuscript, book: Book) -> Bool {
+  at < manuscript.pins.size
+    and not manuscript.pins[at].is_optional
+    and can_be_kept(manuscript.pins[..at], manuscript, book)
+    and are_hopeless(manuscript.pins[..at + 1], manuscript, book)
 }
 
 pub fn check_marks(manuscript: Manuscript) fails Refusal {
@@ -104,37 +133,57 @@ pub fn check_pins(manuscript: Manuscript, book: Book) fails Refusal {
   }
 }
 
-// Says why the search found no plan. Filling each opening in turn as far as it goes takes the
-// fewest pages, since any part of a run that can share an opening can share one too.
-pub fn diagnose(story: Story) -> Refusal {
+// Says why the search found no plan.
+pub fn diagnose(story: Story, layouts: [Layout]) -> Refusal {
   proved require story.manuscript.has_valid_marks()
   claim result.is_true(story.manuscript, story.book)
 
-  var start: Size = 0, pages = 0
-  if story.book.sides(0) is :right_only { (start, pages) = (reach(story, 0, :right_only), 1) }
-  proof filling_begins(story.manuscript, story.book, start, pages)
+  for line in 0..story.line_count() {
+    if not fits(story, Span.single(line), :both) { return diagnose_line(story, line) }
+  }
 
+  pins = story.manuscript.pins
+  line = furthest_line(story, layouts, pins) else return diagnose_pins(story, layouts)
+  pages = story.book.pages_before(pinned_openings(pins, story.book))
+  :too_few_pages(pages_needed(story, line, pages))
+}
+
+// Finds the first pin that can't be kept by bisection, since each try is a pass through the book.
+fn diagnose_pins(story: Story, layouts: [Layout]) -> Refusal {
+  pins = story.manuscript.pins
+  var kept: Size = 0, too_many = pins.size
+  while kept + 1 < too_many {
+    count = (kept + too_many) / 2
+    if furthest_line(story, layouts, pins[..count]) is none {
+      too_many = count
+    } else {
+      kept = count
+    }
+  }
+
+  is_impossible = furthest_line(story, layouts, [pins[kept]]) is none
+  if is_impossible { :impossible_pin(kept) } else { :conflicting_pin(kept) }
+}
+
+// Once the pins are past, filling each opening in turn as far as it goes takes the fewest pages,
+// since any part of a run that can share an opening can share one too.
+fn pages_needed(story: Story, lines_used: Size, pages_used: Int) -> Int {
+  var start = lines_used, pages = pages_used
   while start < story.line_count() {
     // No way of using the pages so far would leave the rest of the story better off.
     invariant has_filled(story.manuscript, story.book, start, pages)
-    invariant each_line_fits(story.manuscript, story.book, end: start)
 
     if reach(story, start, :left_only) == story.line_count() {
       proof one_more_page_is_enough(story.manuscript, story.book, start, pages)
-      return :too_few_pages(pages + 1)
+      return pages + 1
     }
 
     end = reach(story, start, :both)
-    if end == start {
-      proof no_page_count_is_enough(story.manuscript, story.book, start, pages)
-      return diagnose_line(story, start)
-    }
-
     proof filling_goes_on(story.manuscript, story.book, Span { start, end }, pages)
     (start, pages) = (end, pages + 2)
   }
 
-  :too_few_pages(pages)
+  pages
 }
 
 fn diagnose_line(story: Story, line: Size) -> Refusal {
@@ -146,11 +195,6 @@ fn diagnose_line(story: Story, line: Size) -> Refusal {
 fn reach(story: Story, start: Size, sides: Sides) -> Size {
   proved require start <= story.line_count()
   claim is_longest_run(story.manuscript, story.book, Span { start, end: result }, sides)
-  claim if each_line_fits(story.manuscript, story.book, end: start) {
-    each_line_fits(story.manuscript, story.book, end: result)
-  } by {
-    lines_fit_alone(story.manuscript, story.book, Span { start, end: result }, sides)
-  }
 
   proof fit.no_lines_fit(story.manuscript, story.book.page_height, start, sides)
   for end in start..story.line_count() {

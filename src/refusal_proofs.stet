@@ -21,7 +21,7 @@ spec fn has_filled(manuscript: Manuscript, book: Book, start: Size, pages: Int) 
 }
 
 spec fn loses_nothing(manuscript: Manuscript, book: Book, start: Size, pages: Size) -> Bool {
-  can_be_made(manuscript, book)
+  can_be_made(manuscript.pins, manuscript, book)
     == if start == manuscript.lines.size {
       book.page_count >= pages
     } else {
@@ -55,7 +55,7 @@ proof fn filling_begins(manuscript: Manuscript, book: Book, start: Size, pages: 
     loses_nothing(manuscript, Book { ..book, page_count }, start, pages)
   } by {
     other = Book { ..book, page_count }
-    fit.fits_just_if_it_can_be_made(manuscript, other)
+    fit.fits_just_if_it_has_room(manuscript, other)
     spare_openings_stay_empty(manuscript, other, pages)
     if pages == 1 {
       longest_run_is_best(manuscript, other, 0, Span { start: 0, end: start })
@@ -94,7 +94,7 @@ proof fn one_more_page_is_enough(manuscript: Manuscript, book: Book, start: Size
     :left_only,
   )
   claim every page_count: PageCount {
-    can_be_made(manuscript, Book { ..book, page_count }) == (page_count > pages)
+    can_be_made(manuscript.pins, manuscript, Book { ..book, page_count }) == (page_count > pages)
   } by {
     other = Book { ..book, page_count }
     rest = Span { start, end: manuscript.lines.size }
@@ -118,7 +118,7 @@ proof fn no_page_count_is_enough(manuscript: Manuscript, book: Book, start: Size
   require has_filled(manuscript, book, start, pages), start < manuscript.lines.size
   require not can_share(manuscript, book.page_height, Span.single(start), :both)
   claim every page_count: PageCount {
-    not can_be_made(manuscript, Book { ..book, page_count })
+    not can_be_made(manuscript.pins, manuscript, Book { ..book, page_count })
   } by {
     other = Book { ..book, page_count }
     at = (pages + 1) / 2

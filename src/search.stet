@@ -5,7 +5,7 @@ part search_proofs
 
 import ./cost { Cost, drift_cost }
 import ./fit { can_finish, can_start_with, no_delay_is_needed }
-import ./layout { Layout, all_layouts, are_all_layouts, has_match }
+import ./layout { Layout, are_all_layouts, has_match }
 import ./manuscript { Span }
 import ./opening { Opening, begin_book, delays_surprise, have_no_delay, is_whole_book }
 import ./pin { Pin, keeps_required, pins_by_opening }
@@ -25,7 +25,7 @@ type Routes = List<Route?>
 data Chart { has_plan: Bool, first_layouts: List<List<Size>>, routes: ProofOnly<List<Routes>> }
 
 // Returns the book's openings in order, or none if the story doesn't fit.
-pub fn best_openings(story: Story) -> List<Opening>? {
+pub fn best_openings(story: Story, layouts: [Layout]) -> List<Opening>? {
   proved require story.manuscript.has_valid_marks()
 
   spec wishes = wishes_of(story.manuscript)
@@ -42,7 +42,6 @@ pub fn best_openings(story: Story) -> List<Opening>? {
     )
   }
 
-  layouts = all_layouts(story)
   chart = chart_routes(story, layouts)
   spec routes = chart.routes
   proof route_is_found(routes, story, layouts, 0, 0)

@@ -131,7 +131,7 @@ pub proof fn more_pages_add_no_weight(
 
   spec longer = Book { ..book, page_count }
 
-  claim can_be_made(manuscript, longer)
+  claim can_be_made(manuscript.pins, manuscript, longer)
   claim every others: List<Compromise> {
     if gives_up_least(others, wishes, manuscript, longer) {
       reported_weight(others, manuscript, longer) <= reported_weight(compromises, manuscript, book)
@@ -140,7 +140,7 @@ pub proof fn more_pages_add_no_weight(
 
   padding_weighs_nothing(wishes, manuscript, book, longer)
   prove every padded: List<Opening> {
-    if is_candidate(padded, manuscript, longer) { can_be_made(manuscript, longer) }
+    if is_candidate(padded, manuscript, longer) { can_be_made(manuscript.pins, manuscript, longer) }
   } by {
     openings_make_a_book(padded, manuscript, longer, manuscript.lines.size)
   }

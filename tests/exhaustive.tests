@@ -214,6 +214,7 @@ fn is_true(refusal: Refusal, manuscript: Manuscript, book: Book) -> Bool {
       can_make(alone, roomy) and not can_make(Manuscript { ..alone, pictures }, roomy)
     }
     :bad_surprise(_) | :bad_refrain(_) | :bad_picture(_) | :bad_pin(_) => false
+    :impossible_pin(_) | :conflicting_pin(_) => false
   }
 }
 

@@ -101,3 +101,38 @@ test "a bad pin is noticed after a bad picture, and before a line that's too tal
   manuscript.pictures.push(Picture { line: 1, kind: :facing_page })
   expect plan(manuscript, demo_book(2)) fails :bad_picture(0)
 }
+
+test "no pin can spoil a surprise, or put an empty opening before it" {
+  expect refusal_of(joke([has(5, 2, 2)]), 6) == "Pin 1 can't be kept."
+  expect refusal_of(joke([has(5, 1, 1), has(8, 2, 2)]), 6)
+    == "Pin 2 can't be kept along with the pins before it."
+}
+
+test "the pin that's blamed is the first to fail in the list, and not in the book" {
+  pins: List<Pin> = [optional(has(4, 2, 2)), has(8, 2, 2), has(9, 2, 2), has(4, 2, 2)]
+  expect plan(joke(pins), demo_book(6)) fails :conflicting_pin(2)
+  expect plan(joke(pins.reversed()), demo_book(6)) fails :impossible_pin(0)
+}
+
+test "a line that's too tall is noticed before a pin that can't be kept" {
+  var manuscript = story(3, [has_only(4, 2, 2)])
+  manuscript.lines[2].height = 481
+  expect plan(manuscript, demo_book(2)) fails :line_too_tall(2)
+}
+
+test "the page count that's asked for allows for the required pins" {
+  expect refusal_of(joke_with_spread([has(6, 1, 1)]), 4) == "The story needs at least 6 pages."
+}
+
+test "pins may need more pages than a book can have" {
+  set_time_limit(120s)
+  expect plan(joke([has(1_000_003, 1, 1)]), demo_book(1_000_000)) fails :too_few_pages(1_000_001)
+}
+
+fn blank_line(pin: Pin) -> Manuscript {
+  Manuscript { lines: [Line { height: 0, words: 0 }], pins: [pin] }
+}
+
+test "a line with no height is still a line to a pin" {
+  expect refusal_of(blank_line(has_no_lines(4)), 1) == "The story needs at least 2 pages."
+}

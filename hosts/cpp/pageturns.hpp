@@ -153,6 +153,8 @@ struct Refusal : std::runtime_error {
     pictures_dont_fit = pageturns_Refusal_pictures_dont_fit,
     too_few_pages = pageturns_Refusal_too_few_pages,
     bad_pin = pageturns_Refusal_bad_pin,
+    impossible_pin = pageturns_Refusal_impossible_pin,
+    conflicting_pin = pageturns_Refusal_conflicting_pin,
   };
 
   Refusal(Kind why, Int number, const std::string &message)
@@ -223,6 +225,8 @@ inline Int value_of(const pageturns_Refusal &refusal) {
   case Refusal::Kind::pictures_dont_fit: return refusal.pictures_dont_fit;
   case Refusal::Kind::too_few_pages: return refusal.too_few_pages;
   case Refusal::Kind::bad_pin: return refusal.bad_pin;
+  case Refusal::Kind::impossible_pin: return refusal.impossible_pin;
+  case Refusal::Kind::conflicting_pin: return refusal.conflicting_pin;
   }
   throw std::logic_error("pageturns.hpp is older than the library");
 }

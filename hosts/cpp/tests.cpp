@@ -144,6 +144,10 @@ void refusals_are_thrown() {
         std::string("The story needs at least 5 pages."));
 
   // Each new fault is one that's noticed before the others.
+  manuscript.pins = {page_has(2, {0, 1}), page_has(2, {1, 2}), page_has_no_lines(2)};
+  CHECK(is_refused(manuscript, Refusal::Kind::conflicting_pin, 2));
+  manuscript.pins[1] = page_has_only(2, {1, 2});
+  CHECK(is_refused(manuscript, Refusal::Kind::impossible_pin, 1));
   manuscript.pictures = {spread(7, 9)};
   CHECK(is_refused(manuscript, Refusal::Kind::pictures_dont_fit, 7));
   manuscript.lines[3].height = 101;
