@@ -29,6 +29,8 @@ pub table CompromiseKind | cost: Int {
   refrain_misplaced      | 1_200_000
   // An optional picture is left out.
   picture_dropped        | 6_000_000
+  // An optional pin isn't kept.
+  pin_missed             | 4_000_000
 }
 
 pub data Compromise {

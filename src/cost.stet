@@ -3,6 +3,7 @@
 import ./compromise { CompromiseKind, art_shortfall, pace_compromise }
 import ./manuscript { Span }
 import ./opening { Opening }
+import ./pin { Pin }
 import ./story { Story, whole_page }
 import ./weight { opening_weight, page_weight }
 import ./wish { Wish }
@@ -31,6 +32,11 @@ pub fn opening_cost(story: Story, opening: Opening, wishes: [Wish]) -> Cost {
     requests: request_cost(story, opening, wishes),
     unevenness: unevenness_cost(story, opening),
   }
+}
+
+// `pins` are those on the opening's pages.
+pub fn pin_cost(opening: Opening, pins: [Pin]) -> Cost {
+  Cost { requests: pins.count(pin => not pin.is_kept(opening)) * CompromiseKind.pin_missed.cost }
 }
 
 fn request_cost(story: Story, opening: Opening, wishes: [Wish]) -> Int {

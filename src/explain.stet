@@ -11,6 +11,7 @@ import ./loss {
 import ./manuscript { Manuscript, Picture, Span }
 import ./opening { Opening }
 import ./page { Page, are_pages_of }
+import ./pin { Pin, pins_by_opening }
 import ./promises
 import ./story { Story }
 import ./weight {
@@ -27,6 +28,7 @@ pub fn list_compromises(story: Story, openings: [Opening], pages: [Page]) -> Lis
     == total_weight(openings, wishes_of(story.manuscript), story.manuscript, story.book)
 
   wishes = wishes_of(story.manuscript)
+  pins = pins_by_opening(story.manuscript.pins, story.book)
   var found = explain_pages(story, pages)
   for at, opening in openings {
     invariant every loss: Loss {
@@ -40,6 +42,7 @@ pub fn list_compromises(story: Story, openings: [Opening], pages: [Page]) -> Lis
 
     proof opening_is_judged_alike(story, openings, pages, at)
     found.append(explain_opening(story, opening, story.book.left_page(at), wishes))
+    found.append(explain_pins(opening, pins[at]))
   }
 
   proof weights_add_up(story, openings, pages, wishes, openings.size)
@@ -153,4 +156,28 @@ fn reason_to_drop(story: Story, picture: Picture, opening: Opening) -> Str {
   }
 
   "to make room for the text or for another picture"
+}
+
+fn explain_pins(opening: Opening, pins: [Pin]) -> List<Compromise> {
+  pins.filter(pin => not pin.is_kept(opening)).map(pin => explain_pin(pin, opening))
+}
+
+fn explain_pin(pin: Pin, opening: Opening) -> Compromise {
+  actual = pin.page_lines(opening)
+  wanted: Text = match pin.kind {
+    :has(run) => name_lines(run)
+    :has_only(run) => "only {name_lines(run)}"
+    :has_no_lines => "no lines"
+  }
+
+  explanation = "Page {pin.page} was to have {wanted}, but has {name_lines(actual)}."
+  Compromise { kind: :pin_missed, page: pin.page, lines: pin.run() else actual, explanation }
+}
+
+fn name_lines(lines: Span) -> Text {
+  match lines.end - lines.start {
+    0 => "no lines"
+    1 => "line {lines.end}"
+    else => "lines {lines.start + 1}-{lines.end}"
+  }
 }

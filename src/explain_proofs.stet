@@ -50,12 +50,12 @@ proof fn loss_breaks_a_wish(
   require is_view_of(view, opening, left_page), loss.page == view.page.number
   require gives_up(view, loss.kind, loss.lines, story.manuscript, story.book)
   claim is_about_pace(loss.kind)
-    or loss.kind is :crowded_page
+    or loss.kind is :crowded_page | :pin_missed
     or is_wish_loss(loss, story.manuscript, opening, left_page)
 
   (manuscript, lines) = (story.manuscript, loss.lines)
   match loss.kind {
-    :wordy_opening | :sparse_opening | :empty_opening | :crowded_page => {}
+    :wordy_opening | :sparse_opening | :empty_opening | :crowded_page | :pin_missed => {}
     :scene_starts_mid_page => {
       prove is_broken(Wish { goal: :starts_page, lines }, manuscript, opening)
     }

@@ -5,7 +5,7 @@ import ./book { Book }
 import ./compromise { Compromise, CompromiseKind }
 import ./manuscript { Manuscript, Placement, Span }
 import ./page { Page }
-import ./promises { delays_no_surprise, keeps_every_rule, picture_on, prints }
+import ./promises { are_acceptable, is_as_pinned, picture_on, prints }
 
 // A compromise, without its wording.
 pub spec data Loss { kind: CompromiseKind, page: Int, lines: Span }
@@ -41,11 +41,9 @@ pub spec fn is_about_pace(kind: CompromiseKind) -> Bool {
 }
 
 pub spec fn keeps_every_request(pages: [Page], manuscript: Manuscript, book: Book) -> Bool {
-  keeps_every_rule(pages, manuscript, book)
-    and delays_no_surprise(pages, manuscript)
-    and every loss: Loss {
-      if is_lost(loss, pages, manuscript, book) { is_about_pace(loss.kind) }
-    }
+  are_acceptable(pages, manuscript.pins, manuscript, book) and every loss: Loss {
+    if is_lost(loss, pages, manuscript, book) { is_about_pace(loss.kind) }
+  }
 }
 
 // There are such pages, whether or not the planner would think of them.
@@ -121,6 +119,11 @@ pub spec fn gives_up(
       }
     :picture_dropped => is_one_line and any at, picture in manuscript.pictures {
       picture.line == lines.start and view.first.picture != at and view.last.picture != at
+    }
+    :pin_missed => any pin in manuscript.pins {
+      pin.page == page.number
+        and not is_as_pinned(page, pin)
+        and lines == (pin.run() else page.lines)
     }
   }
 }

@@ -3,7 +3,7 @@
 
 part search_proofs
 
-import ./cost { Cost, drift_cost }
+import ./cost { Cost, drift_cost, pin_cost }
 import ./fit { can_finish, can_start_with, no_delay_is_needed }
 import ./layout { Layout, are_all_layouts, has_match }
 import ./manuscript { Span }
@@ -115,7 +115,7 @@ fn routes_from(story: Story, layouts: [Layout], at: Size, pins: [Pin], onward: R
     lines = layout.opening.lines
     rest = onward[lines.end] else continue
     if not keeps_required(layout.opening, pins) { continue }
-    cost = drift[lines.start].plus(layout.cost).plus(rest.cost)
+    cost = drift[lines.start].plus(layout.cost).plus(pin_cost(layout.opening, pins)).plus(rest.cost)
     if routes[lines.start] is some(rival) and rival.cost < cost { continue }
     routes[lines.start] = Route { cost, layout: index }
   }

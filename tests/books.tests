@@ -5,6 +5,7 @@ import /src/book { Book }
 import /src/manuscript {
   Line, Manuscript, Picture, PictureKind, Placement, Refrain, Span, Surprise,
 }
+import /src/pin { Pin, PinKind }
 
 pub fn small_book(seed: u64) -> (Manuscript, Book) {
   var rng = random.new(seed), manuscript = Manuscript { lines: [] }
@@ -97,6 +98,24 @@ pub fn long_book(seed: u64, line_count: Size) -> (Manuscript, Book) {
     first_page: 1 + rng.below(6),
     page_height: 16 + rng.below(9),
     min_art_height: rng.below(14),
+  }
+
+  (manuscript, book)
+}
+
+// Adds up to `most` pins. Their runs are near where an even pace would put them, or nearly every
+// long book would be refused.
+pub fn with_pins(request: (Manuscript, Book), seed: u64, most: Size) -> (Manuscript, Book) {
+  var rng = random.new(~seed), manuscript = request.0
+  (book, count) = (request.1, manuscript.lines.size)
+  for _ in 0..1 + rng.below(most) {
+    at = rng.below(book.page_count)
+    start = (at * count / book.page_count + rng.below(5) - 2).clamp(0, count - 1)
+    run = Span { start, end: min(start + 1 + rng.below(5) / 2, count) }
+    kind = [PinKind.has(run), :has_only(run), :has_no_lines][rng.below(3)]
+    pin = Pin { page: book.first_page + at, kind, is_optional: rng.below(2) == 0 }
+    manuscript.pins.push(pin)
+    if rng.below(8) == 0 { manuscript.pins.push(pin) }
   }
 
   (manuscript, book)

@@ -10,8 +10,12 @@ import /src/opening { Opening }
 import /src/refusal { Refusal }
 import /src/story { Story }
 import /src/wish { wishes_of }
-import ./books { extreme_book, long_book, small_book }
+import ./books { extreme_book, long_book, small_book, with_pins }
 import ./model { Draft, Report, Score, is_request, least_cost, legal_drafts, page_numbers }
+
+fn with_and_without_pins(request: (Manuscript, Book), seed: u64) -> [(Manuscript, Book); 2] {
+  [request, with_pins(request, seed, most: 4)]
+}
 
 test "a plan is the cheapest legal one and tells all, and a refusal is true" (seed: u64) {
   expect_best_plan(small_book(seed))
@@ -119,10 +123,11 @@ test "more pages never give up more of the requests" (seed: u64) {
 test "the fixed books reach every kind of compromise, and every reason to drop a picture" {
   var kinds = Set<CompromiseKind>(), reasons = Set<Text>()
   for seed in 0..5000 {
-    (manuscript, book) = small_book(u64(seed))
-    planned = plan(manuscript, book) catch _ { continue }
-    for compromise in planned.compromises { kinds.add(compromise.kind) }
-    for (_, reason) in dropped_pictures(planned) { reasons.add(reason) }
+    for (manuscript, book) in with_and_without_pins(small_book(u64(seed)), u64(seed)) {
+      planned = plan(manuscript, book) catch _ { continue }
+      for compromise in planned.compromises { kinds.add(compromise.kind) }
+      for (_, reason) in dropped_pictures(planned) { reasons.add(reason) }
+    }
   }
 
   expect CompromiseKind.all.filter(kind => not kinds.has(kind)) == []

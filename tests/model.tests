@@ -4,6 +4,7 @@
 import /src/book { Book }
 import /src/compromise { CompromiseKind }
 import /src/manuscript { Manuscript, Picture, Placement, Span }
+import /src/pin { Pin }
 
 // One way to make the book: each line's page number, and the indexes of the pictures that it shows.
 pub data Draft { manuscript: Manuscript, book: Book, page_of: List<Int>, shown: List<Int> }
@@ -128,10 +129,21 @@ pub fn Draft.is_legal_on(self, pages: [Int]) -> Bool {
   }
 
   pages.all(page => @height_on(page) <= @book.page_height)
+    and @manuscript.pins.all(pin => pin.is_optional or not pages.has(pin.page) or @keeps(pin))
     and not @manuscript.surprises.any(surprise => {
       pages.has(@page_of[surprise.setup])
         and are_seen_together(@page_of[surprise.setup], @page_of[surprise.payoff])
     })
+}
+
+fn lines_in(run: Span) -> List<Int> { List.filled_by(run.end - run.start, at => run.start + at) }
+
+fn Draft.keeps(self, pin: Pin) -> Bool {
+  match pin.kind {
+    :has(run) => lines_in(run).all(line => @page_of[line] == pin.page)
+    :has_only(run) => @lines_on(pin.page) == lines_in(run)
+    :has_no_lines => not @page_of.has(pin.page)
+  }
 }
 
 pub fn Draft.delays_surprise(self) -> Bool {
@@ -159,6 +171,10 @@ fn Draft.reports_on(self, page: Int) -> List<Report> {
     found.push(Report { kind: :crowded_page, page, lines: @span_of(page, 1), figures })
   }
 
+  for pin in @manuscript.pins {
+    if pin.page == page and not @keeps(pin) { found.push(@pin_report(pin)) }
+  }
+
   in_view = @pages_seen_with(page)
   if page == in_view[0] and @pace_at(page) is some(kind) {
     var figures = in_view.map(number => "{number}").join(" ")
@@ -168,6 +184,23 @@ fn Draft.reports_on(self, page: Int) -> List<Report> {
   }
 
   found
+}
+
+fn Draft.pin_report(self, pin: Pin) -> Report {
+  var lines = @span_of(pin.page, 1), numbers: List<Int> = [pin.page]
+  if pin.kind is :has(run) | :has_only(run) {
+    lines = run
+    numbers += outer_numbers(lines_in(run))
+  }
+
+  numbers += outer_numbers(@lines_on(pin.page))
+  figures = numbers.map(number => "{number}").join(" ")
+  Report { kind: :pin_missed, page: pin.page, lines, figures }
+}
+
+// Returns the author's numbers for the first and last of these lines.
+fn outer_numbers(lines: [Int]) -> List<Int> {
+  lines.filter(line => line == lines.first() or line == lines.last()).map(line => line + 1)
 }
 
 fn Draft.line_reports(self, line: Size) -> List<Report> {
@@ -284,6 +317,7 @@ table price(kind: CompromiseKind) -> Int {
   :scene_starts_mid_page                 => 1_500_000
   :scene_shares_spread or :refrain_split => 2_500_000
   :surprise_shown_early                  => 3_000_000
+  :pin_missed                            => 4_000_000
   :picture_dropped                       => 6_000_000
 }
 

@@ -2,6 +2,7 @@
 
 import /pageturns { plan }
 import /src/book { Length, PageCount }
+import /src/compromise { Compromise }
 import /src/manuscript { Line, Manuscript, Picture, Span, Surprise }
 import /src/pin { Pin }
 import ./helpers { demo_book, explanations, lines_per_page }
@@ -135,4 +136,48 @@ fn blank_line(pin: Pin) -> Manuscript {
 
 test "a line with no height is still a line to a pin" {
   expect refusal_of(blank_line(has_no_lines(4)), 1) == "The story needs at least 2 pages."
+}
+
+fn missed(page: Int, first: Size, last: Size, explanation: Str) -> Compromise {
+  Compromise { kind: :pin_missed, page, lines: Span { start: first - 1, end: last }, explanation }
+}
+
+test "an optional pin gives way to the art's room, but two of them don't" {
+  pin = optional(has(5, 1, 2))
+  once = plan(story(2, [pin], height: 150), demo_book(2))
+  expect lines_per_page(once) == [1, 1]
+  expect once.compromises == [missed(5, 1, 2, "Page 5 was to have lines 1-2, but has line 2.")]
+
+  twice = plan(story(2, [pin, pin], height: 150), demo_book(2))
+  expect twice == plan(story(2, [has(5, 1, 2)], height: 150), demo_book(2))
+}
+
+test "an optional pin gives way to a picture" {
+  planned = plan(story_with_picture(optional(has_only(4, 1, 1))), demo_book(2))
+  expect lines_per_page(planned) == [2, 0] and planned.pages[1].picture == 0
+  expect planned.compromises
+    == [missed(4, 1, 1, "Page 4 was to have only line 1, but has lines 1-2.")]
+}
+
+test "a missed pin is listed last among its page's compromises" {
+  planned = plan(joke([has(5, 1, 1), optional(has(8, 2, 2))]), demo_book(6))
+  expect lines_per_page(planned) == [0, 1, 1, 0, 0, 0]
+  expect explanations(planned) == [
+    "No line falls on pages 8-9, so the art has to carry the story there.",
+    "Page 8 was to have line 2, but has no lines.",
+  ]
+}
+
+test "a missed pin with no run is about the lines that its page has" {
+  expect plan(blank_line(optional(has_no_lines(4))), demo_book(1)).compromises
+    == [missed(4, 1, 1, "Page 4 was to have no lines, but has line 1.")]
+}
+
+test "a page's missed pins are each reported, in the order given" {
+  pins = [has_only(4, 2, 3), has_no_lines(4), has_only(4, 2, 3)].map(optional)
+  expect explanations(plan(story(3, pins), demo_book(1))) == [
+    "Page 4 was to have only lines 2-3, but has lines 1-3.",
+    "Page 4 was to have no lines, but has lines 1-3.",
+    "Page 4 was to have only lines 2-3, but has lines 1-3.",
+  ]
 }

@@ -130,6 +130,7 @@ struct Compromise {
     refrain_split = pageturns_CompromiseKind_refrain_split,
     refrain_misplaced = pageturns_CompromiseKind_refrain_misplaced,
     picture_dropped = pageturns_CompromiseKind_picture_dropped,
+    pin_missed = pageturns_CompromiseKind_pin_missed,
   };
 
   Kind kind;

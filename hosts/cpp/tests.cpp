@@ -137,6 +137,20 @@ void the_other_compromises_keep_their_kinds() {
   CHECK(reports(planned, Kind::refrain_split, "lines 30-31"));
 }
 
+void pins_keep_their_meaning() {
+  Manuscript manuscript = plain_story(4);
+  manuscript.pins = {preferably(page_has(3, {0, 2})), preferably(page_has_no_lines(2)),
+                     preferably(page_has_only(3, {3, 4})), page_has_only(2, {0, 1})};
+  const Plan planned = plan(manuscript, book_of(2));
+  CHECK(page_of_each_line(planned) == std::vector<Int>{2, 3, 3, 3});
+
+  const auto missed = Compromise::Kind::pin_missed;
+  CHECK(planned.compromises.size() == 3);
+  CHECK(reports(planned, missed, "Page 2 was to have no lines, but has line 1."));
+  CHECK(reports(planned, missed, "Page 3 was to have lines 1-2, but has lines 2-4."));
+  CHECK(reports(planned, missed, "Page 3 was to have only line 4, but has lines 2-4."));
+}
+
 void refusals_are_thrown() {
   Manuscript manuscript = plain_story(41);
   CHECK(is_refused(manuscript, Refusal::Kind::too_few_pages, 5));
@@ -241,6 +255,7 @@ int main() {
   compromises_arrive_explained();
   placements_keep_their_meaning();
   the_other_compromises_keep_their_kinds();
+  pins_keep_their_meaning();
   refusals_are_thrown();
   numbers_out_of_range_are_thrown();
   a_caller_need_not_mention_pins();
