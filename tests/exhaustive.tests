@@ -4,21 +4,22 @@
 import /pageturns { Plan, plan }
 import /src/book { Book }
 import /src/compromise { CompromiseKind }
-import /src/cost { Cost, drift_cost, opening_cost }
+import /src/cost { Cost, drift_cost, opening_cost, pin_cost }
 import /src/manuscript { Manuscript, Picture }
 import /src/opening { Opening }
+import /src/pin { Pin, PinKind }
 import /src/refusal { Refusal }
 import /src/story { Story }
 import /src/wish { wishes_of }
 import ./books { extreme_book, long_book, small_book, with_pins }
 import ./model { Draft, Report, Score, is_request, least_cost, legal_drafts, page_numbers }
 
-fn with_and_without_pins(request: (Manuscript, Book), seed: u64) -> [(Manuscript, Book); 2] {
+fn with_and_without_pins(request: (Manuscript, Book), seed: u64) -> List<(Manuscript, Book)> {
   [request, with_pins(request, seed, most: 4)]
 }
 
 test "a plan is the cheapest legal one and tells all, and a refusal is true" (seed: u64) {
-  expect_best_plan(small_book(seed))
+  for request in with_and_without_pins(small_book(seed), seed) { expect_best_plan(request) }
 }
 
 test "the same holds of thousands of fixed books" {
@@ -31,9 +32,17 @@ test "the same holds at the ends of the ranges" {
   for seed in 0..2000 { expect_best_plan(extreme_book(u64(seed))) }
 }
 
+test "the same holds with pins" {
+  set_time_limit(120s)
+  for seed in u64(0)..4000 { expect_best_plan(with_pins(small_book(seed), seed, most: 4)) }
+  for seed in u64(0)..1000 {
+    expect_best_plan(with_pins(extreme_book(seed), seed, most: 4))
+  }
+}
+
 fn expect_best_plan(request: (Manuscript, Book)) {
   (manuscript, book) = request
-  drafts = legal_drafts(manuscript, book)
+  drafts = possible_drafts(manuscript, book)
   planned = plan(manuscript, book) catch refusal {
     expect drafts.is_empty() and is_true(refusal, manuscript, book)
     return
@@ -55,11 +64,19 @@ fn expect_best_plan(request: (Manuscript, Book)) {
   expect_full_report(planned, chosen[0])
 }
 
+// Only a required pin can force a surprise to be delayed. With none, a draft that delays one still
+// shows what's possible.
+fn possible_drafts(manuscript: Manuscript, book: Book) -> List<Draft> {
+  is_free = manuscript.pins.all(pin => pin.is_optional)
+  legal_drafts(manuscript, book).filter(draft => is_free or not draft.delays_surprise())
+}
+
 test "the plain search agrees with trying every way" {
-  for seed in 0..1000 {
-    (manuscript, book) = small_book(u64(seed))
-    rivals = legal_drafts(manuscript, book).filter(draft => not draft.delays_surprise())
-    expect least_cost(manuscript, book) == rivals.map(draft => draft.cost()).min()
+  for seed in u64(0)..1000 {
+    for (manuscript, book) in with_and_without_pins(small_book(seed), seed) {
+      rivals = legal_drafts(manuscript, book).filter(draft => not draft.delays_surprise())
+      expect least_cost(manuscript, book) == rivals.map(draft => draft.cost()).min()
+    }
   }
 }
 
@@ -67,7 +84,7 @@ test "a longer book's plan is the cheapest legal one and tells all" {
   set_time_limit(120s)
   var planned = 0
   for seed in 0..150 {
-    if is_planned_well(u64(seed), line_count: 6 + seed % 15) { planned += 1 }
+    if is_planned_well(long_book(u64(seed), line_count: 6 + seed % 15)) { planned += 1 }
   }
 
   // There have to be plenty of both plans and refusals.
@@ -76,15 +93,26 @@ test "a longer book's plan is the cheapest legal one and tells all" {
 
 test "so is a full-length book's" {
   set_time_limit(120s)
-  expect [0, 1, 2, 3].count(seed => is_planned_well(u64(seed), line_count: 60)) >= 2
+  expect [0, 1, 2, 3].count(seed => is_planned_well(long_book(u64(seed), line_count: 60))) >= 2
+}
+
+test "so is a longer book's with pins" {
+  set_time_limit(120s)
+  var planned = 0
+  for seed in 0..150 {
+    request = long_book(u64(seed), line_count: 6 + seed % 15)
+    if is_planned_well(with_pins(request, u64(seed), most: 8)) { planned += 1 }
+  }
+
+  expect 30 < planned < 120
 }
 
 // Returns false if the book is rightly refused.
-fn is_planned_well(seed: u64, line_count: Size) -> Bool {
-  (manuscript, book) = long_book(seed, line_count)
+fn is_planned_well(request: (Manuscript, Book)) -> Bool {
+  (manuscript, book) = request
   least = least_cost(manuscript, book)
-  planned = plan(manuscript, book) catch _ {
-    expect least is none
+  planned = plan(manuscript, book) catch refusal {
+    expect least is none and is_true(refusal, manuscript, book)
     return false
   }
 
@@ -104,7 +132,8 @@ fn draft_of(planned: Plan, manuscript: Manuscript, book: Book) -> Draft {
 
 test "more pages never give up more of the requests" (seed: u64) {
   set_time_limit(120s)
-  for (manuscript, first_book) in [small_book(seed), extreme_book(seed), long_book(seed, 12)] {
+  requests = [small_book(seed), extreme_book(seed), long_book(seed, 12)]
+  for (manuscript, first_book) in requests.flat_map(free => with_and_without_pins(free, seed)) {
     var weights = List<Int>()
     for page_count in 1..=2 * manuscript.lines.size + 2 {
       book = Book { ..first_book, page_count }
@@ -118,6 +147,36 @@ test "more pages never give up more of the requests" (seed: u64) {
 
     expect weights.reversed().is_sorted()
   }
+}
+
+test "pins that a plan already keeps don't change it" (seed: u64, is_optional: Bool) {
+  for (manuscript, book) in [small_book(seed), extreme_book(seed), long_book(seed, 20)] {
+    planned = plan(manuscript, book) catch _ { continue }
+    pins = planned.pages.map(page => {
+      kind: PinKind = if page.lines.is_empty() { :has_no_lines } else { :has_only(page.lines) }
+      Pin { page: page.number, kind, is_optional }
+    })
+
+    expect plan(Manuscript { ..manuscript, pins }, book) == planned
+    for pin in pins {
+      expect plan(Manuscript { ..manuscript, pins: [pin] }, book) == planned
+    }
+  }
+}
+
+test "the fixed books reach each refusal that pins can cause" {
+  var impossible = 0, conflicting = 0, lengthened = 0
+  for seed in u64(0)..4000 {
+    (manuscript, book) = with_pins(small_book(seed), seed, most: 4)
+    _ = plan(Manuscript { ..manuscript, pins: [] }, book) catch _ { continue }
+    _ = plan(manuscript, book) catch refusal {
+      if refusal is :impossible_pin(_) { impossible += 1 }
+      if refusal is :conflicting_pin(_) { conflicting += 1 }
+      if refusal is :too_few_pages(_) { lengthened += 1 }
+    }
+  }
+
+  expect impossible > 50 and conflicting > 50 and lengthened > 50
 }
 
 test "the fixed books reach every kind of compromise, and every reason to drop a picture" {
@@ -201,6 +260,8 @@ fn library_cost(draft: Draft) -> Score {
     own_wishes = wishes.filter(wish => wish.concerns(opening.lines))
     total = total.plus(drift_cost(story, at, opening.lines.start))
     total = total.plus(opening_cost(story, opening, own_wishes))
+    own_pins = draft.manuscript.pins.filter(pin => left <= pin.page <= left + 1)
+    total = total.plus(pin_cost(opening, own_pins))
   }
 
   (total.requests, total.unevenness)
@@ -218,11 +279,24 @@ fn is_true(refusal: Refusal, manuscript: Manuscript, book: Book) -> Bool {
       roomy = Book { ..book, page_count: 4 }
       can_make(alone, roomy) and not can_make(Manuscript { ..alone, pictures }, roomy)
     }
+    :impossible_pin(at) | :conflicting_pin(at) => can_keep(manuscript.pins[..at], manuscript, book)
+      and not can_keep(manuscript.pins[..at + 1], manuscript, book)
+      and can_keep([manuscript.pins[at]], manuscript, book) == (refusal is :conflicting_pin(_))
     :bad_surprise(_) | :bad_refrain(_) | :bad_picture(_) | :bad_pin(_) => false
-    :impossible_pin(_) | :conflicting_pin(_) => false
   }
 }
 
 fn can_make(manuscript: Manuscript, book: Book) -> Bool {
-  not legal_drafts(manuscript, book).is_empty()
+  is_small = manuscript.lines.size <= 5
+  if is_small {
+    not possible_drafts(manuscript, book).is_empty()
+  } else {
+    least_cost(manuscript, book) is not none
+  }
+}
+
+// It's enough to add an opening for each line.
+fn can_keep(pins: [Pin], manuscript: Manuscript, book: Book) -> Bool {
+  page_count = book.page_count + 2 * manuscript.lines.size + 1
+  least_cost(Manuscript { ..manuscript, pins }, Book { ..book, page_count }) is not none
 }
