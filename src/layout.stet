@@ -58,7 +58,7 @@ pub fn best_layouts(
     }
 
     invariant every found in best { has_true_weight(found, story, wishes) }
-    invariant beat_earlier_splits(best, Opening { sides, lines, split }, story, wishes, pins)
+    invariant beat_earlier_splits(best, Opening { sides, lines, split }, story, wishes, own_pins)
 
     bare = Opening { sides, lines, split }
     if not bare.text_fits(story) { continue }
@@ -72,10 +72,10 @@ pub fn best_layouts(
           and every tried in 0..at { not choices[tried].has_required_pictures(story.manuscript) })
 
       invariant every found in best { has_true_weight(found, story, wishes) }
-      invariant beat_earlier_splits(best, bare, story, wishes, pins)
+      invariant beat_earlier_splits(best, bare, story, wishes, own_pins)
       invariant every tried in 0..at {
         if choices[tried].has_required_pictures(story.manuscript) {
-          has_match(best, choices[tried], story, wishes, pins)
+          has_match(best, choices[tried], story, wishes, own_pins)
         }
       }
 
@@ -86,7 +86,7 @@ pub fn best_layouts(
       offer(edit best, Layout { opening, cost }, own_pins)
     }
 
-    proof choices_are_enough(best, bare, choices, story, wishes, pins)
+    proof choices_are_enough(best, bare, choices, story, wishes, own_pins)
   }
 
   proof some_split_works(story, lines, sides)
@@ -95,6 +95,17 @@ pub fn best_layouts(
 
 // Adds a layout, or if the last one keeps the same pins, keeps just the better of the two.
 fn offer(edit layouts: List<Layout>, layout: Layout, pins: [Pin]) {
+  proved require every earlier in layouts {
+    earlier.opening.lines == layout.opening.lines and earlier.opening.sides == layout.opening.sides
+  }
+
+  claim layouts.size > 0
+  claim every kept in layouts { kept == layout or (old layouts).has(kept) }
+  claim has_like(layouts, layout.opening, layout.cost.requests, pins)
+  claim every earlier in old layouts {
+    has_like(layouts, earlier.opening, earlier.cost.requests, pins)
+  }
+
   last = layouts.size - 1
   if last < 0 or not keep_same_pins(layouts[last].opening, layout.opening, pins) {
     layouts.push(layout)
@@ -160,25 +171,18 @@ pub fn all_layouts(story: Story) -> List<Layout> {
   pins = distinct_pins(story.manuscript.pins)
   var layouts = List<Layout>()
   for at, sides in Sides.all {
-    invariant every done in 0..at {
-      every start in 0..=story.line_count() {
-        has_runs_from(layouts, story, start, Sides.all[done], wishes, pins)
-      }
-    }
+    invariant are_usable(layouts, story, wishes)
+    invariant have_runs_before(layouts, story, at, 0, wishes, pins)
 
     for start in 0..story.line_count() + 1 {
-      invariant every done in 0..at {
-        every line in 0..=story.line_count() {
-          has_runs_from(layouts, story, line, Sides.all[done], wishes, pins)
-        }
-      }
-
-      invariant every done in 0..start { has_runs_from(layouts, story, done, sides, wishes, pins) }
+      invariant are_usable(layouts, story, wishes)
+      invariant have_runs_before(layouts, story, at, start, wishes, pins)
 
       layouts.append(layouts_from(story, start, sides, wishes, pins))
     }
   }
 
+  proof distinct_pins_are_enough(layouts, story, wishes, pins)
   layouts
 }
 
@@ -190,17 +194,29 @@ fn layouts_from(
   pins: [Pin],
 ) -> List<Layout> {
   proved require are_wishes_of(wishes, story.manuscript)
-  claim every found in result {
-    is_usable(found.opening, story) and has_true_weight(found, story, wishes)
-  }
-
+  claim are_usable(result, story, wishes)
   claim has_runs_from(result, story, start, sides, wishes, pins)
 
   var layouts = List<Layout>()
   for end in start..story.line_count() + 1 {
+    invariant every rival: Opening {
+      if is_usable(rival, story)
+          and rival.lines.start == start
+          and rival.sides == sides
+          and rival.lines.end < end {
+        has_match(layouts, rival, story, wishes, pins)
+      }
+    }
+
     lines = Span { start, end }
     proof no_longer_run_fits(story, lines, sides)
     best = best_layouts(story, lines, sides, wishes, pins)
+    prove every rival: Opening {
+      if is_usable(rival, story) and rival.lines.start == start and rival.sides == sides {
+        can_hold(story, Span { start, end: rival.lines.end }, sides)
+      }
+    }
+
     if best.is_empty() { break }
     if not delays_surprise(story.manuscript, lines) { layouts.append(best) }
   }
@@ -213,29 +229,17 @@ pub spec fn is_usable(opening: Opening, story: Story) -> Bool {
     and not delays_surprise(story.manuscript, opening.lines)
 }
 
-// Each of these layouts is usable, and every usable opening has its match among them.
-pub spec fn are_all_layouts(layouts: [Layout], story: Story, wishes: [Wish]) -> Bool {
-  (every layout in layouts {
+pub spec fn are_usable(layouts: [Layout], story: Story, wishes: [Wish]) -> Bool {
+  every layout in layouts {
     is_usable(layout.opening, story) and has_true_weight(layout, story, wishes)
-  })
-    and every rival: Opening {
-      if is_usable(rival, story) {
-        has_match(layouts, rival, story, wishes, story.manuscript.pins)
-      }
-    }
+  }
 }
 
-spec fn has_runs_from(
-  layouts: [Layout],
-  story: Story,
-  start: Size,
-  sides: Sides,
-  wishes: [Wish],
-  pins: [Pin],
-) -> Bool {
-  every rival: Opening {
-    if is_usable(rival, story) and rival.lines.start == start and rival.sides == sides {
-      has_match(layouts, rival, story, wishes, pins)
+// Each of these layouts is usable, and every usable opening has its match among them.
+pub spec fn are_all_layouts(layouts: [Layout], story: Story, wishes: [Wish]) -> Bool {
+  are_usable(layouts, story, wishes) and every rival: Opening {
+    if is_usable(rival, story) {
+      has_match(layouts, rival, story, wishes, story.manuscript.pins)
     }
   }
 }

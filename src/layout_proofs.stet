@@ -135,7 +135,9 @@ spec fn beat_earlier_splits(
 }
 
 spec fn stands_in_for(opening: Opening, rival: Opening, story: Story) -> Bool {
-  is_as_illustrated(opening, rival) and opening.is_sound(story.manuscript, story.book.page_height)
+  opening.sides == rival.sides
+    and is_as_illustrated(opening, rival)
+    and opening.is_sound(story.manuscript, story.book.page_height)
 }
 
 spec fn match_every_rival(choices: [Opening; 2], bare: Opening, story: Story) -> Bool {
@@ -168,6 +170,54 @@ proof fn choices_are_enough(
     }
   } by {
     choice = choices[if rival.has_spread() { 1 } else { 0 }]
+    prove stands_in_for(choice, rival, story)
     pictures_add_no_weight(choice, rival, wishes, story.manuscript, story.book)
+    prove has_match(best, choice, story, wishes, pins)
+  }
+}
+
+proof fn distinct_pins_are_enough(
+  layouts: [Layout],
+  story: Story,
+  wishes: [Wish],
+  distinct: [Pin],
+) {
+  require every pin in story.manuscript.pins { distinct.has(pin.on_its_side()) }
+  claim every rival: Opening {
+    if has_match(layouts, rival, story, wishes, distinct) {
+      has_match(layouts, rival, story, wishes, story.manuscript.pins)
+    }
+  }
+}
+
+spec fn has_runs_from(
+  layouts: [Layout],
+  story: Story,
+  start: Size,
+  sides: Sides,
+  wishes: [Wish],
+  pins: [Pin],
+) -> Bool {
+  every rival: Opening {
+    if is_usable(rival, story) and rival.lines.start == start and rival.sides == sides {
+      has_match(layouts, rival, story, wishes, pins)
+    }
+  }
+}
+
+// Runs are taken in order of their sides' position in `Sides.all`, and then of their first line.
+spec fn have_runs_before(
+  layouts: [Layout],
+  story: Story,
+  at: Int,
+  start: Int,
+  wishes: [Wish],
+  pins: [Pin],
+) -> Bool {
+  every rival: Opening {
+    if is_usable(rival, story)
+        and (Int(rival.sides) < at or (Int(rival.sides) == at and rival.lines.start < start)) {
+      has_match(layouts, rival, story, wishes, pins)
+    }
   }
 }

@@ -58,9 +58,14 @@ pub fn keep_same_pins(opening: Opening, other: Opening, pins: [Pin]) -> Bool {
   pins.all(pin => pin.is_kept(opening) == pin.is_kept(other))
 }
 
+// Returns a pin that asks the same of page 0 or page 1, whichever is on the same side.
+pub fn Pin.on_its_side(self) -> Pin { Pin { page: @page % 2, kind: @kind } }
+
 // Returns one pin for each thing that's asked of some left page, or of some right page.
 pub fn distinct_pins(pins: [Pin]) -> List<Pin> {
-  Set.of(pins.map(pin => Pin { page: pin.page % 2, kind: pin.kind })).keys()
+  claim every pin in pins { result.has(pin.on_its_side()) }
+
+  Set.of(pins.map(pin => pin.on_its_side())).keys()
 }
 
 // `pins` are those on the opening's pages.
