@@ -3,7 +3,6 @@
 import ./src/book { Book, PageCount }
 import ./src/compromise { Compromise }
 import ./src/explain { list_compromises, nothing_is_lost_needlessly }
-import ./src/fit { fits_just_if_it_has_room }
 import ./src/layout { all_layouts }
 import ./src/loss { can_keep_every_request, is_about_pace, reports_just_what_is_lost }
 import ./src/manuscript { Manuscript }
@@ -33,6 +32,7 @@ export fn plan(manuscript: Manuscript, book: Book) -> Plan fails Refusal {
   claim if succeeds { promises.spreads_face(result.pages, manuscript) }
   claim if succeeds { promises.has_required_pictures(result.pages, manuscript) }
   claim if succeeds { promises.pictures_sit_as_asked(result.pages, manuscript) }
+  claim if succeeds { promises.keeps_required_pins(result.pages, manuscript.pins) }
   claim if succeeds { promises.all_text_fits(result.pages, manuscript, book) }
   claim if succeeds {
     reports_just_what_is_lost(result.compromises, result.pages, manuscript, book)
@@ -53,7 +53,6 @@ export fn plan(manuscript: Manuscript, book: Book) -> Plan fails Refusal {
 
   check_marks(manuscript)
   check_pins(manuscript, book)
-  proof fits_just_if_it_has_room(manuscript, book)
   story = Story(manuscript, book)
   layouts = all_layouts(story)
   openings = best_openings(story, layouts) else fail diagnose(story, layouts)

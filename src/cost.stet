@@ -5,7 +5,7 @@ import ./manuscript { Span }
 import ./opening { Opening }
 import ./pin { Pin }
 import ./story { Story, whole_page }
-import ./weight { opening_weight, page_weight }
+import ./weight { opening_weight, page_weight, pin_weight }
 import ./wish { Wish }
 
 // Costs are compared field by field, so no gain in the second makes up for any loss in the first.
@@ -36,6 +36,8 @@ pub fn opening_cost(story: Story, opening: Opening, wishes: [Wish]) -> Cost {
 
 // `pins` are those on the opening's pages.
 pub fn pin_cost(opening: Opening, pins: [Pin]) -> Cost {
+  claim result.requests == pin_weight(opening, pins)
+
   Cost { requests: pins.count(pin => not pin.is_kept(opening)) * CompromiseKind.pin_missed.cost }
 }
 

@@ -4,7 +4,7 @@ import ./book { Book, Sides }
 import ./layout { Layout }
 import ./manuscript { Manuscript }
 import ./opening { Opening, delays_surprise }
-import ./pin { Pin, keeps_pins_at, keeps_required, pins_by_opening }
+import ./pin { Pin, keeps_pins_at, keeps_required, passes_pins, pins_by_opening }
 import ./story { Story }
 
 pub spec fn may_come_at(
@@ -34,11 +34,6 @@ pub spec fn can_reach(
       and may_come_at(last, count - 1, pins, manuscript, book)
       and can_reach(last.lines.start, count - 1, pins, manuscript, book)
   }
-}
-
-// There's at least one of these first openings, and no required pin comes after them.
-pub spec fn passes_pins(count: Size, pins: [Pin], book: Book) -> Bool {
-  count > 0 and every pin in pins { pin.is_optional or book.opening_of(pin.page) < count }
 }
 
 // Some number of pages, even one over the limit, would hold the story and keep the required pins.

@@ -2,8 +2,9 @@
 
 part explain_proofs
 
+import ./book { Book }
 import ./compromise { Compromise, CompromiseKind, art_shortfall, pace_compromise, pace_of }
-import ./fit { openings_of, pages_make_openings }
+import ./fit { openings_of, pages_make_a_candidate, pages_make_openings }
 import ./loss {
   Loss, View, can_keep_every_request, gives_up, is_about_pace, is_lost, is_reported,
   keeps_every_request, loss_of, reports_just_what_is_lost, view_of,
@@ -11,17 +12,19 @@ import ./loss {
 import ./manuscript { Manuscript, Picture, Span }
 import ./opening { Opening }
 import ./page { Page, are_pages_of }
-import ./pin { Pin, pins_by_opening }
+import ./pin { Pin, pins_at, pins_by_opening }
 import ./promises
 import ./story { Story }
 import ./weight {
-  gives_up_least, marks_weight, opening_weight, page_weight, reported_weight, total_weight,
+  gives_up_least, layout_weight, marks_weight, missed_weight, opening_weight, page_weight,
+  pin_weight, reported_weight, total_weight,
 }
 import ./wish { Wish, wishes_of }
 
 // Returns the compromises in order of their pages.
 pub fn list_compromises(story: Story, openings: [Opening], pages: [Page]) -> List<Compromise> {
   proved require story.manuscript.has_valid_marks(),
+    story.manuscript.has_valid_pins(story.book),
     are_pages_of(pages, openings, story.manuscript, story.book)
   claim reports_just_what_is_lost(result, pages, story.manuscript, story.book)
   claim reported_weight(result, story.manuscript, story.book)
@@ -38,9 +41,12 @@ pub fn list_compromises(story: Story, openings: [Opening], pages: [Page]) -> Lis
     }
 
     invariant reported_weight(found, story.manuscript, story.book)
-      == crowding_of(pages, story) + openings[..at].sum(done => marks_weight(done, wishes))
+      == crowding_of(pages, story)
+        + openings[..at].sum(done => marks_weight(done, wishes))
+        + missed_weight(openings[..at], story.manuscript.pins, story.book)
 
     proof opening_is_judged_alike(story, openings, pages, at)
+    proof missed_pins_are_lost(story, openings, pages, at)
     found.append(explain_opening(story, opening, story.book.left_page(at), wishes))
     found.append(explain_pins(opening, pins[at]))
   }
@@ -159,10 +165,22 @@ fn reason_to_drop(story: Story, picture: Picture, opening: Opening) -> Str {
 }
 
 fn explain_pins(opening: Opening, pins: [Pin]) -> List<Compromise> {
+  claim every loss: Loss {
+    is_reported(loss, result) == is_pin_loss(loss, opening, pins)
+  }
+
+  claim every manuscript: Manuscript {
+    every book: Book {
+      reported_weight(result, manuscript, book) == pin_weight(opening, pins)
+    }
+  }
+
   pins.filter(pin => not pin.is_kept(opening)).map(pin => explain_pin(pin, opening))
 }
 
 fn explain_pin(pin: Pin, opening: Opening) -> Compromise {
+  claim loss_of(result) == loss_from_pin(pin, opening)
+
   actual = pin.page_lines(opening)
   wanted: Text = match pin.kind {
     :has(run) => name_lines(run)

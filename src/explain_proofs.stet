@@ -23,6 +23,16 @@ spec fn is_wish_loss(loss: Loss, manuscript: Manuscript, opening: Opening, left_
   }
 }
 
+spec fn loss_from_pin(pin: Pin, opening: Opening) -> Loss {
+  Loss { kind: :pin_missed, page: pin.page, lines: pin.run() else pin.page_lines(opening) }
+}
+
+spec fn is_pin_loss(loss: Loss, opening: Opening, pins: [Pin]) -> Bool {
+  any pin in pins {
+    not pin.is_kept(opening) and loss_from_pin(pin, opening) == loss
+  }
+}
+
 // The view is from one of this opening's pages.
 spec fn is_view_of(view: View, opening: Opening, left_page: Int) -> Bool {
   is_left = view.first.number == left_page
@@ -93,7 +103,7 @@ proof fn opening_is_judged_alike(story: Story, openings: [Opening], pages: [Page
     (is_pace_loss(loss, story, opening, left_page)
         or is_wish_loss(loss, story.manuscript, opening, left_page))
       == (is_lost(loss, pages, story.manuscript, story.book)
-        and loss.kind is not :crowded_page
+        and loss.kind is not :crowded_page | :pin_missed
         and left_page <= loss.page <= left_page + 1)
   } by {
     if left_page <= loss.page <= left_page + 1
@@ -102,6 +112,26 @@ proof fn opening_is_judged_alike(story: Story, openings: [Opening], pages: [Page
       if gives_up(view, loss.kind, loss.lines, story.manuscript, story.book) {
         loss_breaks_a_wish(loss, view, story, opening, left_page)
       }
+    }
+  }
+}
+
+proof fn missed_pins_are_lost(story: Story, openings: [Opening], pages: [Page], at: Size) {
+  require story.manuscript.has_valid_pins(story.book),
+    are_pages_of(pages, openings, story.manuscript, story.book),
+    at < openings.size
+
+  spec left_page = story.book.left_page(at)
+
+  claim every loss: Loss {
+    is_pin_loss(loss, openings[at], pins_at(story.manuscript.pins, story.book, at))
+      == (is_lost(loss, pages, story.manuscript, story.book)
+        and loss.kind is :pin_missed
+        and left_page <= loss.page <= left_page + 1)
+  } by {
+    if left_page <= loss.page <= left_page + 1
+        and view_of(loss.page, pages, story.book) is some(view) {
+      prove is_view_of(view, openings[at], left_page)
     }
   }
 }
@@ -119,7 +149,7 @@ proof fn weights_add_up(
   count: Size,
 ) {
   require are_pages_of(pages, openings, story.manuscript, story.book), count <= openings.size
-  claim total_weight(openings[..count], wishes, story.manuscript, story.book)
+  claim layout_weight(openings[..count], wishes, story.manuscript, story.book)
     == crowding_of(pages[..min(story.book.pages_before(count), pages.size)], story)
       + openings[..count].sum(opening => marks_weight(opening, wishes))
 
@@ -165,9 +195,28 @@ proof fn opening_weighs_nothing(
   prove opening.sides is :left_only or pages[left + 1].lines == opening.right()
 }
 
+proof fn no_pin_is_missed(story: Story, openings: [Opening], pages: [Page], count: Size) {
+  require story.manuscript.has_valid_pins(story.book),
+    are_pages_of(pages, openings, story.manuscript, story.book),
+    count <= openings.size
+  require keeps_every_request(pages, story.manuscript, story.book)
+  claim missed_weight(openings[..count], story.manuscript.pins, story.book) == 0
+
+  if count > 0 {
+    at = count - 1
+    pins = pins_at(story.manuscript.pins, story.book, at)
+    no_pin_is_missed(story, openings, pages, at)
+    missed_pins_are_lost(story, openings, pages, at)
+    prove every pin in pins { pin.is_kept(openings[at]) } by {
+      prove not is_pin_loss(loss_from_pin(pin, openings[at]), openings[at], pins)
+    }
+  }
+}
+
 // Pages that keep every request weigh nothing, and each request that's given up weighs something.
 pub proof fn nothing_is_lost_needlessly(story: Story, compromises: [Compromise], wishes: [Wish]) {
   require story.manuscript.has_valid_marks(),
+    story.manuscript.has_valid_pins(story.book),
     gives_up_least(compromises, wishes, story.manuscript, story.book)
   require every wish in wishes { wish.is_marked(story.manuscript) }
   claim if can_keep_every_request(story.manuscript, story.book) {
@@ -181,7 +230,9 @@ pub proof fn nothing_is_lost_needlessly(story: Story, compromises: [Compromise],
     }
   } by {
     pages_make_openings(pages, manuscript, book)
+    pages_make_a_candidate(pages, manuscript.pins, manuscript, book)
     openings = openings_of(pages, book)
+    no_pin_is_missed(story, openings, pages, openings.size)
     prove every at, opening in openings {
       opening_weight(opening, wishes, manuscript, book) == 0
     } by {

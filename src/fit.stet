@@ -6,8 +6,12 @@ part fit_pages
 import ./book { Book, Sides }
 import ./manuscript { Manuscript, Span }
 import ./opening { Opening, begin_book, delays_surprise, have_no_delay, is_whole_book }
-import ./page { Page, are_pages_of, every_rule_is_kept, read_in_order }
-import ./promises { has_room, keeps_every_rule, text_height }
+import ./page {
+  Page, are_pages_of, every_rule_is_kept, pins_are_judged_alike, read_in_order,
+  surprises_are_prompt,
+}
+import ./pin { Pin, has_pinned_pages, keep_pins }
+import ./promises { are_acceptable, can_be_made, has_room, keeps_every_rule, text_height }
 
 pub spec fn can_share(manuscript: Manuscript, page_height: Int, lines: Span, sides: Sides) -> Bool {
   opaque
@@ -16,7 +20,20 @@ pub spec fn can_share(manuscript: Manuscript, page_height: Int, lines: Span, sid
   }
 }
 
-// The lines from `start` on can fill the book's openings from `at` on.
+// These openings keep every rule, whether or not the planner would think of them.
+pub spec fn is_candidate(
+  openings: [Opening],
+  pins: [Pin],
+  manuscript: Manuscript,
+  book: Book,
+) -> Bool {
+  is_whole_book(openings, manuscript, book)
+    and have_no_delay(openings, manuscript)
+    and has_pinned_pages(book, pins)
+    and keep_pins(openings, pins, book)
+}
+
+// The lines from `start` on can fill the book's openings from `at` on, if those have no pins.
 pub spec fn can_finish(manuscript: Manuscript, book: Book, at: Size, start: Size) -> Bool {
   decreases book.opening_count() - at
 

@@ -2,15 +2,16 @@
 
 part of fit
 
-pub proof fn fits_just_if_it_has_room(manuscript: Manuscript, book: Book) {
-  require manuscript.has_valid_marks()
-  claim has_room(manuscript, book) == can_finish(manuscript, book, 0, 0)
+// Only a required pin can force a surprise to be delayed.
+pub proof fn room_is_enough(manuscript: Manuscript, book: Book) {
+  require manuscript.has_valid_marks(), every pin in manuscript.pins { pin.is_optional }
+  claim can_be_made(manuscript.pins, manuscript, book) == has_room(manuscript, book)
 
-  if can_finish(manuscript, book, 0, 0) { openings_make_a_book([], manuscript, book, 0) }
   prove every pages: List<Page> {
-    if keeps_every_rule(pages, manuscript, book) { can_finish(manuscript, book, 0, 0) }
+    if keeps_every_rule(pages, manuscript, book) { can_be_made(manuscript.pins, manuscript, book) }
   } by {
     pages_finish(pages, manuscript, book, 0)
+    openings_make_a_book([], manuscript.pins, manuscript, book, 0)
   }
 }
 
@@ -49,6 +50,19 @@ pub proof fn pages_make_openings(pages: [Page], manuscript: Manuscript, book: Bo
     pictures_are_sound(pages, manuscript, book, at)
     pictures_are_in_their_opening(pages, manuscript, book, at)
   }
+}
+
+pub proof fn pages_make_a_candidate(
+  pages: [Page],
+  pins: [Pin],
+  manuscript: Manuscript,
+  book: Book,
+) {
+  require are_acceptable(pages, pins, manuscript, book)
+  claim is_candidate(openings_of(pages, book), pins, manuscript, book)
+
+  pages_make_openings(pages, manuscript, book)
+  pins_are_judged_alike(pages, openings_of(pages, book), pins, manuscript, book)
 }
 
 proof fn pages_finish(pages: [Page], manuscript: Manuscript, book: Book, at: Size) {
@@ -98,9 +112,25 @@ proof fn pictures_are_in_their_opening(
   pages_are_in_order(pages)
 }
 
-// Adds one opening at a time, and then reads off their pages.
+pub proof fn candidate_makes_a_book(
+  openings: [Opening],
+  pins: [Pin],
+  manuscript: Manuscript,
+  book: Book,
+) {
+  require manuscript.has_valid_marks(), is_candidate(openings, pins, manuscript, book)
+  claim can_be_made(pins, manuscript, book)
+
+  pages = range_list(0, book.page_count).map(at => page_at(openings, manuscript, book, at))
+  every_rule_is_kept(pages, openings, manuscript, book)
+  surprises_are_prompt(pages, openings, manuscript, book)
+  pins_are_judged_alike(pages, openings, pins, manuscript, book)
+}
+
+// Adds one opening at a time, after the last that has a required pin.
 pub proof fn openings_make_a_book(
   openings: [Opening],
+  pins: [Pin],
   manuscript: Manuscript,
   book: Book,
   start: Size,
@@ -108,22 +138,27 @@ pub proof fn openings_make_a_book(
   require manuscript.has_valid_marks(), openings.size <= book.opening_count()
   require begin_book(openings, manuscript, book, start),
     can_finish(manuscript, book, openings.size, start)
-  claim has_room(manuscript, book)
+  require have_no_delay(openings, manuscript),
+    has_pinned_pages(book, pins),
+    keep_pins(openings, pins, book)
+  require every pin in pins { pin.is_optional or book.opening_of(pin.page) < openings.size }
+  claim can_be_made(pins, manuscript, book)
   decreases book.opening_count() - openings.size
 
   if openings.size == book.opening_count() {
-    pages = range_list(0, book.page_count).map(at => page_at(openings, manuscript, book, at))
-    every_rule_is_kept(pages, openings, manuscript, book)
+    candidate_makes_a_book(openings, pins, manuscript, book)
   } else {
+    no_delay_is_needed(manuscript, book, openings.size, start)
     prove every next: Opening {
       if next.is_sound(manuscript, book.page_height)
           and next.lines.start == start
           and next.sides == book.sides(openings.size)
+          and not delays_surprise(manuscript, next.lines)
           and can_finish(manuscript, book, openings.size + 1, next.lines.end) {
-        has_room(manuscript, book)
+        can_be_made(pins, manuscript, book)
       }
     } by {
-      openings_make_a_book(openings + [next], manuscript, book, next.lines.end)
+      openings_make_a_book(openings + [next], pins, manuscript, book, next.lines.end)
     }
   }
 }

@@ -5,6 +5,7 @@ part page_proofs
 import ./book { Book }
 import ./manuscript { Manuscript, Span }
 import ./opening { Opening, have_no_delay, is_whole_book }
+import ./pin { Pin, has_pinned_pages, keep_pins }
 import ./promises
 import ./story { Story }
 
@@ -28,6 +29,11 @@ pub fn pages_of(story: Story, openings: [Opening]) -> List<Page> {
     promises.delays_no_surprise(result, story.manuscript)
   }
 
+  claim if has_pinned_pages(story.book, story.manuscript.pins)
+      and keep_pins(openings, story.manuscript.pins, story.book) {
+    promises.keeps_required_pins(result, story.manuscript.pins)
+  }
+
   pages = List.filled_by(story.book.page_count, at => {
     number = story.book.first_page + at
     opening = openings[story.book.opening_of(number)]
@@ -39,5 +45,6 @@ pub fn pages_of(story: Story, openings: [Opening]) -> List<Page> {
 
   proof every_rule_is_kept(pages, openings, story.manuscript, story.book)
   proof surprises_are_prompt(pages, openings, story.manuscript, story.book)
+  proof pins_are_judged_alike(pages, openings, story.manuscript.pins, story.manuscript, story.book)
   pages
 }

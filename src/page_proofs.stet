@@ -164,7 +164,7 @@ pub proof fn every_rule_is_kept(
   pictures_are_by_their_lines(pages, openings, manuscript, book)
 }
 
-proof fn surprises_are_prompt(
+pub proof fn surprises_are_prompt(
   pages: [Page],
   openings: [Opening],
   manuscript: Manuscript,
@@ -181,5 +181,24 @@ proof fn surprises_are_prompt(
     }
   } by {
     prove promises.face_each_other(page, pages[if page.number % 2 == 0 { at + 1 } else { at - 1 }])
+  }
+}
+
+pub proof fn pins_are_judged_alike(
+  pages: [Page],
+  openings: [Opening],
+  pins: [Pin],
+  manuscript: Manuscript,
+  book: Book,
+) {
+  require are_pages_of(pages, openings, manuscript, book)
+  claim promises.keeps_required_pins(pages, pins)
+    == (has_pinned_pages(book, pins) and keep_pins(openings, pins, book))
+
+  prove every pin in pins {
+    promises.keeps_pin(pages, pin)
+      == (book.has_page(pin.page) and pin.is_kept(openings[book.opening_of(pin.page)]))
+  } by {
+    if book.has_page(pin.page) { prove pages[pin.page - book.first_page].number == pin.page }
   }
 }

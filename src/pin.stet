@@ -79,6 +79,20 @@ pub spec fn keeps_pins_at(opening: Opening, at: Int, pins: [Pin], book: Book) ->
   }
 }
 
+// These are the book's first openings, and each keeps its required pins.
+pub spec fn keep_pins(openings: [Opening], pins: [Pin], book: Book) -> Bool {
+  every at, opening in openings { keeps_pins_at(opening, at, pins, book) }
+}
+
+pub spec fn has_pinned_pages(book: Book, pins: [Pin]) -> Bool {
+  every pin in pins { pin.is_optional or book.has_page(pin.page) }
+}
+
+// There's at least one of these first openings, and no required pin comes after them.
+pub spec fn passes_pins(count: Size, pins: [Pin], book: Book) -> Bool {
+  count > 0 and every pin in pins { pin.is_optional or book.opening_of(pin.page) < count }
+}
+
 pub spec fn pins_at(pins: [Pin], book: Book, at: Int) -> [Pin] {
   pins.filter(pin => book.opening_of(pin.page) == at)
 }

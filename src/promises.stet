@@ -143,16 +143,18 @@ pub spec fn keeps_every_rule(pages: [Page], manuscript: Manuscript, book: Book) 
 
 pub spec fn is_as_pinned(page: Page, pin: Pin) -> Bool {
   match pin.kind {
-    :has(run) => prints(page, run.start) and prints(page, run.end - 1)
+    :has(run) => page.lines.start <= run.start and run.end <= page.lines.end
     :has_only(run) => page.lines == run
-    :has_no_lines => not prints(page, page.lines.start)
+    :has_no_lines => page.lines.start == page.lines.end
   }
 }
 
+pub spec fn keeps_pin(pages: [Page], pin: Pin) -> Bool {
+  any page in pages { page.number == pin.page and is_as_pinned(page, pin) }
+}
+
 pub spec fn keeps_required_pins(pages: [Page], pins: [Pin]) -> Bool {
-  every pin in pins {
-    pin.is_optional or any page in pages { page.number == pin.page and is_as_pinned(page, pin) }
-  }
+  every pin in pins { pin.is_optional or keeps_pin(pages, pin) }
 }
 
 pub spec fn are_acceptable(pages: [Page], pins: [Pin], manuscript: Manuscript, book: Book) -> Bool {

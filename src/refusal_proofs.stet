@@ -55,7 +55,6 @@ proof fn filling_begins(manuscript: Manuscript, book: Book, start: Size, pages: 
     loses_nothing(manuscript, Book { ..book, page_count }, start, pages)
   } by {
     other = Book { ..book, page_count }
-    fit.fits_just_if_it_has_room(manuscript, other)
     spare_openings_stay_empty(manuscript, other, pages)
     if pages == 1 {
       longest_run_is_best(manuscript, other, 0, Span { start: 0, end: start })

@@ -4,13 +4,14 @@
 part search_proofs
 
 import ./cost { Cost, drift_cost, pin_cost }
-import ./fit { can_finish, can_start_with, no_delay_is_needed }
+import ./fit { is_candidate, openings_of, pages_make_a_candidate }
 import ./layout { Layout, are_all_layouts, has_match }
-import ./manuscript { Span }
-import ./opening { Opening, begin_book, delays_surprise, have_no_delay, is_whole_book }
-import ./pin { Pin, keeps_required, pins_by_opening }
+import ./opening { Opening, begin_book, have_no_delay }
+import ./page { Page }
+import ./pin { Pin, keep_pins, keeps_pins_at, keeps_required, pins_at, pins_by_opening }
+import ./promises { are_acceptable, can_be_made }
 import ./story { Story }
-import ./weight { is_candidate, is_least_weight, opening_weight, total_weight }
+import ./weight { is_least_weight, opening_weight, pin_weight, total_weight }
 import ./wish { Wish, wishes_of }
 
 // The cheapest way to finish the book from some opening and line, and the index of the layout that
@@ -26,13 +27,19 @@ data Chart { has_plan: Bool, first_layouts: List<List<Size>>, routes: ProofOnly<
 
 // Returns the book's openings in order, or none if the story doesn't fit.
 pub fn best_openings(story: Story, layouts: [Layout]) -> List<Opening>? {
-  proved require story.manuscript.has_valid_marks()
+  proved require story.manuscript.has_valid_pins(story.book),
+    are_all_layouts(layouts, story, wishes_of(story.manuscript))
 
   spec wishes = wishes_of(story.manuscript)
 
-  claim if result is none { not can_finish(story.manuscript, story.book, 0, 0) }
-  claim if result is some(found) { is_whole_book(found, story.manuscript, story.book) }
-  claim if result is some(found) { have_no_delay(found, story.manuscript) }
+  claim if result is none {
+    not can_be_made(story.manuscript.pins, story.manuscript, story.book)
+  }
+
+  claim if result is some(found) {
+    is_candidate(found, story.manuscript.pins, story.manuscript, story.book)
+  }
+
   claim if result is some(found) {
     is_least_weight(
       total_weight(found, wishes, story.manuscript, story.book),
@@ -44,12 +51,14 @@ pub fn best_openings(story: Story, layouts: [Layout]) -> List<Opening>? {
 
   chart = chart_routes(story, layouts)
   spec routes = chart.routes
-  proof route_is_found(routes, story, layouts, 0, 0)
+  proof route_is_found(routes, story, layouts, wishes)
   if not chart.has_plan { return none }
 
   var openings = List<Opening>(), line: Size = 0
   for at in 0..story.book.opening_count() {
     invariant openings.size == at and begin_book(openings, story.manuscript, story.book, line)
+    invariant have_no_delay(openings, story.manuscript)
+      and keep_pins(openings, story.manuscript.pins, story.book)
     invariant line < routes[at].size and routes[at][line] is not none
     invariant total_weight(openings, wishes, story.manuscript, story.book)
         + route_weight(routes[at], line)
@@ -61,7 +70,7 @@ pub fn best_openings(story: Story, layouts: [Layout]) -> List<Opening>? {
   }
 
   prove every rival: List<Opening> {
-    if is_candidate(rival, story.manuscript, story.book) {
+    if is_candidate(rival, story.manuscript.pins, story.manuscript, story.book) {
       route_weight(routes[0], 0) <= total_weight(rival, wishes, story.manuscript, story.book)
     }
   } by {
@@ -104,6 +113,7 @@ fn chart_routes(story: Story, layouts: [Layout]) -> Chart {
 
 // Returns the routes from the opening `at`, given its pins and the routes from the next.
 fn routes_from(story: Story, layouts: [Layout], at: Size, pins: [Pin], onward: Routes) -> Routes {
+  proved require pins == pins_at(story.manuscript.pins, story.book, at)
   claim lead_on(result, onward, story, layouts, at)
   claim miss_nothing(result, onward, story, layouts, at)
 

@@ -3,16 +3,21 @@
 
 part of search
 
+spec fn suits(opening: Opening, story: Story, at: Size) -> Bool {
+  opening.sides == story.book.sides(at)
+    and keeps_pins_at(opening, at, story.manuscript.pins, story.book)
+}
+
 // Each of these routes starts at its own line, suits the opening `at`, and joins an onward route.
 spec fn lead_on(routes: Routes, onward: Routes, story: Story, layouts: [Layout], at: Size) -> Bool {
   every line, entry in routes {
     if entry is some(route) {
       route.layout < layouts.size
-        and layouts[route.layout].opening.sides == story.book.sides(at)
+        and suits(layouts[route.layout].opening, story, at)
         and layouts[route.layout].opening.lines.start == line
         and layouts[route.layout].opening.lines.end < onward.size
         and onward[layouts[route.layout].opening.lines.end] is not none
-        and route.cost.requests == weight_via(layouts[route.layout], onward)
+        and route.cost.requests == weight_via(layouts[route.layout], onward, story, at)
     }
   }
 }
@@ -27,10 +32,10 @@ spec fn miss_nothing(
   at: Size,
 ) -> Bool {
   every layout in layouts {
-    if layout.opening.sides == story.book.sides(at)
-        and has_route(onward, layout.opening.lines.end) {
+    if suits(layout.opening, story, at) and has_route(onward, layout.opening.lines.end) {
       has_route(routes, layout.opening.lines.start)
-        and route_weight(routes, layout.opening.lines.start) <= weight_via(layout, onward)
+        and route_weight(routes, layout.opening.lines.start)
+          <= weight_via(layout, onward, story, at)
     }
   }
 }
@@ -43,8 +48,10 @@ spec fn route_weight(routes: Routes, line: Size) -> Int {
   if line < routes.size and routes[line] is some(route) { route.cost.requests } else { 0 }
 }
 
-spec fn weight_via(layout: Layout, onward: Routes) -> Int {
-  layout.cost.requests + route_weight(onward, layout.opening.lines.end)
+spec fn weight_via(layout: Layout, onward: Routes, story: Story, at: Size) -> Int {
+  layout.cost.requests
+    + pin_weight(layout.opening, pins_at(story.manuscript.pins, story.book, at))
+    + route_weight(onward, layout.opening.lines.end)
 }
 
 spec fn are_all_routes(routes: [Routes], story: Story, layouts: [Layout]) -> Bool {
@@ -69,24 +76,18 @@ spec fn start_with(routes: Routes, first_layouts: [Size]) -> Bool {
   }
 }
 
-proof fn route_is_found(routes: [Routes], story: Story, layouts: [Layout], at: Size, start: Size) {
-  require story.manuscript.has_valid_marks(),
-    are_all_layouts(layouts, story, wishes_of(story.manuscript)),
-    are_all_routes(routes, story, layouts)
-  require at < routes.size, at > 0 or start == 0
-  claim if can_finish(story.manuscript, story.book, at, start) { has_route(routes[at], start) }
-  decreases routes.size - at
+proof fn route_is_found(routes: [Routes], story: Story, layouts: [Layout], wishes: [Wish]) {
+  require are_all_layouts(layouts, story, wishes), are_all_routes(routes, story, layouts)
+  claim if can_be_made(story.manuscript.pins, story.manuscript, story.book) {
+    has_route(routes[0], 0)
+  }
 
-  if at < story.book.opening_count() and can_finish(story.manuscript, story.book, at, start) {
-    no_delay_is_needed(story.manuscript, story.book, at, start)
-    prove every end in start..=story.line_count() {
-      if can_start_with(story.manuscript, story.book, at, Span { start, end })
-          and not delays_surprise(story.manuscript, Span { start, end }) {
-        has_route(routes[at], start)
-      }
-    } by {
-      route_is_found(routes, story, layouts, at + 1, end)
-    }
+  (manuscript, book) = (story.manuscript, story.book)
+  prove every pages: List<Page> {
+    if are_acceptable(pages, manuscript.pins, manuscript, book) { has_route(routes[0], 0) }
+  } by {
+    pages_make_a_candidate(pages, manuscript.pins, manuscript, book)
+    route_is_lightest(routes, story, layouts, wishes, openings_of(pages, book), 0)
   }
 }
 
@@ -100,22 +101,37 @@ proof fn route_is_lightest(
   at: Size,
 ) {
   require are_all_layouts(layouts, story, wishes), are_all_routes(routes, story, layouts)
-  require is_candidate(rival, story.manuscript, story.book), at <= rival.size
+  require is_candidate(rival, story.manuscript.pins, story.manuscript, story.book), at <= rival.size
 
   spec start = if at == 0 { 0 } else { rival[at - 1].lines.end }
 
   claim has_route(routes[at], start)
-    and route_weight(routes[at], start)
-      <= total_weight(rival[at..], wishes, story.manuscript, story.book)
+    and total_weight(rival[..at], wishes, story.manuscript, story.book)
+        + route_weight(routes[at], start)
+      <= total_weight(rival, wishes, story.manuscript, story.book)
 
   decreases rival.size - at
 
   if at < rival.size {
     route_is_lightest(routes, story, layouts, wishes, rival, at + 1)
     prove has_match(layouts, rival[at], story, wishes, story.manuscript.pins)
+    pins = pins_at(story.manuscript.pins, story.book, at)
+    prove every layout in layouts {
+      if every pin in story.manuscript.pins {
+        pin.is_kept(layout.opening) == pin.is_kept(rival[at])
+      } {
+        pin_weight(layout.opening, pins) == pin_weight(rival[at], pins)
+      }
+    }
+
+    prove total_weight(rival[..at + 1], wishes, story.manuscript, story.book)
+      == total_weight(rival[..at], wishes, story.manuscript, story.book)
+        + opening_weight(rival[at], wishes, story.manuscript, story.book)
+        + pin_weight(rival[at], pins)
     prove any layout in layouts {
       layout.opening.lines == rival[at].lines
-        and layout.opening.sides == rival[at].sides
+        and suits(layout.opening, story, at)
+        and pin_weight(layout.opening, pins) == pin_weight(rival[at], pins)
         and layout.cost.requests <= opening_weight(rival[at], wishes, story.manuscript, story.book)
     }
   }

@@ -6,11 +6,13 @@ part weight_proofs
 import ./book { Book, PageCount }
 import ./compromise { Compromise, CompromiseKind }
 import ./cost { lost_art_cost }
-import ./fit { openings_make_a_book }
+import ./fit { candidate_makes_a_book, is_candidate, openings_of, pages_make_a_candidate }
 import ./loss { is_about_pace }
 import ./manuscript { Manuscript, Span }
-import ./opening { Opening, have_no_delay, is_whole_book }
-import ./promises { can_be_made, text_height }
+import ./opening { Opening }
+import ./page { Page }
+import ./pin { Pin, pins_at }
+import ./promises { are_acceptable, can_be_made, text_height }
 import ./wish { Wish, are_wishes_of }
 
 pub spec fn reported_weight(compromises: [Compromise], manuscript: Manuscript, book: Book) -> Int {
@@ -65,7 +67,7 @@ pub spec fn opening_weight(
   marks_weight(opening, wishes) + art_weight(opening, manuscript, book)
 }
 
-pub spec fn total_weight(
+pub spec fn layout_weight(
   openings: [Opening],
   wishes: [Wish],
   manuscript: Manuscript,
@@ -74,9 +76,25 @@ pub spec fn total_weight(
   openings.sum(opening => opening_weight(opening, wishes, manuscript, book))
 }
 
-// These openings keep every rule, whether or not the planner would think of them.
-pub spec fn is_candidate(openings: [Opening], manuscript: Manuscript, book: Book) -> Bool {
-  is_whole_book(openings, manuscript, book) and have_no_delay(openings, manuscript)
+// `pins` are those on the opening's pages.
+pub spec fn pin_weight(opening: Opening, pins: [Pin]) -> Int {
+  pins.count(pin => not pin.is_kept(opening)) * CompromiseKind.pin_missed.cost
+}
+
+// The weight of the pins that the book's first openings miss.
+pub spec fn missed_weight(openings: [Opening], pins: [Pin], book: Book) -> Int {
+  last = openings.last() else return 0
+  at = openings.size - 1
+  missed_weight(openings[..at], pins, book) + pin_weight(last, pins_at(pins, book, at))
+}
+
+pub spec fn total_weight(
+  openings: [Opening],
+  wishes: [Wish],
+  manuscript: Manuscript,
+  book: Book,
+) -> Int {
+  layout_weight(openings, wishes, manuscript, book) + missed_weight(openings, manuscript.pins, book)
 }
 
 pub spec fn gives_up_least(
@@ -97,11 +115,11 @@ pub spec fn is_least_weight(
 ) -> Bool {
   opaque
   (any openings: List<Opening> {
-    is_candidate(openings, manuscript, book)
+    is_candidate(openings, manuscript.pins, manuscript, book)
       and total_weight(openings, wishes, manuscript, book) == weight
   })
     and every rival: List<Opening> {
-      if is_candidate(rival, manuscript, book) {
+      if is_candidate(rival, manuscript.pins, manuscript, book) {
         weight <= total_weight(rival, wishes, manuscript, book)
       }
     }

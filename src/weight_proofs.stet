@@ -79,33 +79,91 @@ pub proof fn only_own_wishes_weigh(
 }
 
 // The new pages can all be left empty, after the end of the story.
-proof fn padding_weighs_nothing(wishes: [Wish], manuscript: Manuscript, book: Book, longer: Book) {
-  require manuscript.has_valid_marks()
-  require longer == Book { ..book, page_count: longer.page_count },
-    longer.page_count >= book.page_count
-  claim every openings: List<Opening> {
-    if is_candidate(openings, manuscript, book) {
-      any padded: List<Opening> {
-        is_candidate(padded, manuscript, longer)
-          and total_weight(padded, wishes, manuscript, longer)
-            == total_weight(openings, wishes, manuscript, book)
-      }
-    }
-  } by {
-    padded = range_list(0, longer.opening_count())
-      .map(at => padded_opening(openings, manuscript, longer, at))
-    prove is_candidate(padded, manuscript, longer)
-    prove every at, opening in padded {
-      opening_weight(opening, wishes, manuscript, longer)
-        == if at < openings.size {
-          opening_weight(openings[at], wishes, manuscript, book)
-        } else {
-          0
-        }
-    }
+spec fn padded(openings: [Opening], manuscript: Manuscript, longer: Book) -> List<Opening> {
+  range_list(0, longer.opening_count()).map(at => padded_opening(openings, manuscript, longer, at))
+}
 
-    prove total_weight(padded[openings.size..], wishes, manuscript, longer) == 0
+spec fn lengthens(longer: Book, book: Book) -> Bool {
+  longer == Book { ..book, page_count: longer.page_count } and longer.page_count >= book.page_count
+}
+
+proof fn padding_keeps_the_rules(
+  openings: [Opening],
+  manuscript: Manuscript,
+  book: Book,
+  longer: Book,
+) {
+  require manuscript.has_valid_marks(),
+    lengthens(longer, book),
+    is_candidate(openings, manuscript.pins, manuscript, book)
+  claim is_candidate(padded(openings, manuscript, longer), manuscript.pins, manuscript, longer)
+}
+
+pub proof fn more_pages_still_work(manuscript: Manuscript, book: Book, longer: Book) {
+  require manuscript.has_valid_marks(), lengthens(longer, book)
+  claim if can_be_made(manuscript.pins, manuscript, book) {
+    can_be_made(manuscript.pins, manuscript, longer)
   }
+
+  pins = manuscript.pins
+  prove every pages: List<Page> {
+    if are_acceptable(pages, pins, manuscript, book) { can_be_made(pins, manuscript, longer) }
+  } by {
+    openings = openings_of(pages, book)
+    pages_make_a_candidate(pages, pins, manuscript, book)
+    padding_keeps_the_rules(openings, manuscript, book, longer)
+    candidate_makes_a_book(padded(openings, manuscript, longer), pins, manuscript, longer)
+  }
+}
+
+// No pin names one of the new pages.
+proof fn padding_misses_no_pin(
+  openings: [Opening],
+  manuscript: Manuscript,
+  book: Book,
+  longer: Book,
+  count: Size,
+) {
+  require manuscript.has_valid_pins(book), lengthens(longer, book)
+  require openings.size == book.opening_count(), count <= longer.opening_count()
+  claim missed_weight(padded(openings, manuscript, longer)[..count], manuscript.pins, longer)
+    == missed_weight(openings[..min(count, openings.size)], manuscript.pins, book)
+
+  if count > 0 {
+    at = count - 1
+    padding_misses_no_pin(openings, manuscript, book, longer, at)
+    pins = pins_at(manuscript.pins, book, at)
+    prove pins_at(manuscript.pins, longer, at) == pins
+    prove pin_weight(padded_opening(openings, manuscript, longer, at), pins)
+      == if at < openings.size { pin_weight(openings[at], pins) } else { 0 }
+  }
+}
+
+proof fn padding_weighs_nothing(
+  openings: [Opening],
+  wishes: [Wish],
+  manuscript: Manuscript,
+  book: Book,
+  longer: Book,
+) {
+  require manuscript.has_valid_pins(book),
+    lengthens(longer, book),
+    openings.size == book.opening_count()
+
+  spec all = padded(openings, manuscript, longer)
+
+  claim total_weight(all, wishes, manuscript, longer)
+    == total_weight(openings, wishes, manuscript, book)
+
+  prove every at, opening in all {
+    opening_weight(opening, wishes, manuscript, longer)
+      == if at < openings.size { opening_weight(openings[at], wishes, manuscript, book) } else { 0 }
+  }
+
+  prove layout_weight(all[openings.size..], wishes, manuscript, longer) == 0
+  prove layout_weight(all, wishes, manuscript, longer)
+    == layout_weight(openings, wishes, manuscript, book)
+  padding_misses_no_pin(openings, manuscript, book, longer, all.size)
 }
 
 spec fn padded_opening(
@@ -127,7 +185,7 @@ pub proof fn more_pages_add_no_weight(
   page_count: PageCount,
 ) {
   require manuscript.has_valid_marks(), gives_up_least(compromises, wishes, manuscript, book)
-  require page_count >= book.page_count
+  require manuscript.has_valid_pins(book), page_count >= book.page_count
 
   spec longer = Book { ..book, page_count }
 
@@ -138,10 +196,22 @@ pub proof fn more_pages_add_no_weight(
     }
   }
 
-  padding_weighs_nothing(wishes, manuscript, book, longer)
-  prove every padded: List<Opening> {
-    if is_candidate(padded, manuscript, longer) { can_be_made(manuscript.pins, manuscript, longer) }
+  prove every openings: List<Opening> {
+    if is_candidate(openings, manuscript.pins, manuscript, book) {
+      can_be_made(manuscript.pins, manuscript, longer) and any all: List<Opening> {
+        is_candidate(all, manuscript.pins, manuscript, longer)
+          and total_weight(all, wishes, manuscript, longer)
+            == total_weight(openings, wishes, manuscript, book)
+      }
+    }
   } by {
-    openings_make_a_book(padded, manuscript, longer, manuscript.lines.size)
+    padding_keeps_the_rules(openings, manuscript, book, longer)
+    padding_weighs_nothing(openings, wishes, manuscript, book, longer)
+    candidate_makes_a_book(
+      padded(openings, manuscript, longer),
+      manuscript.pins,
+      manuscript,
+      longer,
+    )
   }
 }
