@@ -1,11 +1,17 @@
 // Finds whether required pins could be kept at all, if pages were added to the book without end.
 
-import ./book { Book, Sides }
-import ./layout { Layout }
-import ./manuscript { Manuscript }
-import ./opening { Opening, delays_surprise }
-import ./pin { Pin, keeps_pins_at, keeps_required, passes_pins, pins_by_opening }
+part endless_proofs
+
+import ./book { Book, PageCount, Sides }
+import ./fit { can_share, is_candidate }
+import ./layout { Layout, are_all_layouts, has_match }
+import ./manuscript { Manuscript, Span }
+import ./opening { Opening, begin_book, delays_surprise, have_no_delay }
+import ./pin {
+  Pin, keep_pins, keeps_pins_at, keeps_required, passes_pins, pins_at, pins_by_opening,
+}
 import ./story { Story }
+import ./wish { Wish, wishes_of }
 
 pub spec fn may_come_at(
   opening: Opening,
@@ -28,6 +34,8 @@ pub spec fn can_reach(
   manuscript: Manuscript,
   book: Book,
 ) -> Bool {
+  claim if result { end <= manuscript.lines.size }
+
   if count == 0 { return end == 0 }
   any last: Opening {
     last.lines.end == end
@@ -45,8 +53,32 @@ pub spec fn can_be_kept(pins: [Pin], manuscript: Manuscript, book: Book) -> Bool
   }
 }
 
+// Each line would fit on facing pages of its own, with the pictures that it requires.
+pub spec fn each_line_fits(manuscript: Manuscript, book: Book) -> Bool {
+  every line in 0..manuscript.lines.size {
+    can_share(manuscript, book.page_height, Span.single(line), :both)
+  }
+}
+
+pub spec fn is_furthest(
+  line: Size,
+  count: Size,
+  pins: [Pin],
+  manuscript: Manuscript,
+  book: Book,
+) -> Bool {
+  can_reach(line, count, pins, manuscript, book) and every other: Size {
+    if can_reach(other, count, pins, manuscript, book) { other <= line }
+  }
+}
+
 // Returns how many openings it takes to pass every required pin, or 1 if there are none.
 pub fn pinned_openings(pins: [Pin], book: Book) -> Size {
+  claim passes_pins(result, pins, book)
+  claim every other: Size {
+    if passes_pins(other, pins, book) { result <= other }
+  }
+
   var count: Size = 1
   for pin in pins {
     if not pin.is_optional { count = max(count, book.opening_of(pin.page) + 1) }
@@ -58,17 +90,34 @@ pub fn pinned_openings(pins: [Pin], book: Book) -> Size {
 // Returns how many lines the pinned openings can hold, or none if they can't keep these pins. A pin
 // may need the story to hold back, so this follows every line that each opening could end at.
 pub fn furthest_line(story: Story, layouts: [Layout], pins: [Pin]) -> Size? {
+  proved require are_all_layouts(layouts, story, wishes_of(story.manuscript))
+  proved require each_line_fits(story.manuscript, story.book)
+  proved require story.manuscript.has_valid_pins(story.book),
+    every pin in pins { story.manuscript.pins.has(pin) }
+  claim (result is not none) == can_be_kept(pins, story.manuscript, story.book)
+  claim if result is some(line) {
+    is_furthest(line, pinned_openings(pins, story.book), pins, story.manuscript, story.book)
+  }
+
+  count = pinned_openings(pins, story.book)
+  prove passes_pins(story.book.opening_count(), pins, story.book)
   own_pins = pins_by_opening(pins, story.book)
   var reached = List.filled_by(story.line_count() + 1, line => line == 0)
-  for at in 0..pinned_openings(pins, story.book) {
+  for at in 0..count {
+    invariant are_reached(reached, at, pins, story)
+
+    proof one_more_opening(reached, at, pins, story, layouts, wishes_of(story.manuscript))
     reached = reached_next(reached, layouts, story.book.endless_sides(at), own_pins[at])
   }
 
+  proof passing_pins_is_enough(count, pins, story.manuscript, story.book)
   reached.find_last_where(is_reached => is_reached)
 }
 
 // Given the lines that an opening could start at, returns those that the next one could.
 fn reached_next(reached: [Bool], layouts: [Layout], sides: Sides, pins: [Pin]) -> List<Bool> {
+  claim follow_from(result, reached, layouts, sides, pins)
+
   var next = List.filled(reached.size, false)
   for layout in layouts {
     opening = layout.opening

@@ -65,7 +65,7 @@ pub proof fn pages_make_a_candidate(
   pins_are_judged_alike(pages, openings_of(pages, book), pins, manuscript, book)
 }
 
-proof fn pages_finish(pages: [Page], manuscript: Manuscript, book: Book, at: Size) {
+pub proof fn pages_finish(pages: [Page], manuscript: Manuscript, book: Book, at: Size) {
   require manuscript.has_valid_marks(),
     keeps_every_rule(pages, manuscript, book),
     at <= book.opening_count()

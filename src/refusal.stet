@@ -3,13 +3,19 @@
 part refusal_proofs
 
 import ./book { Book, PageCount, Sides }
-import ./endless { can_be_kept, furthest_line, pinned_openings }
+import ./endless {
+  can_be_kept, each_line_fits, furthest_line, is_furthest, lead_to, pinned_openings,
+}
 import ./fit { can_finish, can_share }
-import ./layout { Layout, best_layouts, no_longer_run_fits }
+import ./layout { Layout, are_all_layouts, best_layouts, no_longer_run_fits }
 import ./manuscript { Manuscript, Span }
-import ./pin { Pin }
-import ./promises { can_be_made }
+import ./opening { Opening, is_whole_book }
+import ./page { Page }
+import ./pin { Pin, passes_pins }
+import ./promises { are_acceptable, can_be_made }
 import ./story { Story }
+import ./weight { more_pages_still_work }
+import ./wish { wishes_of }
 
 pub type Refusal =
   // The surprise with this index names a missing line, or doesn't come after its setup.
@@ -72,19 +78,15 @@ pub spec fn Refusal.is_true(self, manuscript: Manuscript, book: Book) -> Bool {
       and can_be_kept([manuscript.pins[at]], manuscript, book)
     // Without the first three, a count over the limit could be given for any hopeless story.
     :too_few_pages(needed) => manuscript.has_valid_marks()
-      and each_line_fits(manuscript, book, end: count)
+      and each_line_fits(manuscript, book)
       and can_be_kept(manuscript.pins, manuscript, book)
-      and every page_count: PageCount {
-        can_be_made(manuscript.pins, manuscript, Book { ..book, page_count })
-          == (page_count >= needed)
-      }
+      and is_least_page_count(needed, manuscript, book)
   }
 }
 
-// Each line before `end` would fit on facing pages of its own, with the pictures that it requires.
-spec fn each_line_fits(manuscript: Manuscript, book: Book, end: Size) -> Bool {
-  every line in 0..end {
-    can_share(manuscript, book.page_height, Span.single(line), :both)
+spec fn is_least_page_count(needed: Int, manuscript: Manuscript, book: Book) -> Bool {
+  every page_count: PageCount {
+    can_be_made(manuscript.pins, manuscript, Book { ..book, page_count }) == (page_count >= needed)
   }
 }
 
@@ -94,9 +96,9 @@ spec fn are_hopeless(pins: [Pin], manuscript: Manuscript, book: Book) -> Bool {
   }
 }
 
+// The pin can't be an optional one, since those make no difference to what can be kept.
 spec fn is_first_to_fail(at: Size, manuscript: Manuscript, book: Book) -> Bool {
   at < manuscript.pins.size
-    and not manuscript.pins[at].is_optional
     and can_be_kept(manuscript.pins[..at], manuscript, book)
     and are_hopeless(manuscript.pins[..at + 1], manuscript, book)
 }
@@ -135,24 +137,42 @@ pub fn check_pins(manuscript: Manuscript, book: Book) fails Refusal {
 
 // Says why the search found no plan.
 pub fn diagnose(story: Story, layouts: [Layout]) -> Refusal {
-  proved require story.manuscript.has_valid_marks()
+  proved require story.manuscript.has_valid_marks(), story.manuscript.has_valid_pins(story.book)
+  proved require are_all_layouts(layouts, story, wishes_of(story.manuscript))
+  proved require not can_be_made(story.manuscript.pins, story.manuscript, story.book)
   claim result.is_true(story.manuscript, story.book)
 
   for line in 0..story.line_count() {
-    if not fits(story, Span.single(line), :both) { return diagnose_line(story, line) }
+    if not fits(story, Span.single(line), :both) {
+      proof no_page_count_is_enough(story.manuscript, story.book, line)
+      return diagnose_line(story, line)
+    }
   }
 
   pins = story.manuscript.pins
   line = furthest_line(story, layouts, pins) else return diagnose_pins(story, layouts)
-  pages = story.book.pages_before(pinned_openings(pins, story.book))
-  :too_few_pages(pages_needed(story, line, pages))
+  count = pinned_openings(pins, story.book)
+  prove passes_pins(story.book.opening_count(), pins, story.book)
+  proof filling_begins(story.manuscript, story.book, line, count)
+  :too_few_pages(pages_needed(story, line, story.book.pages_before(count)))
 }
 
 // Finds the first pin that can't be kept by bisection, since each try is a pass through the book.
 fn diagnose_pins(story: Story, layouts: [Layout]) -> Refusal {
+  proved require story.manuscript.has_valid_pins(story.book),
+    each_line_fits(story.manuscript, story.book)
+  proved require are_all_layouts(layouts, story, wishes_of(story.manuscript))
+  proved require not can_be_kept(story.manuscript.pins, story.manuscript, story.book)
+  claim result.is_true(story.manuscript, story.book)
+
   pins = story.manuscript.pins
+  proof endless.no_pins_can_be_kept(pins[..0], story.manuscript, story.book)
   var kept: Size = 0, too_many = pins.size
   while kept + 1 < too_many {
+    invariant kept < too_many <= pins.size
+    invariant can_be_kept(pins[..kept], story.manuscript, story.book)
+    invariant not can_be_kept(pins[..too_many], story.manuscript, story.book)
+
     count = (kept + too_many) / 2
     if furthest_line(story, layouts, pins[..count]) is none {
       too_many = count
@@ -161,6 +181,8 @@ fn diagnose_pins(story: Story, layouts: [Layout]) -> Refusal {
     }
   }
 
+  proof no_page_count_keeps(pins[..too_many], story.manuscript, story.book)
+  proof no_page_count_keeps([pins[kept]], story.manuscript, story.book)
   is_impossible = furthest_line(story, layouts, [pins[kept]]) is none
   if is_impossible { :impossible_pin(kept) } else { :conflicting_pin(kept) }
 }
@@ -168,6 +190,10 @@ fn diagnose_pins(story: Story, layouts: [Layout]) -> Refusal {
 // Once the pins are past, filling each opening in turn as far as it goes takes the fewest pages,
 // since any part of a run that can share an opening can share one too.
 fn pages_needed(story: Story, lines_used: Size, pages_used: Int) -> Int {
+  proved require each_line_fits(story.manuscript, story.book)
+  proved require has_filled(story.manuscript, story.book, lines_used, pages_used)
+  claim is_least_page_count(result, story.manuscript, story.book)
+
   var start = lines_used, pages = pages_used
   while start < story.line_count() {
     // No way of using the pages so far would leave the rest of the story better off.

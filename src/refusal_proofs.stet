@@ -13,7 +13,7 @@ spec fn is_longest_run(manuscript: Manuscript, book: Book, lines: Span, sides: S
 // the lines before `start`.
 spec fn has_filled(manuscript: Manuscript, book: Book, start: Size, pages: Int) -> Bool {
   start <= manuscript.lines.size
-    and 0 <= pages <= 2 * start + 1
+    and 0 <= pages <= book.page_count + 2 * start + 1
     and (book.first_page + pages) % 2 == 0
     and every page_count: PageCount {
       loses_nothing(manuscript, Book { ..book, page_count }, start, pages)
@@ -41,13 +41,15 @@ proof fn longest_run_is_best(manuscript: Manuscript, book: Book, at: Size, lines
   }
 }
 
-proof fn filling_begins(manuscript: Manuscript, book: Book, start: Size, pages: Int) {
-  require manuscript.has_valid_marks()
-  require if book.sides(0) is :right_only {
-    pages == 1 and is_longest_run(manuscript, book, Span { start: 0, end: start }, :right_only)
-  } else {
-    pages == 0 and start == 0
-  }
+// A book that ends within the pinned openings is no longer than the one that was refused.
+proof fn filling_begins(manuscript: Manuscript, book: Book, start: Size, count: Size) {
+  require manuscript.has_valid_marks(),
+    manuscript.has_valid_pins(book),
+    not can_be_made(manuscript.pins, manuscript, book)
+  require passes_pins(count, manuscript.pins, book), count <= book.opening_count()
+  require is_furthest(start, count, manuscript.pins, manuscript, book)
+
+  spec pages = book.pages_before(count)
 
   claim has_filled(manuscript, book, start, pages)
 
@@ -55,10 +57,53 @@ proof fn filling_begins(manuscript: Manuscript, book: Book, start: Size, pages: 
     loses_nothing(manuscript, Book { ..book, page_count }, start, pages)
   } by {
     other = Book { ..book, page_count }
-    spare_openings_stay_empty(manuscript, other, pages)
-    if pages == 1 {
-      longest_run_is_best(manuscript, other, 0, Span { start: 0, end: start })
+    if page_count < pages {
+      more_pages_still_work(manuscript, other, book)
+    } else {
+      spare_openings_stay_empty(manuscript, other, count)
+      furthest_line_is_best(manuscript, book, start, count, page_count)
     }
+  }
+}
+
+proof fn furthest_line_is_best(
+  manuscript: Manuscript,
+  book: Book,
+  start: Size,
+  count: Size,
+  page_count: PageCount,
+) {
+  require manuscript.has_valid_marks(), manuscript.has_valid_pins(book)
+  require passes_pins(count, manuscript.pins, book), book.pages_before(count) <= page_count
+  require is_furthest(start, count, manuscript.pins, manuscript, book)
+
+  spec other = Book { ..book, page_count }
+
+  claim can_be_made(manuscript.pins, manuscript, other)
+    == can_finish(manuscript, other, count, start)
+
+  pins = manuscript.pins
+  prove every pages: List<Page> {
+    if are_acceptable(pages, pins, manuscript, other) {
+      can_finish(manuscript, other, count, start)
+    }
+  } by {
+    openings = fit.openings_of(pages, other)
+    fit.pages_make_a_candidate(pages, pins, manuscript, other)
+    endless.candidate_reaches(openings, count, pins, manuscript, book, page_count)
+    fit.pages_finish(pages, manuscript, other, count)
+    fit.can_finish_from_later(manuscript, other, count, openings[count - 1].lines.end, start)
+  }
+
+  endless.reaching_begins_a_book(start, count, manuscript, book, page_count)
+  prove every openings: List<Opening> {
+    if openings.size == count
+        and lead_to(openings, start, manuscript, other)
+        and can_finish(manuscript, other, count, start) {
+      can_be_made(pins, manuscript, other)
+    }
+  } by {
+    fit.openings_make_a_book(openings, pins, manuscript, other, start)
   }
 }
 
@@ -113,24 +158,38 @@ proof fn spare_openings_stay_empty(manuscript: Manuscript, book: Book, at: Size)
   }
 }
 
-proof fn no_page_count_is_enough(manuscript: Manuscript, book: Book, start: Size, pages: Int) {
-  require has_filled(manuscript, book, start, pages), start < manuscript.lines.size
-  require not can_share(manuscript, book.page_height, Span.single(start), :both)
+proof fn no_page_count_is_enough(manuscript: Manuscript, book: Book, line: Size) {
+  require manuscript.has_valid_marks(), line < manuscript.lines.size
+  require not can_share(manuscript, book.page_height, Span.single(line), :both)
   claim every page_count: PageCount {
     not can_be_made(manuscript.pins, manuscript, Book { ..book, page_count })
   } by {
     other = Book { ..book, page_count }
-    at = (pages + 1) / 2
-    if can_finish(manuscript, other, at, start) { fit.next_line_fits(manuscript, other, at, start) }
+    prove every pages: List<Page> {
+      not are_acceptable(pages, manuscript.pins, manuscript, other)
+    } by {
+      if are_acceptable(pages, manuscript.pins, manuscript, other) {
+        fit.pages_finish(pages, manuscript, other, 0)
+        fit.can_finish_from_later(manuscript, other, 0, 0, line)
+        fit.next_line_fits(manuscript, other, 0, line)
+      }
+    }
   }
 }
 
-proof fn lines_fit_alone(manuscript: Manuscript, book: Book, lines: Span, sides: Sides) {
-  require can_share(manuscript, book.page_height, lines, sides)
-  claim every line in lines.start..lines.end {
-    can_share(manuscript, book.page_height, Span.single(line), :both)
+proof fn no_page_count_keeps(pins: [Pin], manuscript: Manuscript, book: Book) {
+  claim every page_count: PageCount {
+    if can_be_made(pins, manuscript, Book { ..book, page_count }) {
+      can_be_kept(pins, manuscript, book)
+    }
   } by {
-    fit.two_pages_fit(manuscript, book.page_height, lines, sides)
-    fit.fewer_lines_fit(manuscript, book.page_height, lines, :both, Span.single(line))
+    other = Book { ..book, page_count }
+    prove every pages: List<Page> {
+      if are_acceptable(pages, pins, manuscript, other) { can_be_kept(pins, manuscript, book) }
+    } by {
+      openings = fit.openings_of(pages, other)
+      fit.pages_make_a_candidate(pages, pins, manuscript, other)
+      endless.candidate_reaches(openings, openings.size, pins, manuscript, book, page_count)
+    }
   }
 }
