@@ -2,9 +2,12 @@
 
 import ./src/book { Book, PageCount }
 import ./src/compromise { Compromise }
-import ./src/explain { list_compromises, nothing_is_lost_needlessly }
+import ./src/explain { list_compromises, no_pin_is_missed_silently, nothing_is_lost_needlessly }
+import ./src/fit { pinned_words_stay, room_is_enough }
 import ./src/layout { all_layouts }
-import ./src/loss { can_keep_every_request, is_about_pace, reports_just_what_is_lost }
+import ./src/loss {
+  can_keep_every_request, is_about_pace, keeps_or_reports, reports_just_what_is_lost,
+}
 import ./src/manuscript { Manuscript }
 import ./src/page { Page, pages_of }
 import ./src/promises
@@ -33,9 +36,17 @@ export fn plan(manuscript: Manuscript, book: Book) -> Plan fails Refusal {
   claim if succeeds { promises.has_required_pictures(result.pages, manuscript) }
   claim if succeeds { promises.pictures_sit_as_asked(result.pages, manuscript) }
   claim if succeeds { promises.keeps_required_pins(result.pages, manuscript.pins) }
+  claim if succeeds {
+    promises.moves_no_pinned_words(result.pages, manuscript.pins)
+  }
+
   claim if succeeds { promises.all_text_fits(result.pages, manuscript, book) }
   claim if succeeds {
     reports_just_what_is_lost(result.compromises, result.pages, manuscript, book)
+  }
+
+  claim if succeeds {
+    every pin in manuscript.pins { keeps_or_reports(pin, result.compromises, result.pages) }
   }
 
   claim if succeeds { promises.delays_no_surprise(result.pages, manuscript) }
@@ -59,7 +70,18 @@ export fn plan(manuscript: Manuscript, book: Book) -> Plan fails Refusal {
   pages = pages_of(story, openings)
   compromises = list_compromises(story, openings, pages)
   proof nothing_is_lost_needlessly(story, compromises, wishes_of(manuscript))
+  proof pinned_words_stay(pages, manuscript.pins, book)
+  proof no_pin_is_missed_silently(compromises, pages, manuscript, book)
   Plan { pages, compromises }
+}
+
+// With no required pin, neither the optional ones nor keeping surprises prompt gets a book refused.
+pub proof fn only_required_pins_refuse_a_book_with_room(manuscript: Manuscript, book: Book) {
+  require manuscript.has_valid_marks(), manuscript.has_valid_pins(book)
+  require every pin in manuscript.pins { pin.is_optional }
+  claim (plan(manuscript, book) fails _) != promises.has_room(manuscript, book)
+
+  room_is_enough(manuscript, book)
 }
 
 pub proof fn more_pages_give_up_no_more(manuscript: Manuscript, book: Book, page_count: PageCount) {

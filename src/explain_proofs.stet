@@ -240,3 +240,18 @@ pub proof fn nothing_is_lost_needlessly(story: Story, compromises: [Compromise],
     }
   }
 }
+
+pub proof fn no_pin_is_missed_silently(
+  compromises: [Compromise],
+  pages: [Page],
+  manuscript: Manuscript,
+  book: Book,
+) {
+  require manuscript.has_valid_pins(book), promises.has_requested_pages(pages, book)
+  require reports_just_what_is_lost(compromises, pages, manuscript, book)
+  claim every pin in manuscript.pins { keeps_or_reports(pin, compromises, pages) } by {
+    page = pages[pin.page - book.first_page]
+    loss = Loss { kind: :pin_missed, page: pin.page, lines: pin.run() else page.lines }
+    prove promises.is_as_pinned(page, pin) or is_lost(loss, pages, manuscript, book)
+  }
+}

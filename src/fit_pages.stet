@@ -99,6 +99,15 @@ proof fn pages_are_in_order(pages: [Page]) {
   }
 }
 
+pub proof fn pinned_words_stay(pages: [Page], pins: [Pin], book: Book) {
+  require promises.has_requested_pages(pages, book),
+    promises.run_on(pages),
+    promises.keeps_required_pins(pages, pins)
+  claim promises.moves_no_pinned_words(pages, pins)
+
+  pages_are_in_order(pages)
+}
+
 // A required picture is somewhere by its line, and that line is printed nowhere else.
 proof fn pictures_are_in_their_opening(
   pages: [Page],

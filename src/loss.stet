@@ -5,7 +5,8 @@ import ./book { Book }
 import ./compromise { Compromise, CompromiseKind }
 import ./manuscript { Manuscript, Placement, Span }
 import ./page { Page }
-import ./promises { are_acceptable, is_as_pinned, picture_on, prints }
+import ./pin { Pin }
+import ./promises { are_acceptable, is_as_pinned, keeps_pin, picture_on, prints }
 
 // A compromise, without its wording.
 pub spec data Loss { kind: CompromiseKind, page: Int, lines: Span }
@@ -18,6 +19,12 @@ pub spec fn reports_just_what_is_lost(
 ) -> Bool {
   every loss: Loss {
     is_reported(loss, compromises) == is_lost(loss, pages, manuscript, book)
+  }
+}
+
+pub spec fn keeps_or_reports(pin: Pin, compromises: [Compromise], pages: [Page]) -> Bool {
+  keeps_pin(pages, pin) or any compromise in compromises {
+    compromise.kind is :pin_missed and compromise.page == pin.page
   }
 }
 

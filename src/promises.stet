@@ -157,6 +157,23 @@ pub spec fn keeps_required_pins(pages: [Page], pins: [Pin]) -> Bool {
   every pin in pins { pin.is_optional or keeps_pin(pages, pin) }
 }
 
+// No line leaves the page that a required pin holds it to, or comes onto one that it closes.
+pub spec fn moves_no_pinned_words(pages: [Page], pins: [Pin]) -> Bool {
+  every pin in pins {
+    every page in pages {
+      every line: Size {
+        is_pinned = pin.kind is :has(run) | :has_only(run) and run.start <= line < run.end
+        pin.is_optional
+          or if is_pinned {
+            prints(page, line) == (page.number == pin.page)
+          } else {
+            pin.kind is :has(_) or page.number != pin.page or not prints(page, line)
+          }
+      }
+    }
+  }
+}
+
 pub spec fn are_acceptable(pages: [Page], pins: [Pin], manuscript: Manuscript, book: Book) -> Bool {
   keeps_every_rule(pages, manuscript, book)
     and delays_no_surprise(pages, manuscript)
