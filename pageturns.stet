@@ -79,7 +79,7 @@ export fn plan(manuscript: Manuscript, book: Book) -> Plan fails Refusal {
 pub proof fn only_required_pins_refuse_a_book_with_room(manuscript: Manuscript, book: Book) {
   require manuscript.has_valid_marks(), manuscript.has_valid_pins(book)
   require every pin in manuscript.pins { pin.is_optional }
-  claim (plan(manuscript, book) fails _) != promises.has_room(manuscript, book)
+  claim if promises.has_room(manuscript, book) { not (plan(manuscript, book) fails _) }
 
   room_is_enough(manuscript, book)
 }
