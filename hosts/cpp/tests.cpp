@@ -233,6 +233,60 @@ void a_long_anthology_keeps_the_rules() {
   }
 }
 
+// This is as in README.md.
+void hold_opening(pageturns::Manuscript &story, const pageturns::Plan &earlier, int number) {
+  for (const auto &page : earlier.pages) {
+    if (page.number / 2 != number / 2) continue;
+    story.pins.push_back(page.lines.start == page.lines.end
+                             ? pageturns::page_has_no_lines(page.number)
+                             : pageturns::page_has_only(page.number, page.lines));
+    if (page.picture) story.pictures[*page.picture].is_optional = false;
+  }
+}
+
+bool are_alike(const Page &page, const Page &other) {
+  return page.lines.start == other.lines.start && page.lines.end == other.lines.end &&
+         page.picture == other.picture;
+}
+
+void a_held_opening_survives_a_revision() {
+  Manuscript story = plain_story(80);
+  story.pictures = {if_room(facing_page(20)), spread(50, 20)};
+  const Plan earlier = plan(story, book_of(32));
+  story.lines.push_back({24, 60});
+  const Plan free = plan(story, book_of(32));
+
+  int moved = 0;
+  for (int at = 0; at < 32; ++at) {
+    Manuscript held = story;
+    hold_opening(held, earlier, at + 2);
+    if (at >= 30) {
+      // With the last opening held, the new line has nowhere to go.
+      const auto refusal = error_from<Refusal>(held, book_of(32));
+      CHECK(refusal && refusal->kind == Refusal::Kind::too_few_pages && refusal->value == 33);
+      continue;
+    }
+
+    const Plan later = plan(held, book_of(32));
+    CHECK(are_alike(later.pages[at], earlier.pages[at]));
+    CHECK(are_alike(later.pages[at ^ 1], earlier.pages[at ^ 1]));
+    moved += !are_alike(free.pages[at], earlier.pages[at]);
+  }
+  CHECK(moved > 10);
+}
+
+void every_page_of_a_long_anthology_can_be_pinned() {
+  Manuscript story = marked_story(3000);
+  const Plan earlier = plan(story, book_of(800));
+  for (int number = 2; number < 802; number += 2) hold_opening(story, earlier, number);
+  story.lines[0].words = 5000;
+  CHECK(page_of_each_line(plan(story, book_of(800))) == page_of_each_line(earlier));
+
+  story.pins.push_back(page_has(800, {2000, 2001}));
+  const auto refusal = error_from<Refusal>(story, book_of(800));
+  CHECK(refusal && refusal->kind == Refusal::Kind::conflicting_pin && refusal->value == 800);
+}
+
 void threads_can_plan_at_once() {
   const Manuscript manuscript = marked_story(100);
   const std::vector<Int> expected = page_of_each_line(plan(manuscript, book_of(28)));
@@ -262,5 +316,7 @@ int main() {
   the_ends_of_the_ranges_work();
   a_mark_outranks_the_pace_of_the_longest_book();
   a_long_anthology_keeps_the_rules();
+  a_held_opening_survives_a_revision();
+  every_page_of_a_long_anthology_can_be_pinned();
   threads_can_plan_at_once();
 }
