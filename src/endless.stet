@@ -4,7 +4,7 @@ part endless_proofs
 
 import ./book { Book, PageCount, Sides }
 import ./fit { can_share, is_candidate }
-import ./layout { Layout, are_all_layouts, has_match }
+import ./layout { Layout, are_all_layouts }
 import ./manuscript { Manuscript, Span }
 import ./opening { Opening, begin_book, delays_surprise, have_no_delay }
 import ./pin {
@@ -100,10 +100,10 @@ pub fn furthest_line(story: Story, layouts: [Layout], pins: [Pin]) -> Size? {
   }
 
   count = pinned_openings(pins, story.book)
-  prove passes_pins(story.book.opening_count(), pins, story.book)
   own_pins = pins_by_opening(pins, story.book)
   var reached = List.filled_by(story.line_count() + 1, line => line == 0)
   for at in 0..count {
+    // `reached` marks just the lines that the opening `at` could start at.
     invariant are_reached(reached, at, pins, story)
 
     proof one_more_opening(reached, at, pins, story, layouts, wishes_of(story.manuscript))

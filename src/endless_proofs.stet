@@ -58,16 +58,6 @@ proof fn one_more_opening(
         layout.opening.lines == last.lines and may_follow(layout.opening, reached, sides, own_pins)
       }
     }
-  } by {
-    prove has_match(layouts, last, story, wishes, manuscript.pins)
-  }
-
-  prove every layout in layouts {
-    if may_follow(layout.opening, reached, sides, own_pins) {
-      can_reach(layout.opening.lines.end, at + 1, pins, manuscript, book)
-    }
-  } by {
-    prove may_come_at(layout.opening, at, pins, manuscript, book)
   }
 }
 
@@ -87,17 +77,6 @@ proof fn rest_can_follow(
   decreases manuscript.lines.size - start
 
   if start < manuscript.lines.size {
-    prove can_share(manuscript, book.page_height, Span.single(start), :both)
-    prove every next: Opening {
-      if next.lines == Span.single(start)
-          and next.sides is :both
-          and next.is_sound(manuscript, book.page_height) {
-        can_reach(start + 1, count + 1, pins, manuscript, book)
-      }
-    } by {
-      prove may_come_at(next, count, pins, manuscript, book)
-    }
-
     rest_can_follow(start + 1, count + 1, pins, manuscript, book)
   }
 }

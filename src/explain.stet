@@ -4,7 +4,7 @@ part explain_proofs
 
 import ./book { Book }
 import ./compromise { Compromise, CompromiseKind, art_shortfall, pace_compromise, pace_of }
-import ./fit { openings_of, pages_make_a_candidate, pages_make_openings }
+import ./fit { openings_of, pages_make_a_candidate }
 import ./loss {
   Loss, View, can_keep_every_request, gives_up, is_about_pace, is_lost, is_reported,
   keeps_every_request, keeps_or_reports, loss_of, reports_just_what_is_lost, view_of,

@@ -229,7 +229,6 @@ pub proof fn nothing_is_lost_needlessly(story: Story, compromises: [Compromise],
       reported_weight(compromises, manuscript, book) <= 0
     }
   } by {
-    pages_make_openings(pages, manuscript, book)
     pages_make_a_candidate(pages, manuscript.pins, manuscript, book)
     openings = openings_of(pages, book)
     no_pin_is_missed(story, openings, pages, openings.size)

@@ -62,6 +62,8 @@ pub proof fn pages_make_a_candidate(
   claim is_candidate(openings_of(pages, book), pins, manuscript, book)
 
   pages_make_openings(pages, manuscript, book)
+
+  // A page keeps a pin just if its opening does.
   pins_are_judged_alike(pages, openings_of(pages, book), pins, manuscript, book)
 }
 

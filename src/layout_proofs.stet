@@ -170,9 +170,7 @@ proof fn choices_are_enough(
     }
   } by {
     choice = choices[if rival.has_spread() { 1 } else { 0 }]
-    prove stands_in_for(choice, rival, story)
     pictures_add_no_weight(choice, rival, wishes, story.manuscript, story.book)
-    prove has_match(best, choice, story, wishes, pins)
   }
 }
 

@@ -9,7 +9,7 @@ import ./endless {
 import ./fit { can_finish, can_share }
 import ./layout { Layout, are_all_layouts, best_layouts, no_longer_run_fits }
 import ./manuscript { Manuscript, Span }
-import ./opening { Opening, is_whole_book }
+import ./opening { Opening }
 import ./page { Page }
 import ./pin { Pin, passes_pins }
 import ./promises { are_acceptable, can_be_made }
@@ -169,7 +169,6 @@ fn diagnose_pins(story: Story, layouts: [Layout]) -> Refusal {
   proof endless.no_pins_can_be_kept(pins[..0], story.manuscript, story.book)
   var kept: Size = 0, too_many = pins.size
   while kept + 1 < too_many {
-    invariant kept < too_many <= pins.size
     invariant can_be_kept(pins[..kept], story.manuscript, story.book)
     invariant not can_be_kept(pins[..too_many], story.manuscript, story.book)
 

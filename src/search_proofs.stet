@@ -116,13 +116,6 @@ proof fn route_is_lightest(
     route_is_lightest(routes, story, layouts, wishes, rival, at + 1)
     prove has_match(layouts, rival[at], story, wishes, story.manuscript.pins)
     pins = pins_at(story.manuscript.pins, story.book, at)
-    prove every layout in layouts {
-      if every pin in story.manuscript.pins {
-        pin.is_kept(layout.opening) == pin.is_kept(rival[at])
-      } {
-        pin_weight(layout.opening, pins) == pin_weight(rival[at], pins)
-      }
-    }
 
     prove total_weight(rival[..at + 1], wishes, story.manuscript, story.book)
       == total_weight(rival[..at], wishes, story.manuscript, story.book)

@@ -133,7 +133,6 @@ proof fn padding_misses_no_pin(
     at = count - 1
     padding_misses_no_pin(openings, manuscript, book, longer, at)
     pins = pins_at(manuscript.pins, book, at)
-    prove pins_at(manuscript.pins, longer, at) == pins
     prove pin_weight(padded_opening(openings, manuscript, longer, at), pins)
       == if at < openings.size { pin_weight(openings[at], pins) } else { 0 }
   }
@@ -161,8 +160,6 @@ proof fn padding_weighs_nothing(
   }
 
   prove layout_weight(all[openings.size..], wishes, manuscript, longer) == 0
-  prove layout_weight(all, wishes, manuscript, longer)
-    == layout_weight(openings, wishes, manuscript, book)
   padding_misses_no_pin(openings, manuscript, book, longer, all.size)
 }
 
