@@ -1,16 +1,20 @@
 # Notes
 An *opening* is what a reader sees between two page turns: two facing pages, or a lone page at
 either end of the story. The author's *requests* are the marks, and the height that's wanted for art.
-A pin is a mark, and a book is only *laid out* if its required pins are kept.
+A pin is a mark, and a book is only *laid out* if its required pins are kept. A page is *spare* if it
+has no lines, no large picture and no half of a spread. Its *subject* is the line that its art shows.
 
 ## Open questions
-None.
+- What should a spare page show if it faces a setup, and the next line is the surprise? You asked for
+  the next line, but that picture would break rule 3. For now it shows the last line before it.
+- May a spare page show a surprise one turn before its words, if the setup is already out of sight?
+  That takes other lines between the two. For now it does, since the turn that rule 3 asks for has come.
 
 ## Rules that must always hold
 1. Every line of my story is printed once, and in order.
 2. The plan has exactly the pages that I asked for.
-3. A reader has to turn a page between a setup and its surprise, and no picture gives it away. No
-   opening without lines comes between them.
+3. A reader has to turn a page between a setup and its surprise, and no picture gives it away, not
+   even a spare page's. No opening without lines comes between them.
 4. A picture that spans two pages lands on facing pages.
 5. No page gets more text than it can hold.
 6. Nothing that I asked for is given up without my being told.
@@ -21,6 +25,9 @@ None.
    weight.
 10. A required pin is always kept, and an optional one is kept or I'm told. No pin overrides the rules
     above.
+11. If my story has any lines, every spare page has one of them as its subject, and no other page has a
+    subject.
+12. Subjects never move a line or a large picture.
 
 ## Other rules
 - Plans are ranked first by the weight of the requests that they give up, including how badly a page
@@ -40,6 +47,8 @@ None.
   reported above one and a half times that, and below half of it unless it has a large picture.
 - Spare pages are left to the art and scattered among the lines, wordless or not. One page without
   text, facing one with text, isn't reported.
+- A spare page's subject is the next line to be read. It's the last line that was read if the story has
+  ended, or if the next line is a surprise whose setup is on the facing page. That isn't a compromise.
 - A manuscript with no lines gets a plan of empty pages.
 - `min_art_height` doesn't apply to a page that has a large picture.
 - A page has at most one large picture. Of two optional ones of the same size that would fit there,
