@@ -4,7 +4,7 @@ part page_proofs
 
 import ./book { Book }
 import ./manuscript { Manuscript, Span }
-import ./opening { Opening, have_no_delay, is_whole_book }
+import ./opening { Opening, have_no_delay, is_whole_book, spoils_surprise }
 import ./pin { Pin, has_pinned_pages, keep_pins }
 import ./promises
 import ./story { Story }
@@ -18,6 +18,8 @@ pub data Page {
   art_height: Int,
   // The index of the large picture on this page. Both pages of a spread have it.
   picture: Size?,
+  // The index of the line to draw, if the page has no lines and no large picture.
+  subject: Size? = none,
 }
 
 pub fn pages_of(story: Story, openings: [Opening]) -> List<Page> {
@@ -40,11 +42,25 @@ pub fn pages_of(story: Story, openings: [Opening]) -> List<Page> {
     is_left = number % 2 == 0
     lines = if is_left { opening.left() } else { opening.right() }
     picture = if is_left { opening.left_picture } else { opening.right_picture }
-    Page { number, lines, art_height: story.book.page_height - story.height(lines), picture }
+    art_height = story.book.page_height - story.height(lines)
+    is_spare = lines.is_empty() and picture is none
+    subject = if is_spare { choose_subject(story, opening, lines.start) } else { none }
+    Page { number, lines, art_height, picture, subject }
   })
 
   proof every_rule_is_kept(pages, openings, story.manuscript, story.book)
   proof surprises_are_prompt(pages, openings, story.manuscript, story.book)
   proof pins_are_judged_alike(pages, openings, story.manuscript.pins, story.manuscript, story.book)
   pages
+}
+
+// Returns the line to draw on a spare page of this opening. That's `next`, the first line after the
+// page, unless the story is over or it's a surprise whose setup is in view.
+fn choose_subject(story: Story, opening: Opening, next: Size) -> Size? {
+  if story.line_count() == 0 { return none }
+  if next == story.line_count() { return next - 1 }
+
+  follows_text = opening.lines.start < next
+  in_view = Span { start: opening.lines.start, end: next + 1 }
+  if follows_text and spoils_surprise(story, in_view) { next - 1 } else { next }
 }

@@ -193,6 +193,27 @@ test "the fixed books reach every kind of compromise, and every reason to drop a
   expect reasons.size == 3
 }
 
+test "the fixed books reach each way to choose a subject" {
+  var leading = 0, closing = 0, withheld = 0
+  for seed in u64(0)..4000 {
+    for (manuscript, book) in with_and_without_pins(small_book(seed), seed) {
+      planned = plan(manuscript, book) catch _ { continue }
+      for page in planned.pages {
+        subject = page.subject else continue
+        if subject == page.lines.start {
+          leading += 1
+        } else if page.lines.start == manuscript.lines.size {
+          closing += 1
+        } else {
+          withheld += 1
+        }
+      }
+    }
+  }
+
+  expect leading > 50 and closing > 50 and withheld > 50
+}
+
 fn expect_full_report(planned: Plan, draft: Draft) {
   reports = planned.compromises.map(compromise => Report {
     kind: compromise.kind,
@@ -237,6 +258,7 @@ fn describes(planned: Plan, draft: Draft) -> Bool {
   planned.pages.map(page => page.number) == page_numbers(draft.book) and planned.pages.all(page => {
     page.lines == draft.span_of(page.number, 1)
       and page.picture == picture_on(draft, page.number)
+      and page.subject == draft.subject_of(page.number)
       and page.art_height == draft.book.page_height - draft.height_on(page.number)
   })
 }

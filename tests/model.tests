@@ -118,6 +118,24 @@ pub fn Draft.pictures_on(self, page: Int) -> List<Int> {
   @shown.filter(at => @pages_under(@manuscript.pictures[at]).has(page))
 }
 
+// A spare page shows the first line after it, or failing that the last one before it.
+pub fn Draft.subject_of(self, page: Int) -> Size? {
+  if @page_of.has(page) or @pictures_on(page) != [] { return none }
+
+  if @page_of.find_where(other => other > page) is some(next) and not @gives_away(page, next) {
+    return next
+  }
+
+  @page_of.find_last_where(other => other < page)
+}
+
+// Returns whether drawing this line here would show a surprise with no turn since its setup.
+fn Draft.gives_away(self, page: Int, line: Size) -> Bool {
+  @manuscript.surprises.any(surprise => {
+    line >= surprise.payoff and page / 2 <= @page_of[surprise.setup] / 2
+  })
+}
+
 pub fn Draft.is_legal_on(self, pages: [Int]) -> Bool {
   for at in @shown {
     picture = @manuscript.pictures[at]

@@ -11,15 +11,15 @@ fn has(page: Int, first: Size, last: Size) -> Pin {
   Pin { page, kind: :has(Span { start: first - 1, end: last }) }
 }
 
-fn has_only(page: Int, first: Size, last: Size) -> Pin {
+pub fn has_only(page: Int, first: Size, last: Size) -> Pin {
   Pin { page, kind: :has_only(Span { start: first - 1, end: last }) }
 }
 
-fn has_no_lines(page: Int) -> Pin { Pin { page, kind: :has_no_lines } }
+pub fn has_no_lines(page: Int) -> Pin { Pin { page, kind: :has_no_lines } }
 
 fn optional(pin: Pin) -> Pin { Pin { ..pin, is_optional: true } }
 
-fn story(line_count: Size, pins: List<Pin>, height: Length = 24) -> Manuscript {
+pub fn story(line_count: Size, pins: List<Pin>, height: Length = 24) -> Manuscript {
   Manuscript { lines: List.filled(line_count, Line { height, words: 5 }), pins }
 }
 
@@ -30,7 +30,7 @@ fn story_with_picture(pin: Pin) -> Manuscript {
 }
 
 // Line 1 sets up a surprise at line 2.
-fn joke(pins: List<Pin>) -> Manuscript {
+pub fn joke(pins: List<Pin>) -> Manuscript {
   Manuscript { ..story(2, pins), surprises: [Surprise { setup: 0, payoff: 1 }] }
 }
 
