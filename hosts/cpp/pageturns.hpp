@@ -7,6 +7,7 @@
 #include <optional>
 #include <stdexcept>
 #include <string>
+#include <tuple>
 #include <vector>
 
 #include "pageturns.h"
@@ -116,6 +117,16 @@ struct Page {
   Span lines;
   Int art_height;
   std::optional<Int> picture;
+  // The line to draw on a spare page. The initializer spares a warning, as that of `pins` does.
+  std::optional<Int> subject = {};
+
+  // A structured binding leaves out the subject, so that callers that bind four names still build.
+  template <std::size_t at> auto &get() {
+    return std::get<at>(std::tie(number, lines, art_height, picture));
+  }
+  template <std::size_t at> const auto &get() const {
+    return std::get<at>(std::tie(number, lines, art_height, picture));
+  }
 };
 
 struct Compromise {
@@ -217,6 +228,10 @@ template <class List, class Item> List lend(std::vector<Item> &items) {
 
 inline Span copy_span(pageturns_Span lines) { return {lines.start, lines.end}; }
 
+inline std::optional<Int> copy_index(pageturns_IntOrNone index) {
+  return index.is_some ? std::optional(index.value) : std::nullopt;
+}
+
 inline Int value_of(const pageturns_Refusal &refusal) {
   switch (Refusal::Kind{refusal.kind}) {
   case Refusal::Kind::bad_surprise: return refusal.bad_surprise;
@@ -242,8 +257,8 @@ inline Plan copy_plan(const pageturns_Plan &source) {
   Plan copy;
   for (std::size_t at = 0; at < source.pages.size; ++at) {
     const pageturns_Page &page = source.pages.data[at];
-    auto picture = page.picture.is_some ? std::optional(page.picture.value) : std::nullopt;
-    copy.pages.push_back({page.number, copy_span(page.lines), page.art_height, picture});
+    copy.pages.push_back({page.number, copy_span(page.lines), page.art_height,
+                          copy_index(page.picture), copy_index(page.subject)});
   }
   for (std::size_t at = 0; at < source.compromises.size; ++at) {
     const pageturns_Compromise &each = source.compromises.data[at];
@@ -285,3 +300,9 @@ inline Plan plan(const Manuscript &manuscript, const Book &book) {
 }
 
 } // namespace pageturns
+
+// These make structured bindings use Page::get.
+template <> struct std::tuple_size<pageturns::Page> : std::integral_constant<std::size_t, 4> {};
+template <std::size_t at> struct std::tuple_element<at, pageturns::Page> {
+  using type = std::remove_reference_t<decltype(std::declval<pageturns::Page &>().get<at>())>;
+};

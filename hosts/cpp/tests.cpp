@@ -84,6 +84,17 @@ void pages_arrive_with_their_pictures() {
   CHECK(planned.pages[0].art_height == 100 && planned.pages[1].art_height == 90);
 }
 
+void spare_pages_arrive_with_their_subjects() {
+  Manuscript manuscript = plain_story(2);
+  manuscript.pictures = {facing_page(1)};
+  manuscript.pins = {page_has(3, {0, 1}), page_has(6, {1, 2})};
+
+  std::vector<std::optional<Int>> subjects;
+  for (const Page &page : plan(manuscript, book_of(7)).pages) subjects.push_back(page.subject);
+  const auto none = std::nullopt;
+  CHECK(subjects == std::vector<std::optional<Int>>{0, none, 1, 1, none, none, 1});
+}
+
 void compromises_arrive_explained() {
   Manuscript manuscript = plain_story(4);
   manuscript.lines[1].starts_scene = true;
@@ -200,6 +211,16 @@ void a_caller_need_not_mention_pins() {
   CHECK(plan(manuscript, book_of(1)).compromises.empty());
 }
 
+void a_caller_need_not_mention_subjects() {
+  Page page{4, {1, 2}, 90, 3};
+  const auto [number, lines, art_height, picture] = page;
+  CHECK(number == 4 && lines.end == 2 && art_height == 90 && picture == 3);
+
+  auto &[its_number, its_lines, its_art_height, its_picture] = page;
+  its_number = 5;
+  CHECK(page.number == 5 && !page.subject);
+}
+
 void the_ends_of_the_ranges_work() {
   CHECK(plan({}, {1, 1, 0, 0}).pages.size() == 1);
 
@@ -207,6 +228,9 @@ void the_ends_of_the_ranges_work() {
   manuscript.lines = {{INT32_MAX, INT32_MAX}, {INT32_MAX, 0}};
   const Plan planned = plan(manuscript, {1'000'000, INT32_MAX, INT32_MAX, INT32_MAX});
   CHECK(planned.pages.size() == 1'000'000 && page_of_each_line(planned).size() == 2);
+  for (const Page &page : planned.pages) {
+    CHECK(page.subject.has_value() == (page.lines.start == page.lines.end));
+  }
 }
 
 // Splitting the refrain would gain over 10^17 in pace.
@@ -306,6 +330,7 @@ void threads_can_plan_at_once() {
 
 int main() {
   pages_arrive_with_their_pictures();
+  spare_pages_arrive_with_their_subjects();
   compromises_arrive_explained();
   placements_keep_their_meaning();
   the_other_compromises_keep_their_kinds();
@@ -313,6 +338,7 @@ int main() {
   refusals_are_thrown();
   numbers_out_of_range_are_thrown();
   a_caller_need_not_mention_pins();
+  a_caller_need_not_mention_subjects();
   the_ends_of_the_ranges_work();
   a_mark_outranks_the_pace_of_the_longest_book();
   a_long_anthology_keeps_the_rules();
