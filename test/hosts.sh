@@ -18,6 +18,10 @@ compile demo
 $out/demo > $out/demo.txt
 diff hosts/cpp/demo.txt $out/demo.txt
 
+# This one has spare pages, and says what to draw on them.
+$out/demo 32 > $out/demo_32.txt
+diff hosts/cpp/demo_32.txt $out/demo_32.txt
+
 # With pages to spare, all that the demo gives up is an even pace.
 about_pace='lingers on|hurries past|No line falls'
 for pages in $(seq 13 64); do

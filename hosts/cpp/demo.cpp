@@ -86,6 +86,7 @@ void print(const Story &story, const pageturns::Plan &plan) {
     for (Int line = page.lines.start; line < page.lines.end; ++line) {
       std::cout << "    " << story.texts[line] << "\n";
     }
+    if (page.subject) std::cout << "    Draw: " << story.texts[*page.subject] << "\n";
   }
 
   std::cout << "\nCompromises: " << plan.compromises.size() << "\n";
