@@ -40,6 +40,15 @@ export fn plan(manuscript: Manuscript, book: Book) -> Plan fails Refusal {
     promises.moves_no_pinned_words(result.pages, manuscript.pins)
   }
 
+  claim if succeeds {
+    promises.just_spare_pages_have_subjects(result.pages, manuscript)
+  }
+
+  claim if succeeds { promises.subjects_lead_on(result.pages, manuscript) }
+  claim if succeeds {
+    promises.subjects_hide_every_surprise(result.pages, manuscript)
+  }
+
   claim if succeeds { promises.all_text_fits(result.pages, manuscript, book) }
   claim if succeeds {
     reports_just_what_is_lost(result.compromises, result.pages, manuscript, book)

@@ -27,6 +27,9 @@ pub fn pages_of(story: Story, openings: [Opening]) -> List<Page> {
     is_whole_book(openings, story.manuscript, story.book)
   claim are_pages_of(result, openings, story.manuscript, story.book)
   claim promises.keeps_every_rule(result, story.manuscript, story.book)
+  claim promises.just_spare_pages_have_subjects(result, story.manuscript)
+  claim promises.subjects_lead_on(result, story.manuscript)
+  claim promises.subjects_hide_every_surprise(result, story.manuscript)
   claim if have_no_delay(openings, story.manuscript) {
     promises.delays_no_surprise(result, story.manuscript)
   }
@@ -49,6 +52,7 @@ pub fn pages_of(story: Story, openings: [Opening]) -> List<Page> {
   })
 
   proof every_rule_is_kept(pages, openings, story.manuscript, story.book)
+  proof subjects_are_well_chosen(pages, openings, story)
   proof surprises_are_prompt(pages, openings, story.manuscript, story.book)
   proof pins_are_judged_alike(pages, openings, story.manuscript.pins, story.manuscript, story.book)
   pages

@@ -202,3 +202,55 @@ pub proof fn pins_are_judged_alike(
     if book.has_page(pin.page) { prove pages[pin.page - book.first_page].number == pin.page }
   }
 }
+
+// A page without lines can always show the line before it. It can show the next one too, unless
+// that's a surprise whose setup is in the same opening.
+proof fn only_a_setup_in_view_matters(
+  pages: [Page],
+  openings: [Opening],
+  manuscript: Manuscript,
+  book: Book,
+  at: Size,
+) {
+  require manuscript.has_valid_marks(), are_pages_of(pages, openings, manuscript, book)
+  require at < pages.size, pages[at].lines.is_empty()
+
+  spec page = pages[at]
+  spec next = page.lines.end
+  spec opening = openings[book.opening_of(page.number)]
+
+  claim not promises.is_too_soon_for(page, next - 1, pages, manuscript)
+  claim promises.is_too_soon_for(page, next, pages, manuscript)
+    == any surprise in manuscript.surprises {
+      opening.lines.start <= surprise.setup and surprise.payoff <= next
+    }
+
+  openings_are_in_order(openings, manuscript, book)
+  if opening.lines.start < next {
+    prove pages[at - 1].lines == opening.lines and not promises.is_past_turn(page, pages[at - 1])
+  }
+}
+
+proof fn subjects_are_well_chosen(pages: [Page], openings: [Opening], story: Story) {
+  require story.manuscript.has_valid_marks(),
+    are_pages_of(pages, openings, story.manuscript, story.book)
+  require every page in pages {
+    opening = openings[story.book.opening_of(page.number)]
+    page.subject is none
+      or (page.lines.is_empty() and page.subject == choose_subject(story, opening, page.lines.end))
+  }
+
+  claim promises.subjects_lead_on(pages, story.manuscript)
+  claim promises.subjects_hide_every_surprise(pages, story.manuscript)
+
+  prove every at, page in pages {
+    if page.subject is some(line) {
+      next = page.lines.end
+      is_too_soon = promises.is_too_soon_for(page, next, pages, story.manuscript)
+      line == (if next < story.line_count() and not is_too_soon { next } else { next - 1 })
+        and not promises.is_too_soon_for(page, next - 1, pages, story.manuscript)
+    }
+  } by {
+    only_a_setup_in_view_matters(pages, openings, story.manuscript, story.book, at)
+  }
+}

@@ -174,6 +174,46 @@ pub spec fn moves_no_pinned_words(pages: [Page], pins: [Pin]) -> Bool {
   }
 }
 
+pub spec fn is_spare(page: Page) -> Bool {
+  page.lines.start == page.lines.end and page.picture is none
+}
+
+pub spec fn just_spare_pages_have_subjects(pages: [Page], manuscript: Manuscript) -> Bool {
+  every page in pages {
+    if is_spare(page) and manuscript.lines.size > 0 {
+      page.subject is some(line) and line < manuscript.lines.size
+    } else {
+      page.subject is none
+    }
+  }
+}
+
+// The line is a surprise, or comes after one, and the page isn't past a turn from its setup.
+pub spec fn is_too_soon_for(page: Page, line: Int, pages: [Page], manuscript: Manuscript) -> Bool {
+  any surprise in manuscript.surprises {
+    line >= surprise.payoff and any setup in pages {
+      prints(setup, surprise.setup) and not is_past_turn(page, setup)
+    }
+  }
+}
+
+// Since pages run on, the next line to be read after one is where its lines end.
+pub spec fn subjects_lead_on(pages: [Page], manuscript: Manuscript) -> Bool {
+  every page in pages {
+    if page.subject is some(line) {
+      next = page.lines.end
+      can_lead = next < manuscript.lines.size and not is_too_soon_for(page, next, pages, manuscript)
+      line == if can_lead { next } else { next - 1 }
+    }
+  }
+}
+
+pub spec fn subjects_hide_every_surprise(pages: [Page], manuscript: Manuscript) -> Bool {
+  every page in pages {
+    if page.subject is some(line) { not is_too_soon_for(page, line, pages, manuscript) }
+  }
+}
+
 pub spec fn are_acceptable(pages: [Page], pins: [Pin], manuscript: Manuscript, book: Book) -> Bool {
   keeps_every_rule(pages, manuscript, book)
     and delays_no_surprise(pages, manuscript)
