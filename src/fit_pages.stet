@@ -50,6 +50,15 @@ pub proof fn pages_make_openings(pages: [Page], manuscript: Manuscript, book: Bo
     pictures_are_sound(pages, manuscript, book, at)
     pictures_are_in_their_opening(pages, manuscript, book, at)
   }
+
+  // If an opening delayed a surprise, so would its first page.
+  prove every at in 0..book.opening_count() {
+    not delays_surprise(manuscript, opening_at(pages, book, at).lines)
+  } by {
+    first = pages[book.pages_before(at)]
+    lines = opening_at(pages, book, at).lines
+    prove if lines.is_empty() { first.lines == lines and not promises.faces_text(first, pages) }
+  }
 }
 
 pub proof fn pages_make_a_candidate(
