@@ -57,7 +57,9 @@ pub proof fn pages_make_openings(pages: [Page], manuscript: Manuscript, book: Bo
   } by {
     first = pages[book.pages_before(at)]
     lines = opening_at(pages, book, at).lines
-    prove if lines.is_empty() { first.lines == lines and not promises.faces_text(first, pages) }
+    prove if lines.is_empty() {
+      first.lines == lines and not promises.faces_text(first, pages)
+    }
   }
 }
 
