@@ -42,3 +42,59 @@ All of it was from C++, against the built library.
   lines on 800 pages took 0.7 s, or 2 s with `page_has` on every page, or 18 s with a pin on every line.
   Finding which of 801 pins can't be kept took 10 to 24 s, where README.md says about 2 s. The same
   trials with 150 lines on 32 pages took 40 ms at most, so I don't count that as a bug.
+
+## 2027-01-08, a second review, at e52f5bf
+Two more bugs, one in how crowding is shared out and a small one in a sentence. The code hasn't changed
+since the review above, so its bug is still open.
+
+### Bug: asking for a little more room for art leaves one page with none
+- **Input.** 32 pages and 237 lines. No marks.
+- **Right answer.** Seven or eight lines on each page. That leaves at least 288 of the 300 for art
+  everywhere, at an even pace, and is the plan if 288 or 0 is wanted. SPEC.md asks for room for the
+  illustrations, balanced against the pace.
+- **What it did.** Page 18 has 20 lines and a height of 0 for art, and every other page has 7. So the pace
+  is worse, the worst page is worse, and more of the wanted height is lost in all: 300, against 156. If
+  289 is wanted, it still fills that page, to spare 13 pages a shortfall of 1 each.
+- **Also seen.** With 96 lines on 12 pages, page 8 has 19, where each could have 8. With 101 lines of
+  height 60 and 12 words on 32 pages, page 18 has 0 for art, where each could have at least 240. Of 2,000
+  random unmarked 32-page books of 80 to 130 lines, 1,130 had to crowd a page. In 747 of those, the
+  fullest page had less room for art than if none had been asked for.
+- The crowded page is reported, and the plan follows today's weights, so no claim is false. I count it
+  because no author who asks for 1 more than 288 wants 0.
+
+### Bug: an opening is said to be hurried, with two numbers that are equal
+- **Input.** 48 pages and 24 lines. The first 23 have no height and no words, and the last has one word.
+- **Right answer.** A sentence whose numbers show what was given up, or no report. NOTES.md says that an
+  explanation gives what was wanted, and what the plan does instead.
+- **What it did.** "The reader hurries past pages 4-5, with 0 words where an even pace would give 0.0.",
+  and the same for 22 more openings. It happens on 41 pages too, but on 40 the share is "0.1".
+
+### For the owner to decide
+1. **A held last page can gain a large picture.** Plan three lines on three pages, and hold page 6 as
+   README.md shows. It has line 3 and no picture. Add a fourth line with `spread(line, 48)`, and plan
+   four pages. Page 6 is now half of that spread, and no compromise is reported. Its pin is kept, since
+   pins name only lines, but any art that was started for it no longer has a place.
+2. **A picture that could never fit is explained as if the book were tight.** Take two pages, and one
+   line with `if_room(full_page(line, 20))`. The picture "is left out to make room for the text or for
+   another picture", though page 5 is spare. The line is taller than the room, so more pages won't help,
+   and the sentence doesn't say so.
+3. **A wordless passage in a book with words gets no page of its own.** Take 40 lines on 32 pages, where
+   lines 18-23 have no height and no words. Page 19 has lines 17-23, and nothing is reported. That's an
+   even pace by words, and README.md says to give such lines pictures, but it's worth settling along
+   with the first review's bug.
+
+### What I tried
+All of it was from C++, against the released library. Apart from the above, nothing was wrong.
+- 20,000 random books of 10 to 150 lines on 12 to 48 pages, with every kind of mark and pin. The 18,376
+  that weren't refused took 6 ms at most. I checked their 132,000 sentences, of all 11 kinds, against
+  the pages.
+- In those books, the plan was the same with heights times 65,536, with words times 1,000, with the first
+  page near 2³¹, and with every opening held. A held opening kept its pictures when a line was inserted
+  before it.
+- By hand: chains of surprises, a surprise set up by the first line and paid off by the last, short
+  stories that start on page 1, optional pictures that tie, and one refrain wanted in three places.
+- As part of a host: in a plugin that's loaded and unloaded, before and after `main`, after `fork`, in
+  a fiber, and on a 32 KB stack. Memory stayed level over 900 threads that plan, are refused and pass bad
+  numbers. Valgrind, and the address and undefined-behavior sanitizers on the wrapper, reported nothing.
+- Dense marks on 32 pages. A cumulative tale with 210 overlapping refrains took 23 ms, and 150 lines
+  with no height, 450 optional pictures and 150 optional pins took 1 s.
