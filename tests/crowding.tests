@@ -1,5 +1,6 @@
 // How a story that's too long for the art's room is shared among its pages.
 
+import random
 import /pageturns { Plan, plan }
 import /src/book { Book }
 import /src/manuscript { Line, Manuscript }
@@ -32,4 +33,26 @@ test "tall lines that are left over go on different pages" {
   planned = plan(Manuscript { lines }, demo_book(32))
   expect pages_with(planned, 4).size == 5 and pages_with(planned, 3).size == 27
   expect explanations(planned) == pages_with(planned, 4).map(page => crowding(page, 240, 300))
+}
+
+// This knows nothing of the weights. So that their rounding doesn't decide, no line is less than a
+// 2,000th of the height that's wanted for art.
+test "a crowded page has at most one more of the equal, unmarked lines than any other" (seed: u64) {
+  var rng = random.new(seed)
+  height = 1 + rng.below([3, 100, 1_000_000][rng.below(3)])
+  min_art_height = 1 + rng.below(height * [3, 20, 2000][rng.below(3)])
+  book = Book {
+    page_count: 1 + rng.below(12),
+    first_page: 1 + rng.below(2),
+    page_height: max(min_art_height + rng.below(4 * height), height),
+    min_art_height,
+  }
+
+  line_count = 1 + rng.below(book.page_count * min(book.page_height / height, 6))
+  lines = List.filled_by(line_count, _ => Line { height, words: [0, 1, 5, 60][rng.below(4)] })
+  planned = plan(Manuscript { lines }, book)
+  counts = lines_per_page(planned)
+  for at, page in planned.pages {
+    if page.art_height < min_art_height { expect counts.all(other => counts[at] <= other + 1) }
+  }
 }
