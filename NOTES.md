@@ -28,11 +28,15 @@ has no lines, no large picture and no half of a spread. Its *subject* is the lin
 11. If my story has any lines, every spare page has one of them as its subject, and no other page has a
     subject.
 12. Subjects never move a line or a large picture.
+13. If my lines all have one height, and I mark nothing, a crowded page has at most one line more than
+    any other, rounding aside.
 
 ## Other rules
 - Plans are ranked first by the weight of the requests that they give up, including how badly a page
   is crowded. The pace, the balance of facing pages and the scattering of spare pages only decide
   among those that tie for the least, however long the book or lopsided its words.
+- A crowded page's weight is rounded up to a six-millionth of a dropped picture's. That can only affect
+  rule 13 if a line is less than a 2,000th of the height that's wanted for art.
 - A picture is required unless it's marked optional.
 - The page count covers the story's pages alone.
 - A refrain should stay whole, in the place that the author chose.

@@ -15,8 +15,9 @@ pub table CompromiseKind | cost: Int {
   sparse_opening         | 300_000
   // An opening has no lines.
   empty_opening          | 1_000_000
-  // A page with no large picture leaves less than the wanted height for art.
-  crowded_page           | 1_000_000
+  // A page with no large picture leaves less than the wanted height for art. Its cost has no fixed
+  // part, and all comes from how much it loses.
+  crowded_page           | 0
   // A scene starts on the page where the one before ends.
   scene_starts_mid_page  | 1_500_000
   // A scene starts partway through a spread, so one picture has to serve two scenes.

@@ -63,16 +63,17 @@ fn pace_cost(story: Story, opening: Opening) -> Int {
   2 * excess * excess / pages
 }
 
-// What a crowded page adds if it loses all of the height that was wanted for art. One that loses a
-// part adds that part of it.
-pub const lost_art_cost = 12_000_000
-
+// A page that loses a fraction f of the height that's wanted for art costs f + f² dropped pictures.
+// The square prefers several small losses to one large one, and rounding up leaves none free.
 fn crowding_cost(story: Story, lines: Span, picture: Size?) -> Int {
   claim result == page_weight(lines, picture, story.manuscript, story.book)
 
   shortfall = art_shortfall(story, lines, picture)
   if shortfall == 0 { return 0 }
-  CompromiseKind.crowded_page.cost + lost_art_cost * shortfall / story.book.min_art_height
+
+  wanted = story.book.min_art_height
+  scaled = i128(CompromiseKind.picture_dropped.cost * shortfall) * (wanted + shortfall)
+  Int((scaled - 1) / (wanted * wanted)) + 1
 }
 
 // Evens out the text of facing pages. A full page costs 250,000.

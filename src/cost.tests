@@ -26,8 +26,24 @@ test first_opening_cost {
   0, 0, 0     => (0, 4_300_000)
   20, 100, 0  => (0, 250_000)
   20, 60, 40  => (0, 90_000)
-  20, 80, 40  => (7_000_000, 160_000)
-  20, 100, 40 => (13_000_000, 250_000)
+  20, 61, 40  => (153_750, 93_025)
+  20, 80, 40  => (4_500_000, 160_000)
+  20, 80, 30  => (2_666_667, 160_000)
+  20, 100, 40 => (12_000_000, 250_000)
+}
+
+// All of the tallest page is wanted for art.
+fn cost_of_losing(height: Length) -> Int {
+  most = 2_147_483_647
+  book = Book { page_count: 1, first_page: 2, page_height: most, min_art_height: most }
+  story = Story(Manuscript { lines: [Line { height, words: 0 }] }, book)
+  crowding_cost(story, Span.single(0), picture: none)
+}
+
+test cost_of_losing {
+  0             => 0
+  1             => 1
+  2_147_483_647 => 12_000_000
 }
 
 fn drift_after(words: WordCount) -> Cost { drift_cost(story_with(Line { height: 0, words }), 1, 1) }

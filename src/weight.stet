@@ -5,7 +5,6 @@ part weight_proofs
 
 import ./book { Book, PageCount }
 import ./compromise { Compromise, CompromiseKind }
-import ./cost { lost_art_cost }
 import ./fit { candidate_makes_a_book, is_candidate, openings_of, pages_make_a_candidate }
 import ./loss { is_about_pace }
 import ./manuscript { Manuscript, Span }
@@ -30,13 +29,19 @@ pub spec fn lost_art_height(lines: Span, manuscript: Manuscript, book: Book) -> 
   max(book.min_art_height - (book.page_height - text_height(manuscript, lines)), 0)
 }
 
-pub spec fn crowded_weight(lines: Span, manuscript: Manuscript, book: Book) -> Int {
+// For a lost fraction f, this is f + f² times a dropped picture's weight, rounded up.
+pub spec fn shortfall_weight(lost: Int, wanted: Int) -> Int {
   opaque
 
   claim result > 0
 
-  CompromiseKind.crowded_page.cost
-    + lost_art_cost * lost_art_height(lines, manuscript, book) / max(book.min_art_height, 1)
+  if lost <= 0 or wanted <= 0 { return 1 }
+  scaled = CompromiseKind.picture_dropped.cost * (lost * wanted + lost * lost)
+  (scaled + wanted * wanted - 1) / (wanted * wanted)
+}
+
+pub spec fn crowded_weight(lines: Span, manuscript: Manuscript, book: Book) -> Int {
+  shortfall_weight(lost_art_height(lines, manuscript, book), book.min_art_height)
 }
 
 pub spec fn page_weight(lines: Span, picture: Size?, manuscript: Manuscript, book: Book) -> Int {

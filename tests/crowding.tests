@@ -56,3 +56,18 @@ test "a crowded page has at most one more of the equal, unmarked lines than any 
     if page.art_height < min_art_height { expect counts.all(other => counts[at] <= other + 1) }
   }
 }
+
+fn plan_with_scene_at(line: Size) -> Plan {
+  var manuscript = story(14, [])
+  manuscript.lines[line - 1].starts_scene = true
+  plan(manuscript, demo_book(2))
+}
+
+test "a scene's own page is worth a fifth of the art's room, but not more" {
+  kept = plan_with_scene_at(11)
+  expect lines_per_page(kept) == [10, 4] and explanations(kept) == [crowding(4, 240, 300)]
+
+  broken = plan_with_scene_at(12)
+  expect lines_per_page(broken) == [7, 7]
+  expect explanations(broken) == ["The scene at line 12 starts partway down page 5."]
+}

@@ -329,14 +329,23 @@ fn Draft.is_placed(self, lines: Span, placement: Placement) -> Bool {
 // The weights are written out again here, so that a slip in the library's shows. A change of taste
 // has to be made in both.
 table price(kind: CompromiseKind) -> Int {
+  :crowded_page                          => 0
   :wordy_opening or :sparse_opening      => 300_000
-  :empty_opening or :crowded_page        => 1_000_000
+  :empty_opening                         => 1_000_000
   :refrain_misplaced                     => 1_200_000
   :scene_starts_mid_page                 => 1_500_000
   :scene_shares_spread or :refrain_split => 2_500_000
   :surprise_shown_early                  => 3_000_000
   :pin_missed                            => 4_000_000
   :picture_dropped                       => 6_000_000
+}
+
+// Losing a fraction f of the height that's wanted weighs f + f² pictures, rounded up.
+fn crowding_price(art_height: i128, wanted: i128) -> Int {
+  lost = wanted - art_height
+  parts = (lost * wanted + lost * lost) * price(:picture_dropped)
+  whole = wanted * wanted
+  Int(parts / whole) + if parts % whole == 0 { 0 } else { 1 }
 }
 
 pub fn is_request(kind: CompromiseKind) -> Bool {
@@ -363,8 +372,7 @@ fn Draft.cost_on(self, page: Int) -> Score {
     }
 
     if report.kind is :crowded_page {
-      art_height = @book.page_height - height
-      requests += 12_000_000 * (@book.min_art_height - art_height) / @book.min_art_height
+      requests += crowding_price(@book.page_height - height, @book.min_art_height)
     }
   }
 

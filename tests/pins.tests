@@ -144,12 +144,17 @@ fn missed(page: Int, first: Size, last: Size, explanation: Str) -> Compromise {
 
 test "an optional pin gives way to the art's room, but two of them don't" {
   pin = optional(has(5, 1, 2))
-  once = plan(story(2, [pin], height: 150), demo_book(2))
+  once = plan(story(2, [pin], height: 165), demo_book(2))
   expect lines_per_page(once) == [1, 1]
   expect once.compromises == [missed(5, 1, 2, "Page 5 was to have lines 1-2, but has line 2.")]
 
-  twice = plan(story(2, [pin, pin], height: 150), demo_book(2))
-  expect twice == plan(story(2, [has(5, 1, 2)], height: 150), demo_book(2))
+  twice = plan(story(2, [pin, pin], height: 165), demo_book(2))
+  expect twice == plan(story(2, [has(5, 1, 2)], height: 165), demo_book(2))
+}
+
+test "one optional pin is worth two fifths of the art's room" {
+  planned = plan(story(2, [optional(has(5, 1, 2))], height: 150), demo_book(2))
+  expect lines_per_page(planned) == [0, 2]
 }
 
 test "an optional pin gives way to a picture" {

@@ -54,6 +54,9 @@ test "a whole refrain is worth crowding a page a little, but not a lot" {
   expect explanations(whole)
     == ["The text on page 4 leaves a height of 290 for art, where 300 was wanted."]
 
-  split = plan(Manuscript { lines: lines_of(120, [5, 5]), refrains }, demo_book(2))
+  tighter = plan(Manuscript { lines: lines_of(120, [5, 5]), refrains }, demo_book(2))
+  expect lines_per_page(tighter) == [2, 0] and reported(tighter) == [(:crowded_page, 4)]
+
+  split = plan(Manuscript { lines: lines_of(140, [5, 5]), refrains }, demo_book(2))
   expect lines_per_page(split) == [1, 1] and reported(split) == [(:refrain_split, 4)]
 }
