@@ -3,6 +3,7 @@
 import /pageturns { Plan, plan }
 import /src/book { Book }
 import /src/manuscript { Line, Manuscript, Picture, Surprise }
+import /src/pin { Pin }
 import ./helpers { demo_book, explanations, lines_per_page }
 import ./pins { has_no_lines, has_only, joke, story }
 
@@ -97,4 +98,23 @@ test "each setup in a chain of surprises keeps the next one hidden" {
   surprises = [Surprise { setup: 1, payoff: 2 }, Surprise { setup: 0, payoff: 1 }]
   planned = plan(Manuscript { ..story(3, []), surprises }, demo_book(5))
   expect subjects(planned) == [(5, 1), (7, 2)]
+}
+
+// Line 1 sets up a surprise at line 3.
+fn long_joke(pins: List<Pin>) -> Manuscript {
+  Manuscript { ..story(3, pins), surprises: [Surprise { setup: 0, payoff: 2 }] }
+}
+
+test "a surprise stays hidden until its own turn, however far back its setup is" {
+  var manuscript = long_joke([])
+  manuscript.lines[1] = each(Line { height: 24, words: 5 }, Line { height: 0, words: 0 })
+  planned = plan(manuscript, demo_book(6))
+  expect lines_per_page(planned) == [1, 0, 1, 0, 1, 0]
+  expect subjects(planned) == [(5, 2), (7, 2), (9, 3)]
+}
+
+test "only the spare page that faces a surprise leads into it" {
+  planned = plan(long_joke([has_no_lines(8)]), demo_book(6))
+  expect lines_per_page(planned) == [1, 0, 1, 0, 0, 1]
+  expect subjects(planned) == [(5, 2), (7, 2), (8, 3)]
 }
