@@ -49,6 +49,10 @@ export fn plan(manuscript: Manuscript, book: Book) -> Plan fails Refusal {
     promises.subjects_hide_every_surprise(result.pages, manuscript)
   }
 
+  claim if succeeds {
+    promises.subjects_wait_for_every_surprise(result.pages, manuscript)
+  }
+
   claim if succeeds { promises.all_text_fits(result.pages, manuscript, book) }
   claim if succeeds {
     reports_just_what_is_lost(result.compromises, result.pages, manuscript, book)

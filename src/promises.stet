@@ -214,6 +214,21 @@ pub spec fn subjects_hide_every_surprise(pages: [Page], manuscript: Manuscript) 
   }
 }
 
+// The page comes before the opening where this line is read.
+pub spec fn is_behind_turn(line: Int, page: Page, pages: [Page]) -> Bool {
+  any later in pages { prints(later, line) and is_past_turn(later, page) }
+}
+
+pub spec fn subjects_wait_for_every_surprise(pages: [Page], manuscript: Manuscript) -> Bool {
+  every surprise in manuscript.surprises {
+    every page in pages {
+      if page.subject is some(line) and is_behind_turn(surprise.payoff, page, pages) {
+        line < surprise.payoff
+      }
+    }
+  }
+}
+
 pub spec fn are_acceptable(pages: [Page], pins: [Pin], manuscript: Manuscript, book: Book) -> Bool {
   keeps_every_rule(pages, manuscript, book)
     and delays_no_surprise(pages, manuscript)
