@@ -5,10 +5,7 @@ A pin is a mark, and a book is only *laid out* if its required pins are kept. A 
 has no lines, no large picture and no half of a spread. Its *subject* is the line that its art shows.
 
 ## Open questions
-- What should a spare page show if it faces a setup, and the next line is the surprise? You asked for
-  the next line, but that picture would break rule 3. For now it shows the last line before it.
-- May a spare page show a surprise one turn before its words, if the setup is already out of sight?
-  That takes other lines between the two. For now it does, since the turn that rule 3 asks for has come.
+None.
 
 ## Rules that must always hold
 1. Every line of my story is printed once, and in order.
@@ -30,6 +27,7 @@ has no lines, no large picture and no half of a spread. Its *subject* is the lin
 12. Subjects never move a line or a large picture.
 13. If my lines all have one height, and I mark nothing, a crowded page has at most one line more than
     any other, rounding aside.
+14. No spare page shows a surprise, or a line after it, before the opening where that surprise is read.
 
 ## Other rules
 - Plans are ranked first by the weight of the requests that they give up, including how badly a page
@@ -52,7 +50,7 @@ has no lines, no large picture and no half of a spread. Its *subject* is the lin
 - Spare pages are left to the art and scattered among the lines, wordless or not. One page without
   text, facing one with text, isn't reported.
 - A spare page's subject is the next line to be read. It's the last line that was read if the story has
-  ended, or if the next line is a surprise whose setup is on the facing page. That isn't a compromise.
+  ended, or if the next line is a surprise that's still behind a turn. That isn't a compromise.
 - A manuscript with no lines gets a plan of empty pages.
 - `min_art_height` doesn't apply to a page that has a large picture.
 - A page has at most one large picture. Of two optional ones of the same size that would fit there,

@@ -4,7 +4,7 @@ part page_proofs
 
 import ./book { Book }
 import ./manuscript { Manuscript, Span }
-import ./opening { Opening, have_no_delay, is_whole_book, spoils_surprise }
+import ./opening { Opening, have_no_delay, is_whole_book }
 import ./pin { Pin, has_pinned_pages, keep_pins }
 import ./promises
 import ./story { Story }
@@ -60,12 +60,11 @@ pub fn pages_of(story: Story, openings: [Opening]) -> List<Page> {
 }
 
 // Returns the line to draw on a spare page of this opening. That's `next`, the first line after the
-// page, unless the story is over or it's a surprise whose setup is in view.
+// page, unless the story is over or it's a surprise that's still behind a turn.
 fn choose_subject(story: Story, opening: Opening, next: Size) -> Size? {
   if story.line_count() == 0 { return none }
   if next == story.line_count() { return next - 1 }
 
-  follows_text = opening.lines.start < next
-  in_view = Span { start: opening.lines.start, end: next + 1 }
-  if follows_text and spoils_surprise(story, in_view) { next - 1 } else { next }
+  is_surprise = story.manuscript.surprises.any(surprise => surprise.payoff == next)
+  if is_surprise and not opening.lines.has(next) { next - 1 } else { next }
 }

@@ -231,6 +231,34 @@ proof fn only_a_setup_in_view_matters(
   }
 }
 
+// Walks back from the page `last` to the one that has the line.
+proof fn line_is_printed(pages: [Page], line: Size, last: Size) {
+  require promises.run_on(pages), last < pages.size, line < pages[last].lines.end
+  claim any page in pages { promises.prints(page, line) }
+
+  if line < pages[last].lines.start { line_is_printed(pages, line, last - 1) }
+}
+
+proof fn later_openings_are_behind_turns(
+  pages: [Page],
+  openings: [Opening],
+  manuscript: Manuscript,
+  book: Book,
+  at: Size,
+) {
+  require are_pages_of(pages, openings, manuscript, book), at < pages.size
+
+  spec opening = openings[book.opening_of(pages[at].number)]
+
+  claim every line in 0..manuscript.lines.size {
+    promises.is_behind_turn(line, pages[at], pages) == (line >= opening.lines.end)
+  } by {
+    openings_are_in_order(openings, manuscript, book)
+    every_line_is_printed(pages, openings, manuscript, book)
+    line_is_printed(pages, line, pages.size - 1)
+  }
+}
+
 proof fn subjects_are_well_chosen(pages: [Page], openings: [Opening], story: Story) {
   require story.manuscript.has_valid_marks(),
     are_pages_of(pages, openings, story.manuscript, story.book)
@@ -242,13 +270,20 @@ proof fn subjects_are_well_chosen(pages: [Page], openings: [Opening], story: Sto
 
   claim promises.subjects_lead_on(pages, story.manuscript)
   claim promises.subjects_hide_every_surprise(pages, story.manuscript)
+  claim promises.subjects_wait_for_every_surprise(pages, story.manuscript)
+
+  prove every at, page in pages {
+    every line in 0..story.line_count() {
+      promises.is_behind_turn(line, page, pages)
+        == (line >= openings[story.book.opening_of(page.number)].lines.end)
+    }
+  } by {
+    later_openings_are_behind_turns(pages, openings, story.manuscript, story.book, at)
+  }
 
   prove every at, page in pages {
     if page.subject is some(line) {
-      next = page.lines.end
-      is_too_soon = promises.is_too_soon_for(page, next, pages, story.manuscript)
-      line == (if next < story.line_count() and not is_too_soon { next } else { next - 1 })
-        and not promises.is_too_soon_for(page, next - 1, pages, story.manuscript)
+      not promises.is_too_soon_for(page, line, pages, story.manuscript)
     }
   } by {
     only_a_setup_in_view_matters(pages, openings, story.manuscript, story.book, at)

@@ -197,13 +197,19 @@ pub spec fn is_too_soon_for(page: Page, line: Int, pages: [Page], manuscript: Ma
   }
 }
 
+// The page comes before the opening where this line is read.
+pub spec fn is_behind_turn(line: Int, page: Page, pages: [Page]) -> Bool {
+  any later in pages { prints(later, line) and is_past_turn(later, page) }
+}
+
 // Since pages run on, the next line to be read after one is where its lines end.
 pub spec fn subjects_lead_on(pages: [Page], manuscript: Manuscript) -> Bool {
   every page in pages {
     if page.subject is some(line) {
       next = page.lines.end
-      can_lead = next < manuscript.lines.size and not is_too_soon_for(page, next, pages, manuscript)
-      line == if can_lead { next } else { next - 1 }
+      is_hidden = is_behind_turn(next, page, pages)
+        and any surprise in manuscript.surprises { surprise.payoff == next }
+      line == if next < manuscript.lines.size and not is_hidden { next } else { next - 1 }
     }
   }
 }
@@ -212,11 +218,6 @@ pub spec fn subjects_hide_every_surprise(pages: [Page], manuscript: Manuscript) 
   every page in pages {
     if page.subject is some(line) { not is_too_soon_for(page, line, pages, manuscript) }
   }
-}
-
-// The page comes before the opening where this line is read.
-pub spec fn is_behind_turn(line: Int, page: Page, pages: [Page]) -> Bool {
-  any later in pages { prints(later, line) and is_past_turn(later, page) }
 }
 
 pub spec fn subjects_wait_for_every_surprise(pages: [Page], manuscript: Manuscript) -> Bool {

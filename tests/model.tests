@@ -129,10 +129,10 @@ pub fn Draft.subject_of(self, page: Int) -> Size? {
   @page_of.find_last_where(other => other < page)
 }
 
-// Returns whether drawing this line here would show a surprise with no turn since its setup.
+// Returns whether drawing this line here would show a surprise before the opening where it's read.
 fn Draft.gives_away(self, page: Int, line: Size) -> Bool {
   @manuscript.surprises.any(surprise => {
-    line >= surprise.payoff and page / 2 <= @page_of[surprise.setup] / 2
+    line >= surprise.payoff and page / 2 < @page_of[surprise.payoff] / 2
   })
 }
 

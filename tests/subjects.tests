@@ -82,7 +82,7 @@ test "a spare page that faces a setup may show a line that comes before the surp
   expect subjects(plan(manuscript, demo_book(3))) == [(5, 2)]
 }
 
-test "a surprise may be a subject once its setup is a turn behind" {
+test "a surprise may be a subject only once its own turn has come" {
   expect subjects(plan(joke([has_only(4, 1, 1), has_only(7, 2, 2)]), demo_book(4)))
     == [(5, 1), (6, 2)]
 
@@ -91,7 +91,7 @@ test "a surprise may be a subject once its setup is a turn behind" {
     surprises: [Surprise { setup: 0, payoff: 2 }],
   }
 
-  expect subjects(plan(manuscript, demo_book(5))) == [(5, 2), (7, 3)]
+  expect subjects(plan(manuscript, demo_book(5))) == [(5, 2), (7, 2)]
 }
 
 test "each setup in a chain of surprises keeps the next one hidden" {
