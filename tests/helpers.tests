@@ -14,6 +14,8 @@ pub fn demo_book(page_count: PageCount) -> Book {
 
 pub fn plain_lines(count: Size) -> List<Line> { List.filled(count, Line { height: 10, words: 5 }) }
 
+pub fn notes(count: Size) -> List<Line> { List.filled(count, Line { height: 0, words: 0 }) }
+
 pub fn plain_story(count: Size) -> Manuscript { Manuscript { lines: plain_lines(count) } }
 
 pub fn lines_per_page(plan: Plan) -> List<Int> {

@@ -1,0 +1,31 @@
+// Of the plans that tie in both steps of the ranking, the one that shares the lines most evenly
+// wins.
+
+import /pageturns { plan }
+import /src/manuscript { Line, Manuscript, Picture }
+import ./helpers { demo_book, lines_per_page, notes }
+
+test "a wordless story with a line for each page gives each page one" {
+  planned = plan(Manuscript { lines: notes(32) }, demo_book(32))
+  expect lines_per_page(planned) == List.filled(32, 1)
+  expect planned.pages.all(page => page.subject is none) and planned.compromises.is_empty()
+}
+
+test "so does one whose only words are on its last line" {
+  lines = notes(31) + [Line { height: 24, words: 2 }]
+  expect lines_per_page(plan(Manuscript { lines }, demo_book(32))) == List.filled(32, 1)
+}
+
+test "the openings share what's left over, and the left pages get it" {
+  expect lines_per_page(plan(Manuscript { lines: notes(48) }, demo_book(32)))
+    == List.filled_by(32, at => 2 - at % 2)
+}
+
+test "the lines whose pictures are dropped aren't heaped together" {
+  pictures = List.filled_by(40, line => Picture { line, kind: :full_page(0), is_optional: true })
+  planned = plan(Manuscript { lines: notes(40), pictures }, demo_book(32))
+  expect planned.compromises.count(compromise => compromise.kind is :picture_dropped) == 8
+  counts = lines_per_page(planned)
+  expect counts.all(count => 1 <= count <= 2)
+  expect counts.chunks(2).all(opening => opening.sum() <= 3)
+}
