@@ -44,7 +44,7 @@ fn drafts_on(pages: [Int], lines: Span, manuscript: Manuscript, book: Book) -> L
 // Returns what the best draft of a book costs, where there are too many to try them all. After each
 // opening, it keeps the cheapest way to have reached each line.
 pub fn least_cost(manuscript: Manuscript, book: Book) -> Score? {
-  var reached: Map<Size, Score> = Map.of_pairs([(0, (0, 0))])
+  var reached: Map<Size, Score> = Map.of_pairs([(0, (0, 0, 0, 0))])
   for pages in page_numbers(book).chunks_by(page => page / 2) {
     var next = Map<Size, Score>()
     for start, spent in reached {
@@ -352,10 +352,18 @@ pub fn is_request(kind: CompromiseKind) -> Bool {
   kind is not :wordy_opening | :sparse_opening | :empty_opening
 }
 
-// The weight of the requests that are given up, and then that of all the rest, which breaks ties.
-pub type Score = (Int, Int)
+// The weight of the requests that are given up, that of all the rest, and how unevenly the openings
+// and then the pages share the lines. Each only breaks the ties of those before it.
+pub type Score = (Int, Int, Int, Int)
 
-fn total(scores: [Score]) -> Score { (scores.sum(score => score.0), scores.sum(score => score.1)) }
+fn total(scores: [Score]) -> Score {
+  (
+    scores.sum(score => score.0),
+    scores.sum(score => score.1),
+    scores.sum(score => score.2),
+    scores.sum(score => score.3),
+  )
+}
 
 pub fn Draft.cost(self) -> Score { total(page_numbers(@book).map(page => @cost_on(page))) }
 
@@ -377,12 +385,15 @@ fn Draft.cost_on(self, page: Int) -> Score {
   }
 
   in_view = @pages_seen_with(page)
+  var sharing = 0
   if page == in_view[0] {
+    per_page = if in_view.size == 1 { 2 } else { 1 }
     gain = @lead_at(page + in_view.size) - @lead_at(page)
-    rest += @drift_at(page).abs() + gain.pow(2) * if in_view.size == 1 { 2 } else { 1 }
+    rest += @drift_at(page).abs() + gain.pow(2) * per_page
+    sharing = in_view.sum(other => Int(@lines_on(other).size)).pow(2) * per_page
   }
 
-  (requests, rest)
+  (requests, rest, sharing, Int(@lines_on(page).size).pow(2))
 }
 
 // How far ahead of an even pace the reader is on reaching a page, in thousandths of a page.
