@@ -32,7 +32,10 @@ None.
 ## Other rules
 - Plans are ranked first by the weight of the requests that they give up, including how badly a page
   is crowded. The pace, the balance of facing pages and the scattering of spare pages only decide
-  among those that tie for the least, however long the book or lopsided its words.
+  among those that tie for the least, however long the book or lopsided its words. How evenly
+  the lines are shared only decides among those that still tie.
+- Lines are shared more evenly if the squares of their counts add up to less. A lone page's square counts
+  double among the openings', so its even share is half that of facing pages.
 - A crowded page's weight is rounded up to a six-millionth of a dropped picture's. That can only affect
   rule 13 if a line is less than a 2,000th of the height that's wanted for art.
 - A picture is required unless it's marked optional.

@@ -8,18 +8,27 @@ import ./story { Story, whole_page }
 import ./weight { opening_weight, page_weight, pin_weight }
 import ./wish { Wish }
 
-// Costs are compared field by field, so no gain in the second makes up for any loss in the first.
+// Costs are compared field by field, so no gain in one makes up for any loss in an earlier one.
 pub data Cost {
   // The weight of the author's requests that are given up: the marks, and the room for art.
   requests: Int = 0,
   // How unevenly the words, the text of facing pages and the spare pages are spread.
   unevenness: Int = 0,
+  // How unevenly the openings share the lines, by their number, and then how unevenly the pages do.
+  // Both are sums of squares, which are least when the shares are equal.
+  opening_heaps: Int = 0,
+  page_heaps: Int = 0,
 }
 
 pub Cost is Ordered
 
 pub fn Cost.plus(self, other: Cost) -> Cost {
-  Cost { requests: @requests + other.requests, unevenness: @unevenness + other.unevenness }
+  Cost {
+    requests: @requests + other.requests,
+    unevenness: @unevenness + other.unevenness,
+    opening_heaps: @opening_heaps + other.opening_heaps,
+    page_heaps: @page_heaps + other.page_heaps,
+  }
 }
 
 // `wishes` are those that concern the opening's lines.
@@ -31,6 +40,8 @@ pub fn opening_cost(story: Story, opening: Opening, wishes: [Wish]) -> Cost {
   Cost {
     requests: request_cost(story, opening, wishes),
     unevenness: unevenness_cost(story, opening),
+    opening_heaps: 2 * heap_cost(opening.lines) / opening.sides.page_count(),
+    page_heaps: heap_cost(opening.left()) + heap_cost(opening.right()),
   }
 }
 
@@ -81,6 +92,11 @@ fn fill_cost(story: Story, lines: Span) -> Int {
   if story.book.page_height == 0 { return 0 }
   fill = story.height(lines) * whole_page / story.book.page_height
   fill * fill / 4
+}
+
+fn heap_cost(lines: Span) -> Int {
+  count = lines.end - lines.start
+  count * count
 }
 
 // A slight cost for starting an opening ahead of an even pace, or behind it. Without it, a short

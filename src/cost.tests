@@ -49,7 +49,7 @@ test cost_of_losing {
 fn drift_after(words: WordCount) -> Cost { drift_cost(story_with(Line { height: 0, words }), 1, 1) }
 
 test drift_after {
-  20 => Cost { requests: 0, unevenness: 0 }
-  30 => Cost { requests: 0, unevenness: 1000 }
-  15 => Cost { requests: 0, unevenness: 500 }
+  20 => Cost { requests: 0, unevenness: 0, opening_heaps: 0, page_heaps: 0 }
+  30 => Cost { requests: 0, unevenness: 1000, opening_heaps: 0, page_heaps: 0 }
+  15 => Cost { requests: 0, unevenness: 500, opening_heaps: 0, page_heaps: 0 }
 }

@@ -12,7 +12,7 @@ import /src/refusal { Refusal }
 import /src/story { Story }
 import /src/wish { wishes_of }
 import ./books { extreme_book, long_book, small_book, with_pins }
-import ./model { Draft, Report, is_request, least_cost, legal_drafts, page_numbers }
+import ./model { Draft, Report, Score, is_request, least_cost, legal_drafts, page_numbers }
 
 fn with_and_without_pins(request: (Manuscript, Book), seed: u64) -> List<(Manuscript, Book)> {
   [request, with_pins(request, seed, most: 4)]
@@ -60,7 +60,7 @@ fn expect_best_plan(request: (Manuscript, Book)) {
   expect costs.min() == chosen[0].cost()
 
   // A small slip in a cost seldom changes which plan wins, so the losers' costs are compared too.
-  expect rivals.map(library_cost) == costs.map(cost => (cost.0, cost.1))
+  expect rivals.map(library_cost) == costs
   expect_full_report(planned, chosen[0])
 }
 
@@ -265,7 +265,7 @@ fn describes(planned: Plan, draft: Draft) -> Bool {
 
 fn picture_on(draft: Draft, page: Int) -> Size? { Size(try draft.pictures_on(page).first()) }
 
-fn library_cost(draft: Draft) -> (Int, Int) {
+fn library_cost(draft: Draft) -> Score {
   story = Story(draft.manuscript, draft.book)
   wishes = wishes_of(draft.manuscript)
   var total = Cost {}
@@ -286,7 +286,7 @@ fn library_cost(draft: Draft) -> (Int, Int) {
     total = total.plus(pin_cost(opening, own_pins))
   }
 
-  (total.requests, total.unevenness)
+  (total.requests, total.unevenness, total.opening_heaps, total.page_heaps)
 }
 
 fn is_true(refusal: Refusal, manuscript: Manuscript, book: Book) -> Bool {
