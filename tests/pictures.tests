@@ -1,7 +1,8 @@
 import /pageturns { Plan, plan }
-import /src/book { Book }
+import /src/book { Book, PageCount }
 import /src/manuscript { Line, Manuscript, Picture, PictureKind, Surprise }
 import ./helpers { book_of, demo_book, explanations, lines_per_page, plain_lines }
+import ./pins { story }
 
 fn story_with(line_count: Size, requests: [(Size, PictureKind)]) -> Manuscript {
   pictures = requests.map(((line, kind)) => Picture { line, kind })
@@ -79,6 +80,24 @@ test "nor does a spread that's dropped for the sake of the scenes" {
   for edit line in manuscript.lines { line.starts_scene = true }
   expect explanations(plan(manuscript, book_of(2)))[1]
     == "Picture 1, for line 1 on page 2, is left out because several scenes would have to share it."
+}
+
+fn why_dropped(kind: PictureKind, line_count: Size, page_count: PageCount) -> List<Text> {
+  pictures = [Picture { line: 0, kind, is_optional: true }]
+  explanations(plan(Manuscript { ..story(line_count, []), pictures }, demo_book(page_count)))
+}
+
+test "a picture with no room for its own line says so, before any other reason" {
+  sentence = "Picture 1, for line 1 on page 4, is left out because the line has a height of 24, "
+    + "and the picture has room for only 20."
+  expect why_dropped(:full_page(20), line_count: 1, page_count: 2) == [sentence]
+  expect why_dropped(:spread(20), line_count: 1, page_count: 1) == [sentence]
+}
+
+test "one with just enough room for its own line blames the rest of the text" {
+  expect why_dropped(:full_page(24), line_count: 2, page_count: 1) == [
+    "Picture 1, for line 1 on page 4, is left out to make room for the text or for another picture.",
+  ]
 }
 
 test "an optional picture gives way to a required one" {
