@@ -185,12 +185,12 @@ test "the fixed books reach every kind of compromise, and every reason to drop a
     for (manuscript, book) in with_and_without_pins(small_book(u64(seed)), u64(seed)) {
       planned = plan(manuscript, book) catch _ { continue }
       for compromise in planned.compromises { kinds.add(compromise.kind) }
-      for (_, reason) in dropped_pictures(planned) { reasons.add(reason) }
+      for (_, reason) in dropped_pictures(planned) { reasons.add(wording_of(reason)) }
     }
   }
 
   expect CompromiseKind.all.filter(kind => not kinds.has(kind)) == []
-  expect reasons.size == 3
+  expect reasons.size == 4
 }
 
 test "the fixed books reach each way to choose a subject" {
@@ -247,6 +247,10 @@ fn dropped_pictures(planned: Plan) -> List<(Int, Text)> {
     number = subject.trim_prefix("Picture ").cut(',').0.to_int() else panic("no picture is named")
     (number - 1, copy (reason else panic("no reason is given")))
   })
+}
+
+fn wording_of(sentence: Str) -> Text {
+  sentence.words().filter(word => not word[0].is_digit()).join(" ")
 }
 
 fn figures_in(sentence: Str) -> Text {

@@ -242,7 +242,12 @@ fn Draft.line_reports(self, line: Size) -> List<Report> {
 
   for at, picture in @manuscript.pictures {
     if picture.line == line and not @shown.has(at) {
-      found.push((:picture_dropped, "{at + 1} {line + 1} {page}"))
+      var figures = "{at + 1} {line + 1} {page}"
+      if @could_never_fit(picture) {
+        figures.add(" {@manuscript.lines[line].height} {room_on(picture)}")
+      }
+
+      found.push((:picture_dropped, figures))
     }
   }
 
@@ -255,8 +260,19 @@ pub fn Draft.is_partway_down(self, line: Size) -> Bool {
   @lines_on(@page_of[line]).any(other => other < line and @manuscript.lines[other].height > 0)
 }
 
+// Returns whether the picture would be under its own line, and hasn't room even for that.
+fn Draft.could_never_fit(self, picture: Picture) -> Bool {
+  @pages_under(picture).has(@page_of[picture.line])
+    and @manuscript.lines[picture.line].height > room_on(picture)
+}
+
 // Returns each thing that could truly be said of why this picture is left out.
 pub fn Draft.reasons_to_drop(self, picture: Picture) -> List<Text> {
+  if @could_never_fit(picture) {
+    (height, room) = (@manuscript.lines[picture.line].height, room_on(picture))
+    return ["because the line has a height of {height}, and the picture has room for only {room}."]
+  }
+
   pages = @pages_under(picture)
   if not pages.all(page => page_numbers(@book).has(page)) {
     return ["because no page of the story faces that one."]
