@@ -43,6 +43,8 @@ None.
 - A refrain should stay whole, in the place that the author chose.
 - An explanation says what was wanted, what the plan does instead, and where, and for a dropped
   picture, what's in its way there. It needn't describe the plans that lost.
+- If a dropped full-page picture or spread has less room than its own line's height, its sentence gives
+  those two heights, and no other reason.
 - A line with no height may sit on any picture, even if it has words, since they may be lettered into
   the art. It's still a line in judging what comes first or last on a page, so a refrain that's wanted
   at the top, and follows only such lines there, "isn't first on its page".

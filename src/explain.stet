@@ -151,7 +151,12 @@ fn height_above(story: Story, opening: Opening, line: Size) -> Int {
   story.height(Span { start: opening.page_with(line).start, end: line })
 }
 
-fn reason_to_drop(story: Story, picture: Picture, opening: Opening) -> Str {
+fn reason_to_drop(story: Story, picture: Picture, opening: Opening) -> Text {
+  height = story.manuscript.lines[picture.line].height
+  if picture.kind is :full_page(room) | :spread(room) and room < height {
+    return "because the line has a height of {height}, and the picture has room for only {room}"
+  }
+
   if opening.sides is not :both and picture.kind is not :full_page(_) {
     return "because no page of the story faces that one"
   }
