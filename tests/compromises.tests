@@ -1,7 +1,7 @@
 import /pageturns { plan }
 import /src/book { Book }
-import /src/manuscript { Manuscript, Picture, Surprise }
-import ./helpers { book_of, explanations, lines_per_page, plain_story }
+import /src/manuscript { Line, Manuscript, Picture, Surprise, WordCount }
+import ./helpers { book_of, demo_book, explanations, lines_per_page, notes, plain_story }
 
 test "a story that fits comfortably has no compromises" {
   expect plan(plain_story(8), Book { ..book_of(4), min_art_height: 80 }).compromises.is_empty()
@@ -37,4 +37,21 @@ test "an opening without lines is reported" {
   manuscript = Manuscript { ..plain_story(1), pictures: [Picture { line: 0, kind: :spread(10) }] }
   expect explanations(plan(manuscript, book_of(3, 1)))
     == ["No line falls on page 1, so the art has to carry the story there."]
+}
+
+fn ending_in(words: WordCount, note_count: Size) -> Manuscript {
+  Manuscript { lines: notes(note_count) + [Line { height: 24, words }] }
+}
+
+test "a share of the words that would round to nothing is less than 0.1" {
+  sentences = explanations(plan(ending_in(words: 1, note_count: 23), demo_book(48)))
+  expect sentences[0]
+    == "The reader hurries past pages 4-5, with 0 words where an even pace would give less than 0.1."
+  expect sentences[sentences.size - 1]
+    == "The reader lingers on pages 50-51, with 1 word where an even pace would give less than 0.1."
+}
+
+test "a share that rounds up to 0.1 is given as that" {
+  sentences = explanations(plan(ending_in(words: 1, note_count: 19), demo_book(40)))
+  expect sentences.size == 20 and sentences.all(sentence => sentence.ends_with("would give 0.1."))
 }
