@@ -55,3 +55,23 @@ test "a share that rounds up to 0.1 is given as that" {
   sentences = explanations(plan(ending_in(words: 1, note_count: 19), demo_book(40)))
   expect sentences.size == 20 and sentences.all(sentence => sentence.ends_with("would give 0.1."))
 }
+
+test "the two amounts in a sentence about the pace always bear it out" {
+  total = each(1, 2, 3, 40)
+  book = book_of(each(2..66), first_page: each(1, 2))
+  planned = plan(ending_in(total, note_count: book.opening_count() - 1), book)
+  for compromise in planned.compromises {
+    if compromise.kind is not :wordy_opening | :sparse_opening { continue }
+
+    words = if compromise.lines.end == book.opening_count() { F64(total) } else { 0.0 }
+    pages = if compromise.explanation.contains(" pages ") { 2 } else { 1 }
+    said = compromise.explanation.cut_text(" would give ").1 else panic("no share is given")
+    if 20 * total * pages < book.page_count {
+      expect said == "less than 0.1."
+    } else {
+      share = said.trim_suffix(".").to_float() else panic("the share isn't a number")
+      expect share > 0.0
+      expect if compromise.kind is :wordy_opening { words > share } else { words < share }
+    }
+  }
+}

@@ -196,7 +196,9 @@ fn Draft.reports_on(self, page: Int) -> List<Report> {
   in_view = @pages_seen_with(page)
   if page == in_view[0] and @pace_at(page) is some(kind) {
     var figures = in_view.map(number => "{number}").join(" ")
-    share = F64(@total_words() * in_view.size) / F64(@book.page_count)
+
+    // A smaller share is "less than 0.1", which has the same figure.
+    share = max(F64(@total_words() * in_view.size) / F64(@book.page_count), 0.1)
     if kind is not :empty_opening { figures.add(" {@words_on(in_view)} {share.to_fixed(1)}") }
     found.push(Report { kind, page, lines: @span_of(page, in_view.size), figures })
   }
