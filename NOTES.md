@@ -51,7 +51,8 @@ None.
 - A scene that follows only lines with no height on its page is said to share the page with the scene
   before, and not to start partway down it. The compromise has the same kind and weight.
 - An opening's share of the words is the story's words per page, times its one or two pages. It's
-  reported above one and a half times that, and below half of it unless it has a large picture.
+  reported above one and a half times that, and below half of it unless it has a large picture. A share
+  that would be printed as 0.0 reads "less than 0.1".
 - Spare pages are left to the art and scattered among the lines, wordless or not. One page without
   text, facing one with text, isn't reported.
 - A spare page's subject is the next line to be read. It's the last line that was read if the story has

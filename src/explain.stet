@@ -120,7 +120,9 @@ fn explain_pace(story: Story, opening: Opening, left_page: Int) -> Compromise? {
 fn words_against_share(story: Story, opening: Opening) -> Text {
   words = story.words(opening.lines).with_noun("word", "words")
   share = F64(story.total_words() * opening.sides.page_count()) / F64(story.book.page_count)
-  "{words} where an even pace would give {share.to_fixed(1)}"
+  rounded = share.to_fixed(1)
+  amount: Text = if rounded == "0.0" { "less than 0.1" } else { rounded }
+  "{words} where an even pace would give {amount}"
 }
 
 fn explain_wish(story: Story, wish: Wish, opening: Opening, left_page: Int) -> Compromise {
