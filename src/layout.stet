@@ -79,6 +79,8 @@ pub fn best_layouts(
         }
       }
 
+      // Where no picture fits, the two choices are the same, and costing one is enough.
+      if at > 0 and opening == choices[0] { continue }
       if not required.all(picture => opening.shows(picture)) { continue }
 
       cost = opening_cost(story, opening, own_wishes)

@@ -124,6 +124,10 @@ fn routes_from(story: Story, layouts: [Layout], at: Size, pins: [Pin], onward: R
     if layout.opening.sides != sides { continue }
     lines = layout.opening.lines
     rest = onward[lines.end] else continue
+
+    // Most layouts lose on their requests alone, and this spares adding up the rest of their costs.
+    requests = layout.cost.requests + rest.cost.requests
+    if routes[lines.start] is some(rival) and rival.cost.requests < requests { continue }
     if not keeps_required(layout.opening, pins) { continue }
     cost = drift[lines.start].plus(layout.cost).plus(pin_cost(layout.opening, pins)).plus(rest.cost)
     if routes[lines.start] is some(rival) and rival.cost < cost { continue }
