@@ -254,7 +254,6 @@ proof fn later_openings_are_behind_turns(
     promises.is_behind_turn(line, pages[at], pages) == (line >= opening.lines.end)
   } by {
     openings_are_in_order(openings, manuscript, book)
-    every_line_is_printed(pages, openings, manuscript, book)
     line_is_printed(pages, line, pages.size - 1)
   }
 }
