@@ -30,18 +30,19 @@ pub spec fn lost_art_height(lines: Span, manuscript: Manuscript, book: Book) -> 
 }
 
 // For a lost fraction f, this is f + f² times a dropped picture's weight, rounded up.
-pub spec fn shortfall_weight(lost: Int, wanted: Int) -> Int {
+pub spec fn crowded_weight(lines: Span, manuscript: Manuscript, book: Book) -> Int {
   opaque
 
   claim result > 0
 
+  lost = lost_art_height(lines, manuscript, book)
+  wanted = book.min_art_height
+
+  // Such a page isn't crowded, so no plan reports it, and any weight will do.
   if lost <= 0 or wanted <= 0 { return 1 }
+
   scaled = CompromiseKind.picture_dropped.cost * (lost * wanted + lost * lost)
   (scaled + wanted * wanted - 1) / (wanted * wanted)
-}
-
-pub spec fn crowded_weight(lines: Span, manuscript: Manuscript, book: Book) -> Int {
-  shortfall_weight(lost_art_height(lines, manuscript, book), book.min_art_height)
 }
 
 pub spec fn page_weight(lines: Span, picture: Size?, manuscript: Manuscript, book: Book) -> Int {
