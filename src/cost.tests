@@ -4,7 +4,7 @@ import ./book { Book, Length }
 import ./manuscript { Line, Manuscript, WordCount }
 
 // Four lines and 40 words on four pages, so each opening's share is 20.
-fn story_with(first: Line, min_art_height: Length = 0) -> Story {
+fn story_starting_with(first: Line, min_art_height: Length = 0) -> Story {
   blank = Line { height: 0, words: 0 }
   lines = [first, Line { height: 0, words: 40 - first.words }, blank, blank]
   book = Book { page_count: 4, first_page: 2, page_height: 100, min_art_height }
@@ -14,7 +14,8 @@ fn story_with(first: Line, min_art_height: Length = 0) -> Story {
 // Returns the weight of the requests that are given up, and the unevenness.
 fn first_opening_cost(words: WordCount, height: Length, min_art_height: Length) -> (Int, Int) {
   opening = Opening { sides: :both, lines: Span.single(0), split: 1 }
-  cost = opening_cost(story_with(Line { height, words }, min_art_height), opening, wishes: [])
+  cost =
+    opening_cost(story_starting_with(Line { height, words }, min_art_height), opening, wishes: [])
   (cost.requests, cost.unevenness)
 }
 
@@ -46,7 +47,9 @@ test cost_of_losing {
   2_147_483_647 => 12_000_000
 }
 
-fn drift_after(words: WordCount) -> Cost { drift_cost(story_with(Line { height: 0, words }), 1, 1) }
+fn drift_after(words: WordCount) -> Cost {
+  drift_cost(story_starting_with(Line { height: 0, words }), 1, 1)
+}
 
 test drift_after {
   20 => Cost { requests: 0, unevenness: 0, opening_heaps: 0, page_heaps: 0 }

@@ -7,7 +7,7 @@ import /src/manuscript { Line, Manuscript }
 import ./helpers { demo_book, explanations, lines_per_page }
 import ./pins { story }
 
-fn pages_with(planned: Plan, line_count: Size) -> List<Int> {
+fn pages_with_line_count(planned: Plan, line_count: Size) -> List<Int> {
   planned.pages
     .filter(page => page.lines.end - page.lines.start == line_count)
     .map(page => page.number)
@@ -20,8 +20,10 @@ fn crowding(page: Int, art_height: Int, wanted: Int) -> Text {
 test "many pages lose a little of their art, so that none loses it all" {
   wanted = each(300, 289)
   planned = plan(story(237, []), Book { ..demo_book(32), min_art_height: wanted })
-  expect pages_with(planned, 8).size == 13 and pages_with(planned, 7).size == 19
-  expect explanations(planned) == pages_with(planned, 8).map(page => crowding(page, 288, wanted))
+  expect pages_with_line_count(planned, 8).size == 13
+    and pages_with_line_count(planned, 7).size == 19
+  expect explanations(planned)
+    == pages_with_line_count(planned, 8).map(page => crowding(page, 288, wanted))
 }
 
 test "that holds even if it crowds every page" {
@@ -31,8 +33,10 @@ test "that holds even if it crowds every page" {
 test "tall lines that are left over go on different pages" {
   lines = List.filled(101, Line { height: 60, words: 12 })
   planned = plan(Manuscript { lines }, demo_book(32))
-  expect pages_with(planned, 4).size == 5 and pages_with(planned, 3).size == 27
-  expect explanations(planned) == pages_with(planned, 4).map(page => crowding(page, 240, 300))
+  expect pages_with_line_count(planned, 4).size == 5
+    and pages_with_line_count(planned, 3).size == 27
+  expect explanations(planned)
+    == pages_with_line_count(planned, 4).map(page => crowding(page, 240, 300))
 }
 
 // This knows nothing of the weights. So that their rounding doesn't decide, no line is less than a

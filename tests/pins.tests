@@ -24,7 +24,7 @@ pub fn story(line_count: Size, pins: List<Pin>, height: Length = 24) -> Manuscri
 }
 
 // Line 1 has an optional facing picture.
-fn story_with_picture(pin: Pin) -> Manuscript {
+fn pin_against_picture(pin: Pin) -> Manuscript {
   picture = Picture { line: 0, kind: :facing_page, is_optional: true }
   Manuscript { ..story(2, [pin]), pictures: [picture] }
 }
@@ -72,7 +72,7 @@ test "a required pin is kept though it crowds its page" {
 }
 
 test "a required pin is kept though it costs a picture" {
-  planned = plan(story_with_picture(has_only(4, 1, 1)), demo_book(2))
+  planned = plan(pin_against_picture(has_only(4, 1, 1)), demo_book(2))
   expect lines_per_page(planned) == [1, 1]
   expect planned.compromises.map(compromise => compromise.kind) == [:picture_dropped]
 }
@@ -158,7 +158,7 @@ test "one optional pin is worth two fifths of the art's room" {
 }
 
 test "an optional pin gives way to a picture" {
-  planned = plan(story_with_picture(optional(has_only(4, 1, 1))), demo_book(2))
+  planned = plan(pin_against_picture(optional(has_only(4, 1, 1))), demo_book(2))
   expect lines_per_page(planned) == [2, 0] and planned.pages[1].picture == 0
   expect planned.compromises
     == [missed(4, 1, 1, "Page 4 was to have only line 1, but has lines 1-2.")]

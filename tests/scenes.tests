@@ -2,19 +2,19 @@ import /pageturns { plan }
 import /src/manuscript { Line, Manuscript, Picture }
 import ./helpers { book_of, demo_book, explanations, lines_per_page, plain_story }
 
-fn story_with(line_count: Size, scene_starts: [Size]) -> Manuscript {
+fn story_with_scenes(line_count: Size, scene_starts: [Size]) -> Manuscript {
   var manuscript = plain_story(line_count)
   for line in scene_starts { manuscript.lines[line].starts_scene = true }
   manuscript
 }
 
 test "pages break where scenes do" {
-  planned = plan(story_with(12, [0, 2, 7, 11]), book_of(4))
+  planned = plan(story_with_scenes(12, [0, 2, 7, 11]), book_of(4))
   expect lines_per_page(planned) == [2, 5, 4, 1] and planned.compromises.is_empty()
 }
 
 test "with more scenes than pages, the one that shares a page is reported" {
-  expect explanations(plan(story_with(6, [0, 3, 5]), book_of(2)))
+  expect explanations(plan(story_with_scenes(6, [0, 3, 5]), book_of(2)))
     == ["The scene at line 6 starts partway down page 3."]
 }
 
@@ -31,7 +31,7 @@ test "a scene starts partway down a page only if what's above it has some height
 }
 
 test "a new scene waits until after a spread, or is reported if it can't" {
-  var manuscript = story_with(8, [3])
+  var manuscript = story_with_scenes(8, [3])
   manuscript.pictures.push(Picture { line: 0, kind: :spread(50) })
   expect lines_per_page(plan(manuscript, book_of(4))) == [2, 1, 3, 2]
   expect explanations(plan(manuscript, book_of(2)))
