@@ -1,41 +1,46 @@
 import /pageturns { plan }
 import /src/book { Book }
 import /src/manuscript { Line, Manuscript, Picture, Surprise, WordCount }
-import ./helpers { book_of, demo_book, explanations, lines_per_page, notes, plain_story }
+import ./helpers {
+  demo_book, explanations, lines_per_page, notes, plain_book, plain_height, plain_story,
+}
 
 test "a story that fits comfortably has no compromises" {
-  expect plan(plain_story(8), Book { ..book_of(4), min_art_height: 80 }).compromises.is_empty()
+  book = Book { ..plain_book(4), min_art_height: 8 * plain_height }
+  expect plan(plain_story(8), book).compromises.is_empty()
 }
 
 test "the pace gives a little to leave room for art" {
   var manuscript = plain_story(8)
-  manuscript.lines[0].height = 30
-  manuscript.lines[1].height = 20
-  expect lines_per_page(plan(manuscript, book_of(4))) == [1, 3, 2, 2]
+  manuscript.lines[0].height = 3 * plain_height
+  manuscript.lines[1].height = 2 * plain_height
+  expect lines_per_page(plan(manuscript, plain_book(4))) == [1, 3, 2, 2]
 
-  roomy = plan(manuscript, Book { ..book_of(4), min_art_height: 70 })
+  roomy = plan(manuscript, Book { ..plain_book(4), min_art_height: 7 * plain_height })
   expect lines_per_page(roomy) == [1, 2, 3, 2] and roomy.compromises.is_empty()
 }
 
 test "a page that has to be crowded says by how much" {
-  expect explanations(plan(plain_story(7), Book { ..book_of(2), min_art_height: 70 }))
-    == ["The text on page 2 leaves a height of 60 for art, where 70 was wanted."]
+  book = Book { ..plain_book(2), min_art_height: 7 * plain_height }
+  expect explanations(plan(plain_story(7), book))
+    == ["The text on page 4 leaves a height of 144 for art, where 168 was wanted."]
 }
 
 test "an uneven pace is reported, unless a large picture fills the pause" {
   var manuscript = Manuscript { ..plain_story(8), surprises: [Surprise { setup: 0, payoff: 1 }] }
-  expect explanations(plan(manuscript, book_of(4))) == [
-    "The reader hurries past pages 2-3, with 5 words where an even pace would give 20.0.",
-    "The reader lingers on pages 4-5, with 35 words where an even pace would give 20.0.",
+  expect explanations(plan(manuscript, plain_book(4))) == [
+    "The reader hurries past pages 4-5, with 5 words where an even pace would give 20.0.",
+    "The reader lingers on pages 6-7, with 35 words where an even pace would give 20.0.",
   ]
 
   manuscript.pictures.push(Picture { line: 0, kind: :facing_page })
-  expect plan(manuscript, book_of(4)).compromises.map(each => each.kind) == [:wordy_opening]
+  expect plan(manuscript, plain_book(4)).compromises.map(each => each.kind) == [:wordy_opening]
 }
 
 test "an opening without lines is reported" {
-  manuscript = Manuscript { ..plain_story(1), pictures: [Picture { line: 0, kind: :spread(10) }] }
-  expect explanations(plan(manuscript, book_of(3, 1)))
+  var manuscript = plain_story(1)
+  manuscript.pictures.push(Picture { line: 0, kind: :spread(plain_height) })
+  expect explanations(plan(manuscript, plain_book(3, 1)))
     == ["No line falls on page 1, so the art has to carry the story there."]
 }
 
@@ -58,7 +63,7 @@ test "a share that rounds up to 0.1 is given as that" {
 
 test "the two amounts in a sentence about the pace always bear it out" {
   total = each(1, 2, 3, 40)
-  book = book_of(each(2..66), first_page: each(1, 2))
+  book = plain_book(each(2..66), first_page: each(1, 2))
   planned = plan(ending_in(total, note_count: book.opening_count() - 1), book)
   for compromise in planned.compromises {
     if compromise.kind is not :wordy_opening | :sparse_opening { continue }

@@ -2,17 +2,20 @@ import /pageturns { Plan }
 import /src/book { Book, FirstPage, PageCount }
 import /src/manuscript { Line, Manuscript }
 
-// A book whose pages hold ten plain lines each. By default it starts on a left page.
-pub fn book_of(page_count: PageCount, first_page: FirstPage = 2) -> Book {
-  Book { page_count, first_page, page_height: 100 }
+pub const plain_height = 24
+pub const plain_line = Line { height: plain_height, words: 5 }
+
+// Each page holds ten plain lines, and none of it is wanted for art.
+pub fn plain_book(page_count: PageCount, first_page: FirstPage = 4) -> Book {
+  Book { page_count, first_page, page_height: 10 * plain_height }
 }
 
-// A book like the demo's, whose pages are crowded by a height of over 180.
-pub fn demo_book(page_count: PageCount) -> Book {
-  Book { page_count, first_page: 4, page_height: 480, min_art_height: 300 }
+// Each page is like the demo's. It holds twenty plain lines, but a height of over 180 crowds it.
+pub fn demo_book(page_count: PageCount, first_page: FirstPage = 4) -> Book {
+  Book { page_count, first_page, page_height: 480, min_art_height: 300 }
 }
 
-pub fn plain_lines(count: Size) -> List<Line> { List.filled(count, Line { height: 10, words: 5 }) }
+pub fn plain_lines(count: Size) -> List<Line> { List.filled(count, plain_line) }
 
 pub fn notes(count: Size) -> List<Line> { List.filled(count, Line { height: 0, words: 0 }) }
 

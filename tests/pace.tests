@@ -1,45 +1,45 @@
 import random
 import /pageturns { Plan, explain_refusal, plan }
 import /src/manuscript { Line, Manuscript, Picture }
-import ./helpers { book_of, lines_per_page, plain_story }
+import ./helpers { lines_per_page, plain_book, plain_height, plain_line, plain_story }
 
 test "equal lines are shared equally, whichever side the story starts on" {
   first = each(4, 5)
-  planned = plan(plain_story(8), book_of(4, first))
+  planned = plan(plain_story(8), plain_book(4, first))
   expect lines_per_page(planned) == [2, 2, 2, 2]
   expect planned.pages.map(page => page.number - first) == [0, 1, 2, 3]
-  expect planned.pages.all(page => page.art_height == 80)
+  expect planned.pages.all(page => page.art_height == 8 * plain_height)
 }
 
 test "a line that's slow to read gets an opening to itself" {
   var manuscript = plain_story(5)
   manuscript.lines[0].words = 20
-  expect lines_per_page(plan(manuscript, book_of(4))) == [1, 0, 2, 2]
+  expect lines_per_page(plan(manuscript, plain_book(4))) == [1, 0, 2, 2]
 }
 
 test "the left page gets the odd line" {
-  expect lines_per_page(plan(plain_story(3), book_of(2))) == [2, 1]
+  expect lines_per_page(plan(plain_story(3), plain_book(2))) == [2, 1]
 }
 
 test "spare pages are scattered through the book" {
-  expect lines_per_page(plan(plain_story(2), book_of(6))) == [1, 0, 0, 0, 1, 0]
+  expect lines_per_page(plan(plain_story(2), plain_book(6))) == [1, 0, 0, 0, 1, 0]
 }
 
 test "so are those of a book with few words, or none" {
   var lines = List.filled(8, Line { height: 0, words: 0 })
   lines[each(0, 7)].words = each(0, 4)
   pictures = List.filled_by(8, line => Picture { line, kind: :spread(0) })
-  expect longest_gap(plan(Manuscript { lines, pictures }, book_of(28))) == 1
+  expect longest_gap(plan(Manuscript { lines, pictures }, plain_book(28))) == 1
 }
 
 test "however the words fall, the gaps keep to one line's share of the book" (seed: u64) {
   var rng = random.new(seed)
   lines = List.filled_by(1 + rng.below(16), _ => Line {
-    height: rng.below(101),
+    height: rng.below(10 * plain_height + 1),
     words: [0, 0, 1, 5, 60][rng.below(5)],
   })
 
-  book = book_of(2 * lines.size + rng.below(40), 1 + rng.below(2))
+  book = plain_book(2 * lines.size + rng.below(40), 1 + rng.below(2))
   planned = plan(Manuscript { lines }, book)
   share = book.opening_count().ceil_div(lines.size)
 
@@ -63,23 +63,23 @@ fn longest_gap(planned: Plan) -> Int {
 }
 
 test "a story without words is divided by height" {
-  lines = List.filled(4, Line { height: 10, words: 0 })
-  expect lines_per_page(plan(Manuscript { lines }, book_of(4))) == [1, 1, 1, 1]
+  lines = List.filled(4, Line { ..plain_line, words: 0 })
+  expect lines_per_page(plan(Manuscript { lines }, plain_book(4))) == [1, 1, 1, 1]
 }
 
 test "an empty manuscript leaves every page to the art" {
-  expect lines_per_page(plan(plain_story(0), book_of(3))) == [0, 0, 0]
+  expect lines_per_page(plan(plain_story(0), plain_book(3))) == [0, 0, 0]
 }
 
 test "a story that's too long is told how many pages it needs" {
-  expect lines_per_page(plan(plain_story(30), book_of(3))) == [10, 10, 10]
-  expect plan(plain_story(31), book_of(each(1, 3), each(1, 2))) fails :too_few_pages(4)
+  expect lines_per_page(plan(plain_story(30), plain_book(3))) == [10, 10, 10]
+  expect plan(plain_story(31), plain_book(each(1, 3), each(1, 2))) fails :too_few_pages(4)
   expect explain_refusal(:too_few_pages(4)) == "The story needs at least 4 pages."
 }
 
 test "a line that's taller than a page is named" {
   var manuscript = plain_story(3)
-  manuscript.lines[1].height = 101
-  expect plan(manuscript, book_of(8)) fails :line_too_tall(1)
+  manuscript.lines[1].height = 10 * plain_height + 1
+  expect plan(manuscript, plain_book(8)) fails :line_too_tall(1)
   expect explain_refusal(:line_too_tall(1)) == "Line 2 is taller than a page."
 }

@@ -1,8 +1,10 @@
 import /pageturns { Plan, plan }
 import /src/book { Book, PageCount }
 import /src/manuscript { Line, Manuscript, Picture, PictureKind, Surprise }
-import ./helpers { book_of, demo_book, explanations, lines_per_page, plain_lines }
+import ./helpers { demo_book, explanations, lines_per_page, plain_book, plain_height, plain_lines }
 import ./pins { story }
+
+const half_page = 5 * plain_height
 
 fn story_with_pictures(line_count: Size, requests: [(Size, PictureKind)]) -> Manuscript {
   pictures = requests.map(((line, kind)) => Picture { line, kind })
@@ -14,73 +16,80 @@ fn pages_showing(planned: Plan, picture: Size) -> List<Int> {
 }
 
 test "a spread for the first or last line avoids the lone pages at the ends" {
-  planned = plan(story_with_pictures(6, [(0, :spread(50)), (5, :spread(50))]), book_of(6, 1))
+  manuscript = story_with_pictures(6, [(0, :spread(half_page)), (5, :spread(half_page))])
+  planned = plan(manuscript, plain_book(6, 1))
   expect pages_showing(planned, 0) == [2, 3] and pages_showing(planned, 1) == [4, 5]
   expect lines_per_page(planned) == [0, 2, 1, 2, 1, 0]
 }
 
 test "the two sides of one leaf can't take a spread" {
-  expect plan(story_with_pictures(1, [(0, :spread(50))]), book_of(2, 1)) fails :too_few_pages(3)
+  manuscript = story_with_pictures(1, [(0, :spread(half_page))])
+  expect plan(manuscript, plain_book(2, 1)) fails :too_few_pages(3)
 }
 
 test "a picture carries no more text than it allows" {
-  expect lines_per_page(plan(story_with_pictures(12, [(0, :spread(10))]), book_of(4)))
-    == [1, 1, 5, 5]
-  expect lines_per_page(plan(story_with_pictures(6, [(5, :full_page(10))]), book_of(2))) == [5, 1]
+  with_spread = story_with_pictures(12, [(0, :spread(plain_height))])
+  expect lines_per_page(plan(with_spread, plain_book(4))) == [1, 1, 5, 5]
+  with_full_page = story_with_pictures(6, [(5, :full_page(plain_height))])
+  expect lines_per_page(plan(with_full_page, plain_book(2))) == [5, 1]
 }
 
 test "a facing picture takes the page opposite its line" {
-  planned = plan(story_with_pictures(4, [(1, :facing_page)]), book_of(2))
-  expect lines_per_page(planned) == [4, 0] and pages_showing(planned, 0) == [3]
+  planned = plan(story_with_pictures(4, [(1, :facing_page)]), plain_book(2))
+  expect lines_per_page(planned) == [4, 0] and pages_showing(planned, 0) == [5]
 }
 
 test "facing pages can each have a picture, in the story's order" {
-  planned = plan(story_with_pictures(2, [(1, :full_page(10)), (0, :full_page(10))]), book_of(2))
-  expect pages_showing(planned, 1) == [2] and pages_showing(planned, 0) == [3]
+  manuscript =
+    story_with_pictures(2, [(1, :full_page(plain_height)), (0, :full_page(plain_height))])
+  planned = plan(manuscript, plain_book(2))
+  expect pages_showing(planned, 1) == [4] and pages_showing(planned, 0) == [5]
 }
 
 test "a wordless spread can be the surprise" {
   var manuscript = story_with_pictures(5, [(2, :spread(0))])
   manuscript.lines[2] = Line { height: 0, words: 0 }
   manuscript.surprises.push(Surprise { setup: 1, payoff: 2 })
-  planned = plan(manuscript, book_of(6))
-  expect lines_per_page(planned) == [1, 1, 1, 0, 1, 1] and pages_showing(planned, 0) == [4, 5]
+  planned = plan(manuscript, plain_book(6))
+  expect lines_per_page(planned) == [1, 1, 1, 0, 1, 1] and pages_showing(planned, 0) == [6, 7]
 }
 
 test "pictures that no page count would make room for are named by their line" {
-  expect plan(story_with_pictures(3, [(1, :spread(9))]), book_of(8)) fails :pictures_dont_fit(1)
-  rivals = story_with_pictures(3, [(2, :spread(50)), (2, :facing_page)])
-  expect plan(rivals, book_of(8)) fails :pictures_dont_fit(2)
+  manuscript = story_with_pictures(3, [(1, :spread(plain_height - 1))])
+  expect plan(manuscript, plain_book(8)) fails :pictures_dont_fit(1)
+  rivals = story_with_pictures(3, [(2, :spread(half_page)), (2, :facing_page)])
+  expect plan(rivals, plain_book(8)) fails :pictures_dont_fit(2)
 }
 
 test "a picture has to belong to a line" {
-  expect plan(story_with_pictures(3, [(3, :facing_page)]), book_of(8)) fails :bad_picture(0)
+  expect plan(story_with_pictures(3, [(3, :facing_page)]), plain_book(8)) fails :bad_picture(0)
 }
 
 test "an optional picture is placed if there's room, and reported if there isn't" {
   var manuscript = story_with_pictures(12, [(1, :facing_page)])
-  expect plan(manuscript, book_of(2)) fails :too_few_pages(3)
+  expect plan(manuscript, plain_book(2)) fails :too_few_pages(3)
 
   manuscript.pictures[0].is_optional = true
-  expect pages_showing(plan(manuscript, book_of(3)), 0) == [3]
-  expect explanations(plan(manuscript, book_of(2))) == [
-    "Picture 1, for line 2 on page 2, is left out to make room for the text or for another picture.",
+  expect pages_showing(plan(manuscript, plain_book(3)), 0) == [5]
+  expect explanations(plan(manuscript, plain_book(2))) == [
+    "Picture 1, for line 2 on page 4, is left out to make room for the text or for another picture.",
   ]
 }
 
 test "a picture that's dropped from a lone page doesn't blame the text" {
-  var manuscript = story_with_pictures(1, [(0, each(PictureKind.facing_page, :spread(100)))])
+  var manuscript =
+    story_with_pictures(1, [(0, each(PictureKind.facing_page, :spread(10 * plain_height)))])
   manuscript.pictures[0].is_optional = true
-  expect explanations(plan(manuscript, book_of(1)))
-    == ["Picture 1, for line 1 on page 2, is left out because no page of the story faces that one."]
+  expect explanations(plan(manuscript, plain_book(1)))
+    == ["Picture 1, for line 1 on page 4, is left out because no page of the story faces that one."]
 }
 
 test "nor does a spread that's dropped for the sake of the scenes" {
-  var manuscript = story_with_pictures(4, [(0, :spread(100))])
+  var manuscript = story_with_pictures(4, [(0, :spread(10 * plain_height))])
   manuscript.pictures[0].is_optional = true
   for edit line in manuscript.lines { line.starts_scene = true }
-  expect explanations(plan(manuscript, book_of(2)))[1]
-    == "Picture 1, for line 1 on page 2, is left out because several scenes would have to share it."
+  expect explanations(plan(manuscript, plain_book(2)))[1]
+    == "Picture 1, for line 1 on page 4, is left out because several scenes would have to share it."
 }
 
 fn why_dropped(kind: PictureKind, line_count: Size, page_count: PageCount) -> List<Text> {
@@ -102,24 +111,24 @@ test "one with just enough room for its own line blames the rest of the text" {
 }
 
 test "an optional picture gives way to a required one" {
-  var manuscript = story_with_pictures(1, [(0, :spread(50)), (0, :spread(50))])
+  var manuscript = story_with_pictures(1, [(0, :spread(half_page)), (0, :spread(half_page))])
   manuscript.pictures[0].is_optional = true
-  expect pages_showing(plan(manuscript, book_of(2)), 1) == [2, 3]
+  expect pages_showing(plan(manuscript, plain_book(2)), 1) == [4, 5]
 }
 
 test "of two optional pictures that want the same place, the first listed wins" {
-  kind = each(PictureKind.facing_page, :full_page(50), :spread(50))
+  kind = each(PictureKind.facing_page, :full_page(half_page), :spread(half_page))
   pictures = List.filled(2, Picture { line: 0, kind, is_optional: true })
-  planned = plan(Manuscript { lines: plain_lines(1), pictures }, book_of(2))
+  planned = plan(Manuscript { lines: plain_lines(1), pictures }, plain_book(2))
   expect pages_showing(planned, 0) != [] and pages_showing(planned, 1) == []
 }
 
 test "a line with no height can sit on a picture that allows no text" {
   var manuscript = story_with_pictures(2, [(0, :facing_page), (1, :facing_page)])
   for edit line in manuscript.lines { line.height = 0 }
-  planned = plan(manuscript, book_of(2))
+  planned = plan(manuscript, plain_book(2))
   expect lines_per_page(planned) == [1, 1]
-  expect pages_showing(planned, 0) == [3] and pages_showing(planned, 1) == [2]
+  expect pages_showing(planned, 0) == [5] and pages_showing(planned, 1) == [4]
 }
 
 test "so can one whose words are lettered into its own picture" {
@@ -132,7 +141,7 @@ test "so can one whose words are lettered into its own picture" {
 
 test "an optional picture is worth crowding a page a little, but not a lot" {
   pictures = [Picture { line: 0, kind: :facing_page, is_optional: true }]
-  book = Book { ..book_of(2), min_art_height: 50 }
-  expect pages_showing(plan(Manuscript { lines: plain_lines(6), pictures }, book), 0) == [3]
+  book = Book { ..plain_book(2), min_art_height: half_page }
+  expect pages_showing(plan(Manuscript { lines: plain_lines(6), pictures }, book), 0) == [5]
   expect pages_showing(plan(Manuscript { lines: plain_lines(9), pictures }, book), 0) == []
 }

@@ -1,6 +1,6 @@
 import /pageturns { plan }
 import /src/manuscript { Line, Manuscript, Picture }
-import ./helpers { book_of, demo_book, explanations, lines_per_page, plain_story }
+import ./helpers { demo_book, explanations, lines_per_page, plain_book, plain_height, plain_story }
 
 fn story_with_scenes(line_count: Size, scene_starts: [Size]) -> Manuscript {
   var manuscript = plain_story(line_count)
@@ -9,13 +9,13 @@ fn story_with_scenes(line_count: Size, scene_starts: [Size]) -> Manuscript {
 }
 
 test "pages break where scenes do" {
-  planned = plan(story_with_scenes(12, [0, 2, 7, 11]), book_of(4))
+  planned = plan(story_with_scenes(12, [0, 2, 7, 11]), plain_book(4))
   expect lines_per_page(planned) == [2, 5, 4, 1] and planned.compromises.is_empty()
 }
 
 test "with more scenes than pages, the one that shares a page is reported" {
-  expect explanations(plan(story_with_scenes(6, [0, 3, 5]), book_of(2)))
-    == ["The scene at line 6 starts partway down page 3."]
+  expect explanations(plan(story_with_scenes(6, [0, 3, 5]), plain_book(2)))
+    == ["The scene at line 6 starts partway down page 5."]
 }
 
 test "a scene starts partway down a page only if what's above it has some height" {
@@ -32,8 +32,8 @@ test "a scene starts partway down a page only if what's above it has some height
 
 test "a new scene waits until after a spread, or is reported if it can't" {
   var manuscript = story_with_scenes(8, [3])
-  manuscript.pictures.push(Picture { line: 0, kind: :spread(50) })
-  expect lines_per_page(plan(manuscript, book_of(4))) == [2, 1, 3, 2]
-  expect explanations(plan(manuscript, book_of(2)))
-    == ["The scene at line 4 shares the picture on pages 2-3 with the scene before."]
+  manuscript.pictures.push(Picture { line: 0, kind: :spread(5 * plain_height) })
+  expect lines_per_page(plan(manuscript, plain_book(4))) == [2, 1, 3, 2]
+  expect explanations(plan(manuscript, plain_book(2)))
+    == ["The scene at line 4 shares the picture on pages 4-5 with the scene before."]
 }

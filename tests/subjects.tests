@@ -1,7 +1,6 @@
 // Pins and subjects count lines from 1 here, as the author does. The other marks take indexes.
 
 import /pageturns { Plan, plan }
-import /src/book { Book }
 import /src/manuscript { Line, Manuscript, Picture, Surprise }
 import /src/pin { Pin }
 import ./helpers { demo_book, explanations, lines_per_page }
@@ -45,7 +44,7 @@ test "a page with a large picture or half of a spread has no subject" {
 
 test "a line with its own picture may be a subject, which isn't listed as a picture" {
   manuscript = Manuscript { ..story(1, []), pictures: [Picture { line: 0, kind: :spread(48) }] }
-  planned = plan(manuscript, Book { ..demo_book(3), first_page: 5 })
+  planned = plan(manuscript, demo_book(3, first_page: 5))
   expect pictures(planned) == [none, 0, 0] and subjects(planned) == [(5, 1)]
 }
 

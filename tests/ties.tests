@@ -2,7 +2,6 @@
 // wins.
 
 import /pageturns { plan }
-import /src/book { Book }
 import /src/manuscript { Line, Manuscript, Picture }
 import ./helpers { demo_book, lines_per_page, notes }
 
@@ -32,7 +31,7 @@ test "the lines whose pictures are dropped aren't heaped together" {
 }
 
 test "no page of a story of notes has two more than another, even if it's a lone page" {
-  book = Book { ..demo_book(each(1..10)), first_page: each(4, 5) }
+  book = demo_book(each(1..10), first_page: each(4, 5))
   counts = lines_per_page(plan(Manuscript { lines: notes(each(0..24)) }, book))
   expect counts.all(count => counts.all(other => count <= other + 1))
 }
