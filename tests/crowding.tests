@@ -4,8 +4,7 @@ import random
 import /pageturns { Plan, plan }
 import /src/book { Book }
 import /src/manuscript { Line, Manuscript }
-import ./helpers { demo_book, explanations, lines_per_page }
-import ./pins { story }
+import ./helpers { demo_book, explanations, lines_per_page, plain_story }
 
 fn pages_with_line_count(planned: Plan, line_count: Size) -> List<Int> {
   planned.pages
@@ -19,7 +18,7 @@ fn crowding(page: Int, art_height: Int, wanted: Int) -> Text {
 
 test "many pages lose a little of their art, so that none loses it all" {
   wanted = each(300, 289)
-  planned = plan(story(237, []), Book { ..demo_book(32), min_art_height: wanted })
+  planned = plan(plain_story(237), Book { ..demo_book(32), min_art_height: wanted })
   expect pages_with_line_count(planned, 8).size == 13
     and pages_with_line_count(planned, 7).size == 19
   expect explanations(planned)
@@ -27,7 +26,7 @@ test "many pages lose a little of their art, so that none loses it all" {
 }
 
 test "that holds even if it crowds every page" {
-  expect lines_per_page(plan(story(96, []), demo_book(12))) == List.filled(12, 8)
+  expect lines_per_page(plan(plain_story(96), demo_book(12))) == List.filled(12, 8)
 }
 
 test "tall lines that are left over go on different pages" {
@@ -62,16 +61,16 @@ test "a crowded page has at most one more of the equal, unmarked lines than any 
 }
 
 fn plan_with_scene_at(line: Size) -> Plan {
-  var manuscript = story(14, [])
-  manuscript.lines[line - 1].starts_scene = true
+  var manuscript = plain_story(14)
+  manuscript.lines[line].starts_scene = true
   plan(manuscript, demo_book(2))
 }
 
 test "a scene's own page is worth a fifth of the art's room, but not more" {
-  kept = plan_with_scene_at(11)
+  kept = plan_with_scene_at(10)
   expect lines_per_page(kept) == [10, 4] and explanations(kept) == [crowding(4, 240, 300)]
 
-  broken = plan_with_scene_at(12)
+  broken = plan_with_scene_at(11)
   expect lines_per_page(broken) == [7, 7]
   expect explanations(broken) == ["The scene at line 12 starts partway down page 5."]
 }

@@ -1,6 +1,10 @@
-import /pageturns { Plan }
-import /src/book { Book, FirstPage, PageCount }
-import /src/manuscript { Line, Manuscript }
+// What several test files share. Tests name lines by their indexes, from 0, as the library does,
+// and a run doesn't include its `end`. Only the sentences for the author count from 1.
+
+import /pageturns { Plan, plan }
+import /src/book { Book, FirstPage, Length, PageCount }
+import /src/manuscript { Line, Manuscript, Span, Surprise }
+import /src/pin { Pin }
 
 pub const plain_height = 24
 pub const plain_line = Line { height: plain_height, words: 5 }
@@ -21,6 +25,29 @@ pub fn notes(count: Size) -> List<Line> { List.filled(count, Line { height: 0, w
 
 pub fn plain_story(count: Size) -> Manuscript { Manuscript { lines: plain_lines(count) } }
 
+pub fn pinned_story(
+  count: Size,
+  pins: List<Pin>,
+  line_height: Length = plain_height,
+) -> Manuscript {
+  Manuscript { lines: List.filled(count, Line { ..plain_line, height: line_height }), pins }
+}
+
+// The first of its two lines sets up a surprise at the second.
+pub fn joke(pins: List<Pin> = []) -> Manuscript {
+  Manuscript { lines: plain_lines(2), surprises: [Surprise { setup: 0, payoff: 1 }], pins }
+}
+
+pub fn page_has(page: Int, start: Size, end: Size) -> Pin {
+  Pin { page, kind: :has(Span { start, end }) }
+}
+
+pub fn page_has_only(page: Int, start: Size, end: Size) -> Pin {
+  Pin { page, kind: :has_only(Span { start, end }) }
+}
+
+pub fn page_has_no_lines(page: Int) -> Pin { Pin { page, kind: :has_no_lines } }
+
 pub fn lines_per_page(plan: Plan) -> List<Int> {
   plan.pages.map(page => page.lines.end - page.lines.start)
 }
@@ -31,4 +58,9 @@ pub fn page_of(plan: Plan, line: Size) -> Int? {
 
 pub fn explanations(plan: Plan) -> List<Text> {
   plan.compromises.map(compromise => compromise.explanation)
+}
+
+pub fn refusal_of(manuscript: Manuscript, book: Book) -> Text {
+  _ = plan(manuscript, book) catch refusal { return refusal.text() }
+  panic("the book wasn't refused")
 }

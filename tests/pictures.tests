@@ -1,8 +1,9 @@
 import /pageturns { Plan, plan }
 import /src/book { Book, PageCount }
 import /src/manuscript { Line, Manuscript, Picture, PictureKind, Surprise }
-import ./helpers { demo_book, explanations, lines_per_page, plain_book, plain_height, plain_lines }
-import ./pins { story }
+import ./helpers {
+  demo_book, explanations, lines_per_page, plain_book, plain_height, plain_lines, plain_story,
+}
 
 const half_page = 5 * plain_height
 
@@ -94,7 +95,7 @@ test "nor does a spread that's dropped for the sake of the scenes" {
 
 fn why_dropped(kind: PictureKind, line_count: Size, page_count: PageCount) -> List<Text> {
   pictures = [Picture { line: 0, kind, is_optional: true }]
-  explanations(plan(Manuscript { ..story(line_count, []), pictures }, demo_book(page_count)))
+  explanations(plan(Manuscript { ..plain_story(line_count), pictures }, demo_book(page_count)))
 }
 
 test "a picture with no room for its own line says so, before any other reason" {
