@@ -9,6 +9,9 @@ import /src/pin { Pin }
 pub const plain_height = 24
 pub const plain_line = Line { height: plain_height, words: 5 }
 
+// A note isn't printed or read. It holds a wordless picture's place in the story.
+pub const note = Line { height: 0, words: 0 }
+
 // Each page holds ten plain lines, and none of it is wanted for art.
 pub fn plain_book(page_count: PageCount, first_page: FirstPage = 4) -> Book {
   Book { page_count, first_page, page_height: 10 * plain_height }
@@ -21,7 +24,7 @@ pub fn demo_book(page_count: PageCount, first_page: FirstPage = 4) -> Book {
 
 pub fn plain_lines(count: Size) -> List<Line> { List.filled(count, plain_line) }
 
-pub fn notes(count: Size) -> List<Line> { List.filled(count, Line { height: 0, words: 0 }) }
+pub fn notes(count: Size) -> List<Line> { List.filled(count, note) }
 
 pub fn plain_story(count: Size) -> Manuscript { Manuscript { lines: plain_lines(count) } }
 

@@ -1,7 +1,7 @@
 import random
 import /pageturns { Plan, explain_refusal, plan }
 import /src/manuscript { Line, Manuscript, Picture }
-import ./helpers { lines_per_page, plain_book, plain_height, plain_line, plain_story }
+import ./helpers { lines_per_page, notes, plain_book, plain_height, plain_line, plain_story }
 
 test "equal lines are shared equally, whichever side the story starts on" {
   first = each(4, 5)
@@ -26,7 +26,7 @@ test "spare pages are scattered through the book" {
 }
 
 test "so are those of a book with few words, or none" {
-  var lines = List.filled(8, Line { height: 0, words: 0 })
+  var lines = notes(8)
   lines[each(0, 7)].words = each(0, 4)
   pictures = List.filled_by(8, line => Picture { line, kind: :spread(0) })
   expect longest_gap(plan(Manuscript { lines, pictures }, plain_book(28))) == 1

@@ -2,7 +2,7 @@ import /pageturns { Plan, plan }
 import /src/book { Book, PageCount }
 import /src/manuscript { Line, Manuscript, Picture, PictureKind, Surprise }
 import ./helpers {
-  demo_book, explanations, lines_per_page, plain_book, plain_height, plain_lines, plain_story,
+  demo_book, explanations, lines_per_page, note, plain_book, plain_height, plain_lines, plain_story,
 }
 
 const half_page = 5 * plain_height
@@ -49,7 +49,7 @@ test "facing pages can each have a picture, in the story's order" {
 
 test "a wordless spread can be the surprise" {
   var manuscript = story_with_pictures(5, [(2, :spread(0))])
-  manuscript.lines[2] = Line { height: 0, words: 0 }
+  manuscript.lines[2] = note
   manuscript.surprises.push(Surprise { setup: 1, payoff: 2 })
   planned = plan(manuscript, plain_book(6))
   expect lines_per_page(planned) == [1, 1, 1, 0, 1, 1] and pages_showing(planned, 0) == [6, 7]

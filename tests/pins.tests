@@ -1,9 +1,9 @@
 import /pageturns { plan }
 import /src/compromise { Compromise }
-import /src/manuscript { Line, Manuscript, Picture, Span, Surprise }
+import /src/manuscript { Manuscript, Picture, Span, Surprise }
 import /src/pin { Pin }
 import ./helpers {
-  demo_book, explanations, joke, lines_per_page, page_has, page_has_no_lines, page_has_only,
+  demo_book, explanations, joke, lines_per_page, note, page_has, page_has_no_lines, page_has_only,
   pinned_story, plain_story, refusal_of,
 }
 
@@ -115,12 +115,10 @@ test "pins may need more pages than a book can have" {
   expect plan(manuscript, demo_book(1_000_000)) fails :too_few_pages(1_000_001)
 }
 
-fn blank_line(pin: Pin) -> Manuscript {
-  Manuscript { lines: [Line { height: 0, words: 0 }], pins: [pin] }
-}
+fn pinned_note(pin: Pin) -> Manuscript { Manuscript { lines: [note], pins: [pin] } }
 
 test "a line with no height is still a line to a pin" {
-  expect refusal_of(blank_line(page_has_no_lines(4)), demo_book(1))
+  expect refusal_of(pinned_note(page_has_no_lines(4)), demo_book(1))
     == "The story needs at least 2 pages."
 }
 
@@ -160,7 +158,7 @@ test "a missed pin is listed last among its page's compromises" {
 }
 
 test "a missed pin with no run is about the lines that its page has" {
-  expect plan(blank_line(optional(page_has_no_lines(4))), demo_book(1)).compromises
+  expect plan(pinned_note(optional(page_has_no_lines(4))), demo_book(1)).compromises
     == [missed(4, 0, 1, "Page 4 was to have no lines, but has line 1.")]
 }
 

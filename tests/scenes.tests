@@ -1,6 +1,8 @@
 import /pageturns { plan }
 import /src/manuscript { Line, Manuscript, Picture }
-import ./helpers { demo_book, explanations, lines_per_page, plain_book, plain_height, plain_story }
+import ./helpers {
+  demo_book, explanations, lines_per_page, note, plain_book, plain_height, plain_line, plain_story,
+}
 
 fn story_with_scenes(line_count: Size, scene_starts: [Size]) -> Manuscript {
   var manuscript = plain_story(line_count)
@@ -19,8 +21,8 @@ test "with more scenes than pages, the one that shares a page is reported" {
 }
 
 test "a scene starts partway down a page only if what's above it has some height" {
-  scene = Line { height: 24, words: 5, starts_scene: true }
-  var manuscript = Manuscript { lines: [Line { height: 0, words: 0 }, scene] }
+  scene = Line { ..plain_line, starts_scene: true }
+  var manuscript = Manuscript { lines: [note, scene] }
   planned = plan(manuscript, demo_book(1))
   expect explanations(planned) == ["The scene at line 2 shares page 4 with the scene before."]
   expect planned.compromises[0].kind == :scene_starts_mid_page

@@ -1,9 +1,9 @@
 import /pageturns { Plan, plan }
-import /src/manuscript { Line, Manuscript, Picture, Surprise }
+import /src/manuscript { Manuscript, Picture, Surprise }
 import /src/pin { Pin }
 import ./helpers {
-  demo_book, explanations, joke, lines_per_page, page_has_no_lines, page_has_only, pinned_story,
-  plain_story,
+  demo_book, explanations, joke, lines_per_page, note, page_has_no_lines, page_has_only,
+  pinned_story, plain_line, plain_story,
 }
 
 // Returns the number of each page that has a subject, and the index of the line that it shows.
@@ -51,7 +51,7 @@ test "a line with its own picture may be a subject, which isn't listed as a pict
 test "a line with no height may be a subject, and its page isn't spare" {
   var manuscript =
     pinned_story(3, [page_has_only(4, 0, 1), page_has_only(6, 1, 2), page_has_only(7, 2, 3)])
-  manuscript.lines[1] = Line { height: 0, words: 0 }
+  manuscript.lines[1] = note
   expect subjects(plan(manuscript, demo_book(4))) == [(5, 1)]
 }
 
@@ -95,7 +95,7 @@ test "each setup in a chain of surprises keeps the next one hidden" {
 
 test "a surprise stays hidden until its own turn, however far back its setup is" {
   var manuscript = long_joke()
-  manuscript.lines[1] = each(Line { height: 24, words: 5 }, Line { height: 0, words: 0 })
+  manuscript.lines[1] = each(plain_line, note)
   planned = plan(manuscript, demo_book(6))
   expect lines_per_page(planned) == [1, 0, 1, 0, 1, 0]
   expect subjects(planned) == [(5, 1), (7, 1), (9, 2)]
