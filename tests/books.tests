@@ -1,11 +1,15 @@
-// Random books, with marks that overlap, repeat and come in any order.
+// Random books, with marks that overlap, repeat and come in any order. The tests at the end check
+// that those with fixed seeds, which exhaustive.tests plans, reach each kind of outcome.
 
 import random
+import /pageturns { plan }
 import /src/book { Book }
+import /src/compromise { CompromiseKind }
 import /src/manuscript {
   Line, Manuscript, Picture, PictureKind, Placement, Refrain, Span, Surprise,
 }
 import /src/pin { Pin, PinKind }
+import ./sentences { dropped_pictures, wording_of }
 
 pub fn small_book(seed: u64) -> (Manuscript, Book) {
   var rng = random.new(seed), manuscript = Manuscript { lines: [] }
@@ -121,6 +125,10 @@ pub fn with_pins(request: (Manuscript, Book), seed: u64, most: Size) -> (Manuscr
   (manuscript, book)
 }
 
+pub fn with_and_without_pins(request: (Manuscript, Book), seed: u64) -> List<(Manuscript, Book)> {
+  [request, with_pins(request, seed, most: 4)]
+}
+
 fn any_picture(edit rng: random.Rng, line_count: Size) -> Picture {
   room = rng.below(12)
   kinds = [PictureKind.facing_page, :full_page(room), :spread(room)]
@@ -137,4 +145,54 @@ fn another_refrain(edit rng: random.Rng, manuscript: Manuscript) -> Refrain {
   }
 
   Refrain { occurrences, placement: Placement.all[rng.below(Placement.all.size)] }
+}
+
+test "the fixed books reach each refusal that pins can cause" {
+  var impossible = 0, conflicting = 0, lengthened = 0
+  for seed in u64(0)..4000 {
+    (manuscript, book) = with_pins(small_book(seed), seed, most: 4)
+    _ = plan(Manuscript { ..manuscript, pins: [] }, book) catch _ { continue }
+    _ = plan(manuscript, book) catch refusal {
+      if refusal is :impossible_pin(_) { impossible += 1 }
+      if refusal is :conflicting_pin(_) { conflicting += 1 }
+      if refusal is :too_few_pages(_) { lengthened += 1 }
+    }
+  }
+
+  expect impossible > 50 and conflicting > 50 and lengthened > 50
+}
+
+test "the fixed books reach every kind of compromise, and every reason to drop a picture" {
+  var kinds = Set<CompromiseKind>(), reasons = Set<Text>()
+  for seed in 0..5000 {
+    for (manuscript, book) in with_and_without_pins(small_book(u64(seed)), u64(seed)) {
+      planned = plan(manuscript, book) catch _ { continue }
+      for compromise in planned.compromises { kinds.add(compromise.kind) }
+      for (_, reason) in dropped_pictures(planned) { reasons.add(wording_of(reason)) }
+    }
+  }
+
+  expect CompromiseKind.all.filter(kind => not kinds.has(kind)) == []
+  expect reasons.size == 4
+}
+
+test "the fixed books reach each way to choose a subject" {
+  var leading = 0, closing = 0, withheld = 0
+  for seed in u64(0)..4000 {
+    for (manuscript, book) in with_and_without_pins(small_book(seed), seed) {
+      planned = plan(manuscript, book) catch _ { continue }
+      for page in planned.pages {
+        subject = page.subject else continue
+        if subject == page.lines.start {
+          leading += 1
+        } else if page.lines.start == manuscript.lines.size {
+          closing += 1
+        } else {
+          withheld += 1
+        }
+      }
+    }
+  }
+
+  expect leading > 50 and closing > 50 and withheld > 50
 }

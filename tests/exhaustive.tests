@@ -3,20 +3,16 @@
 
 import /pageturns { Plan, plan }
 import /src/book { Book }
-import /src/compromise { CompromiseKind }
 import /src/cost { Cost, drift_cost, opening_cost, pin_cost }
 import /src/manuscript { Manuscript, Picture }
 import /src/opening { Opening }
-import /src/pin { Pin, PinKind }
+import /src/pin { Pin }
 import /src/refusal { Refusal }
 import /src/story { Story }
 import /src/wish { wishes_of }
-import ./books { extreme_book, long_book, small_book, with_pins }
+import ./books { extreme_book, long_book, small_book, with_and_without_pins, with_pins }
 import ./model { Draft, Report, Score, is_request, least_cost, legal_drafts, page_numbers }
-
-fn with_and_without_pins(request: (Manuscript, Book), seed: u64) -> List<(Manuscript, Book)> {
-  [request, with_pins(request, seed, most: 4)]
-}
+import ./sentences { dropped_pictures, figures_in }
 
 test "a plan is the cheapest legal one and tells all, and a refusal is true" (seed: u64) {
   for request in with_and_without_pins(small_book(seed), seed) { expect_best_plan(request) }
@@ -149,71 +145,6 @@ test "more pages never give up more of the requests" (seed: u64) {
   }
 }
 
-test "pins that a plan already keeps don't change it" (seed: u64, is_optional: Bool) {
-  for (manuscript, book) in [small_book(seed), extreme_book(seed), long_book(seed, 20)] {
-    planned = plan(manuscript, book) catch _ { continue }
-    pins = planned.pages.map(page => {
-      kind: PinKind = if page.lines.is_empty() { :has_no_lines } else { :has_only(page.lines) }
-      Pin { page: page.number, kind, is_optional }
-    })
-
-    expect plan(Manuscript { ..manuscript, pins }, book) == planned
-    for pin in pins {
-      expect plan(Manuscript { ..manuscript, pins: [pin] }, book) == planned
-    }
-  }
-}
-
-test "the fixed books reach each refusal that pins can cause" {
-  var impossible = 0, conflicting = 0, lengthened = 0
-  for seed in u64(0)..4000 {
-    (manuscript, book) = with_pins(small_book(seed), seed, most: 4)
-    _ = plan(Manuscript { ..manuscript, pins: [] }, book) catch _ { continue }
-    _ = plan(manuscript, book) catch refusal {
-      if refusal is :impossible_pin(_) { impossible += 1 }
-      if refusal is :conflicting_pin(_) { conflicting += 1 }
-      if refusal is :too_few_pages(_) { lengthened += 1 }
-    }
-  }
-
-  expect impossible > 50 and conflicting > 50 and lengthened > 50
-}
-
-test "the fixed books reach every kind of compromise, and every reason to drop a picture" {
-  var kinds = Set<CompromiseKind>(), reasons = Set<Text>()
-  for seed in 0..5000 {
-    for (manuscript, book) in with_and_without_pins(small_book(u64(seed)), u64(seed)) {
-      planned = plan(manuscript, book) catch _ { continue }
-      for compromise in planned.compromises { kinds.add(compromise.kind) }
-      for (_, reason) in dropped_pictures(planned) { reasons.add(wording_of(reason)) }
-    }
-  }
-
-  expect CompromiseKind.all.filter(kind => not kinds.has(kind)) == []
-  expect reasons.size == 4
-}
-
-test "the fixed books reach each way to choose a subject" {
-  var leading = 0, closing = 0, withheld = 0
-  for seed in u64(0)..4000 {
-    for (manuscript, book) in with_and_without_pins(small_book(seed), seed) {
-      planned = plan(manuscript, book) catch _ { continue }
-      for page in planned.pages {
-        subject = page.subject else continue
-        if subject == page.lines.start {
-          leading += 1
-        } else if page.lines.start == manuscript.lines.size {
-          closing += 1
-        } else {
-          withheld += 1
-        }
-      }
-    }
-  }
-
-  expect leading > 50 and closing > 50 and withheld > 50
-}
-
 fn expect_full_report(planned: Plan, draft: Draft) {
   reports = planned.compromises.map(compromise => Report {
     kind: compromise.kind,
@@ -238,24 +169,6 @@ fn expect_full_report(planned: Plan, draft: Draft) {
     wrong = if draft.is_partway_down(refrain.lines.start) { "first on" } else { "at the top" }
     expect not refrain.explanation.contains(wrong)
   }
-}
-
-// Returns the index of each picture that's said to be left out, and the reason that's given.
-fn dropped_pictures(planned: Plan) -> List<(Int, Text)> {
-  planned.compromises.filter(compromise => compromise.kind is :picture_dropped).map(compromise => {
-    (subject, reason) = compromise.explanation.cut_text(" is left out ")
-    number = subject.trim_prefix("Picture ").cut(',').0.to_int() else panic("no picture is named")
-    (number - 1, copy (reason else panic("no reason is given")))
-  })
-}
-
-fn wording_of(sentence: Str) -> Text {
-  sentence.words().filter(word => not word[0].is_digit()).join(" ")
-}
-
-fn figures_in(sentence: Str) -> Text {
-  bare = sentence.trim_suffix(".").replace("-", " ").replace(",", "")
-  bare.words().filter(word => word.to_float() is not none).join(" ")
 }
 
 fn describes(planned: Plan, draft: Draft) -> Bool {

@@ -1,7 +1,8 @@
 import /pageturns { plan }
 import /src/compromise { Compromise }
 import /src/manuscript { Manuscript, Picture, Span, Surprise }
-import /src/pin { Pin }
+import /src/pin { Pin, PinKind }
+import ./books { extreme_book, long_book, small_book }
 import ./helpers {
   demo_book, explanations, joke, lines_per_page, note, page_has, page_has_no_lines, page_has_only,
   pinned_story, plain_story, refusal_of,
@@ -169,4 +170,19 @@ test "a page's missed pins are each reported, in the order given" {
     "Page 4 was to have no lines, but has lines 1-3.",
     "Page 4 was to have only lines 2-3, but has lines 1-3.",
   ]
+}
+
+test "pins that a plan already keeps don't change it" (seed: u64, is_optional: Bool) {
+  for (manuscript, book) in [small_book(seed), extreme_book(seed), long_book(seed, 20)] {
+    planned = plan(manuscript, book) catch _ { continue }
+    pins = planned.pages.map(page => {
+      kind: PinKind = if page.lines.is_empty() { :has_no_lines } else { :has_only(page.lines) }
+      Pin { page: page.number, kind, is_optional }
+    })
+
+    expect plan(Manuscript { ..manuscript, pins }, book) == planned
+    for pin in pins {
+      expect plan(Manuscript { ..manuscript, pins: [pin] }, book) == planned
+    }
+  }
 }
