@@ -25,7 +25,7 @@ test "many pages lose a little of their art, so that none loses it all" {
     == pages_with_line_count(planned, 8).map(page => crowding(page, 288, wanted))
 }
 
-test "that holds even if it crowds every page" {
+test "crowding is shared evenly, even if that crowds every page" {
   expect lines_per_page(plan(plain_story(96), demo_book(12))) == List.filled(12, 8)
 }
 

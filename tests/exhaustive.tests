@@ -14,21 +14,21 @@ import ./books { extreme_book, long_book, small_book, with_and_without_pins, wit
 import ./model { Draft, Report, Score, is_request, least_cost, legal_drafts, page_numbers }
 import ./sentences { dropped_pictures, figures_in }
 
-test "a plan is the cheapest legal one and tells all, and a refusal is true" (seed: u64) {
+test "a random small book gets the best plan, fully explained, or a true refusal" (seed: u64) {
   for request in with_and_without_pins(small_book(seed), seed) { expect_best_plan(request) }
 }
 
-test "the same holds of thousands of fixed books" {
+test "each fixed small book gets the best plan, fully explained, or a true refusal" {
   set_time_limit(120s)
   for seed in 0..5000 { expect_best_plan(small_book(u64(seed))) }
 }
 
-test "the same holds at the ends of the ranges" {
+test "a book with extreme numbers gets the best plan, fully explained, or a true refusal" {
   set_time_limit(120s)
   for seed in 0..2000 { expect_best_plan(extreme_book(u64(seed))) }
 }
 
-test "the same holds with pins" {
+test "a small book with pins gets the best plan, fully explained, or a true refusal" {
   set_time_limit(120s)
   for seed in u64(0)..4000 { expect_best_plan(with_pins(small_book(seed), seed, most: 4)) }
   for seed in u64(0)..1000 {
@@ -67,7 +67,7 @@ fn possible_drafts(manuscript: Manuscript, book: Book) -> List<Draft> {
   legal_drafts(manuscript, book).filter(draft => is_free or not draft.delays_surprise())
 }
 
-test "the plain search agrees with trying every way" {
+test "the model's plain search finds the same least cost as trying every way" {
   for seed in u64(0)..1000 {
     for (manuscript, book) in with_and_without_pins(small_book(seed), seed) {
       rivals = legal_drafts(manuscript, book).filter(draft => not draft.delays_surprise())
@@ -76,7 +76,7 @@ test "the plain search agrees with trying every way" {
   }
 }
 
-test "a longer book's plan is the cheapest legal one and tells all" {
+test "a book of up to 20 lines gets the best plan, fully explained, or a true refusal" {
   set_time_limit(120s)
   var planned = 0
   for seed in 0..150 {
@@ -87,12 +87,12 @@ test "a longer book's plan is the cheapest legal one and tells all" {
   expect 50 < planned < 140
 }
 
-test "so is a full-length book's" {
+test "a book of 60 lines gets the best plan, fully explained, or a true refusal" {
   set_time_limit(120s)
   expect [0, 1, 2, 3].count(seed => is_planned_well(long_book(u64(seed), line_count: 60))) >= 2
 }
 
-test "so is a longer book's with pins" {
+test "a book of up to 20 lines with pins gets the best plan, fully explained, or a true refusal" {
   set_time_limit(120s)
   var planned = 0
   for seed in 0..150 {

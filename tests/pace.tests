@@ -25,7 +25,7 @@ test "spare pages are scattered through the book" {
   expect lines_per_page(plan(plain_story(2), plain_book(6))) == [1, 0, 0, 0, 1, 0]
 }
 
-test "so are those of a book with few words, or none" {
+test "spare pages are scattered through a book with few words, or none" {
   var lines = notes(8)
   lines[each(0, 7)].words = each(0, 4)
   pictures = List.filled_by(8, line => Picture { line, kind: :spread(0) })

@@ -85,7 +85,7 @@ test "a picture that's dropped from a lone page doesn't blame the text" {
     == ["Picture 1, for line 1 on page 4, is left out because no page of the story faces that one."]
 }
 
-test "nor does a spread that's dropped for the sake of the scenes" {
+test "a spread that's dropped for the sake of the scenes doesn't blame the text" {
   var manuscript = story_with_pictures(4, [(0, :spread(10 * plain_height))])
   manuscript.pictures[0].is_optional = true
   for edit line in manuscript.lines { line.starts_scene = true }
@@ -105,7 +105,7 @@ test "a picture with no room for its own line says so, before any other reason" 
   expect why_dropped(:spread(20), line_count: 1, page_count: 1) == [sentence]
 }
 
-test "one with just enough room for its own line blames the rest of the text" {
+test "a dropped picture with just enough room for its own line blames the rest of the text" {
   expect why_dropped(:full_page(24), line_count: 2, page_count: 1) == [
     "Picture 1, for line 1 on page 4, is left out to make room for the text or for another picture.",
   ]
@@ -132,7 +132,7 @@ test "a line with no height can sit on a picture that allows no text" {
   expect pages_showing(planned, 0) == [5] and pages_showing(planned, 1) == [4]
 }
 
-test "so can one whose words are lettered into its own picture" {
+test "a line with words but no height can be lettered into a picture that allows no text" {
   var manuscript = story_with_pictures(1, [(0, :full_page(0))])
   manuscript.lines[0] = Line { height: 0, words: 3 }
   planned = plan(manuscript, demo_book(1))

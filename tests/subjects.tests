@@ -69,7 +69,7 @@ fn long_joke(pins: List<Pin> = []) -> Manuscript {
   Manuscript { ..pinned_story(3, pins), surprises: [Surprise { setup: 0, payoff: 2 }] }
 }
 
-test "it shows the last line before it, even if the setup ended earlier" {
+test "a spare page that hides a surprise shows the line before it, even if the setup ended earlier" {
   manuscript = long_joke([page_has_only(4, 0, 2), page_has_only(6, 2, 3)])
   expect subjects(plan(manuscript, demo_book(3))) == [(5, 1)]
 }

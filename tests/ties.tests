@@ -11,7 +11,7 @@ test "a wordless story with a line for each page gives each page one" {
   expect planned.pages.all(page => page.subject is none) and planned.compromises.is_empty()
 }
 
-test "so does one whose only words are on its last line" {
+test "a story with a line for each page gives each page one, though only its last line has words" {
   lines = notes(31) + [Line { height: 24, words: 2 }]
   expect lines_per_page(plan(Manuscript { lines }, demo_book(32))) == List.filled(32, 1)
 }
