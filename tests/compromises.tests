@@ -2,7 +2,7 @@ import /pageturns { plan }
 import /src/book { Book }
 import /src/manuscript { Line, Manuscript, Picture, Surprise, WordCount }
 import ./helpers {
-  demo_book, explanations, lines_per_page, notes, plain_book, plain_height, plain_story,
+  demo_book, explanations, joke, lines_per_page, notes, plain_book, plain_height, plain_story,
 }
 
 test "a story that fits comfortably has no compromises" {
@@ -79,4 +79,28 @@ test "the two amounts in a sentence about the pace always bear it out" {
       expect if compromise.kind is :wordy_opening { words > share } else { words < share }
     }
   }
+}
+
+test "an opening is reported only if it has over one and a half times its share, or under half" {
+  var manuscript = joke()
+  manuscript.lines[0].words = 15
+  expect explanations(plan(manuscript, demo_book(4))) == []
+
+  manuscript.lines[0].words = 16
+  expect explanations(plan(manuscript, demo_book(4))) == [
+    "The reader lingers on pages 4-5, with 16 words where an even pace would give 10.5.",
+    "The reader hurries past pages 6-7, with 5 words where an even pace would give 10.5.",
+  ]
+}
+
+test "a lone page's share of the words is half that of facing pages" {
+  var manuscript = joke()
+  manuscript.lines[0].words = 20
+  manuscript.lines[1].words = 4
+  planned = plan(manuscript, demo_book(3, first_page: 5))
+  expect lines_per_page(planned) == [1, 1, 0]
+  expect explanations(planned) == [
+    "The reader lingers on page 5, with 20 words where an even pace would give 8.0.",
+    "The reader hurries past pages 6-7, with 4 words where an even pace would give 16.0.",
+  ]
 }

@@ -2,7 +2,8 @@ import /pageturns { Plan, plan }
 import /src/book { Book, PageCount }
 import /src/manuscript { Line, Manuscript, Picture, PictureKind, Surprise }
 import ./helpers {
-  demo_book, explanations, lines_per_page, note, plain_book, plain_height, plain_lines, plain_story,
+  demo_book, explanations, joke, lines_per_page, note, plain_book, plain_height, plain_lines,
+  plain_story, refusal_of,
 }
 
 const half_page = 5 * plain_height
@@ -145,4 +146,38 @@ test "an optional picture is worth crowding a page a little, but not a lot" {
   book = Book { ..plain_book(2), min_art_height: half_page }
   expect pages_showing(plan(Manuscript { lines: plain_lines(6), pictures }, book), 0) == [5]
   expect pages_showing(plan(Manuscript { lines: plain_lines(9), pictures }, book), 0) == []
+}
+
+test "a full-page picture with just enough room for the text leaves its page uncrowded" {
+  planned = plan(story_with_pictures(10, [(0, :full_page(240))]), demo_book(1))
+  expect pages_showing(planned, 0) == [4] and explanations(planned) == []
+}
+
+test "a full-page picture with slightly too little room needs another page, or is dropped" {
+  var manuscript = story_with_pictures(10, [(0, :full_page(239))])
+  expect refusal_of(manuscript, demo_book(1)) == "The story needs at least 2 pages."
+
+  manuscript.pictures[0].is_optional = true
+  expect explanations(plan(manuscript, demo_book(1))) == [
+    "The text on page 4 leaves a height of 240 for art, where 300 was wanted.",
+    "Picture 1, for line 1 on page 4, is left out to make room for the text or for another picture.",
+  ]
+}
+
+test "one line can have both a full-page picture and a facing one" {
+  planned = plan(story_with_pictures(1, [(0, :full_page(24)), (0, :facing_page)]), demo_book(2))
+  expect lines_per_page(planned) == [1, 0]
+  expect pages_showing(planned, 0) == [4] and pages_showing(planned, 1) == [5]
+  expect planned.pages.all(page => page.subject is none) and explanations(planned) == []
+}
+
+test "a surprise's facing picture needs a page after a lone last one, or is dropped" {
+  var manuscript = Manuscript { ..joke(), pictures: [Picture { line: 1, kind: :facing_page }] }
+  expect refusal_of(manuscript, demo_book(3)) == "The story needs at least 4 pages."
+
+  manuscript.pictures[0].is_optional = true
+  planned = plan(manuscript, demo_book(3))
+  expect lines_per_page(planned) == [1, 0, 1] and planned.pages[1].subject == 0
+  expect explanations(planned)
+    == ["Picture 1, for line 2 on page 6, is left out because no page of the story faces that one."]
 }

@@ -2,8 +2,8 @@
 // wins.
 
 import /pageturns { plan }
-import /src/manuscript { Line, Manuscript, Picture }
-import ./helpers { demo_book, lines_per_page, notes }
+import /src/manuscript { Line, Manuscript, Picture, PictureKind }
+import ./helpers { demo_book, lines_per_page, notes, plain_lines }
 
 test "a wordless story with a line for each page gives each page one" {
   planned = plan(Manuscript { lines: notes(32) }, demo_book(32))
@@ -34,4 +34,22 @@ test "no page of a story of notes has two more than another, even if it's a lone
   book = demo_book(each(1..10), first_page: each(4, 5))
   counts = lines_per_page(plan(Manuscript { lines: notes(each(0..24)) }, book))
   expect counts.all(count => counts.all(other => count <= other + 1))
+}
+
+test "a run of notes in the middle of a story is shared between the openings" {
+  planned = plan(Manuscript { lines: plain_lines(2) + notes(4) + plain_lines(2) }, demo_book(4))
+  expect lines_per_page(planned) == [1, 3, 3, 1] and planned.compromises.is_empty()
+}
+
+test "of two openings that tie for the odd line, the earlier one gets it" {
+  expect lines_per_page(plan(Manuscript { lines: notes(5) }, demo_book(4))) == [2, 1, 1, 1]
+}
+
+test "a spread wins a tie with a full-page picture, whichever is listed first" {
+  kinds = [PictureKind.full_page(48), :spread(48)]
+  listed = kinds.map(kind => Picture { line: 0, kind, is_optional: true })
+  pictures = each(listed, listed.reversed())
+  planned = plan(Manuscript { lines: plain_lines(1), pictures }, demo_book(2))
+  spread = pictures.find_where(picture => picture.kind is :spread(_))
+  expect planned.pages.map(page => page.picture) == [spread, spread]
 }

@@ -20,6 +20,8 @@ void check(bool holds, const char *condition, int line) {
 // Its pages hold ten plain lines each, and it starts on a left page.
 Book book_of(Int page_count) { return {page_count, 2, 100, 0}; }
 
+Book demo_book(Int page_count) { return {page_count, 4, 480, 300}; }
+
 Manuscript plain_story(std::size_t line_count) {
   Manuscript manuscript;
   manuscript.lines.assign(line_count, {10, 5});
@@ -299,6 +301,33 @@ void a_held_opening_survives_a_revision() {
   CHECK(moved > 10);
 }
 
+void a_held_spare_page_may_get_another_subject() {
+  Manuscript story;
+  story.lines.assign(2, {24, 5});
+  const Plan earlier = plan(story, demo_book(4));
+  CHECK(earlier.pages[3].subject == 1);
+
+  hold_opening(story, earlier, 6);
+  story.lines.push_back({24, 5});
+  const Plan later = plan(story, demo_book(6));
+  CHECK(page_of_each_line(later) == std::vector<Int>{4, 6, 8});
+  CHECK(later.pages[3].subject == 2 && later.compromises.empty());
+}
+
+void a_held_last_page_may_become_half_of_a_spread() {
+  Manuscript story;
+  story.lines.assign(3, {24, 5});
+  const Plan earlier = plan(story, demo_book(3));
+  CHECK(page_of_each_line(earlier) == std::vector<Int>{4, 5, 6} && !earlier.pages[2].picture);
+
+  hold_opening(story, earlier, 6);
+  story.lines.push_back({24, 5});
+  story.pictures = {spread(3, 48)};
+  const Plan later = plan(story, demo_book(4));
+  CHECK(page_of_each_line(later) == std::vector<Int>{4, 5, 6, 7});
+  CHECK(later.pages[2].picture == 0 && later.pages[3].picture == 0 && later.compromises.empty());
+}
+
 void every_page_of_a_long_anthology_can_be_pinned() {
   Manuscript story = marked_story(3000);
   const Plan earlier = plan(story, book_of(800));
@@ -343,6 +372,8 @@ int main() {
   a_mark_outranks_the_pace_of_the_longest_book();
   a_long_anthology_keeps_the_rules();
   a_held_opening_survives_a_revision();
+  a_held_spare_page_may_get_another_subject();
+  a_held_last_page_may_become_half_of_a_spread();
   every_page_of_a_long_anthology_can_be_pinned();
   threads_can_plan_at_once();
 }
