@@ -46,10 +46,6 @@ export fn plan(manuscript: Manuscript, book: Book) -> Plan fails Refusal {
 
   claim if succeeds { promises.subjects_lead_on(result.pages, manuscript) }
   claim if succeeds {
-    promises.subjects_hide_every_surprise(result.pages, manuscript)
-  }
-
-  claim if succeeds {
     promises.subjects_wait_for_every_surprise(result.pages, manuscript)
   }
 

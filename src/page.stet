@@ -29,7 +29,6 @@ pub fn pages_of(story: Story, openings: [Opening]) -> List<Page> {
   claim promises.keeps_every_rule(result, story.manuscript, story.book)
   claim promises.just_spare_pages_have_subjects(result, story.manuscript)
   claim promises.subjects_lead_on(result, story.manuscript)
-  claim promises.subjects_hide_every_surprise(result, story.manuscript)
   claim promises.subjects_wait_for_every_surprise(result, story.manuscript)
   claim if have_no_delay(openings, story.manuscript) {
     promises.delays_no_surprise(result, story.manuscript)

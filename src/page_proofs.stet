@@ -203,34 +203,6 @@ pub proof fn pins_are_judged_alike(
   }
 }
 
-// A page without lines can always show the line before it. It can show the next one too, unless
-// that's a surprise whose setup is in the same opening.
-proof fn only_a_setup_in_view_matters(
-  pages: [Page],
-  openings: [Opening],
-  manuscript: Manuscript,
-  book: Book,
-  at: Size,
-) {
-  require manuscript.has_valid_marks(), are_pages_of(pages, openings, manuscript, book)
-  require at < pages.size, pages[at].lines.is_empty()
-
-  spec page = pages[at]
-  spec next = page.lines.end
-  spec opening = openings[book.opening_of(page.number)]
-
-  claim not promises.is_too_soon_for(page, next - 1, pages, manuscript)
-  claim promises.is_too_soon_for(page, next, pages, manuscript)
-    == any surprise in manuscript.surprises {
-      opening.lines.start <= surprise.setup and surprise.payoff <= next
-    }
-
-  openings_are_in_order(openings, manuscript, book)
-  if opening.lines.start < next {
-    prove pages[at - 1].lines == opening.lines and not promises.is_past_turn(page, pages[at - 1])
-  }
-}
-
 // Walks back from the page `last` to the one that has the line.
 proof fn line_is_printed(pages: [Page], line: Size, last: Size) {
   require promises.run_on(pages), last < pages.size, line < pages[last].lines.end
@@ -268,7 +240,6 @@ proof fn subjects_are_well_chosen(pages: [Page], openings: [Opening], story: Sto
   }
 
   claim promises.subjects_lead_on(pages, story.manuscript)
-  claim promises.subjects_hide_every_surprise(pages, story.manuscript)
   claim promises.subjects_wait_for_every_surprise(pages, story.manuscript)
 
   prove every at, page in pages {
@@ -278,13 +249,5 @@ proof fn subjects_are_well_chosen(pages: [Page], openings: [Opening], story: Sto
     }
   } by {
     later_openings_are_behind_turns(pages, openings, story.manuscript, story.book, at)
-  }
-
-  prove every at, page in pages {
-    if page.subject is some(line) {
-      not promises.is_too_soon_for(page, line, pages, story.manuscript)
-    }
-  } by {
-    only_a_setup_in_view_matters(pages, openings, story.manuscript, story.book, at)
   }
 }

@@ -48,6 +48,7 @@ pub spec fn gives_away(page: Page, line: Int, manuscript: Manuscript) -> Bool {
     or (picture_on(page, manuscript) is some(picture) and picture.line >= line)
 }
 
+// A surprise, the lines after it and their large pictures are all past a turn from its setup.
 pub spec fn hides_every_surprise(pages: [Page], manuscript: Manuscript) -> Bool {
   every surprise in manuscript.surprises {
     every setup in pages {
@@ -188,15 +189,6 @@ pub spec fn just_spare_pages_have_subjects(pages: [Page], manuscript: Manuscript
   }
 }
 
-// The line is a surprise, or comes after one, and the page isn't past a turn from its setup.
-pub spec fn is_too_soon_for(page: Page, line: Int, pages: [Page], manuscript: Manuscript) -> Bool {
-  any surprise in manuscript.surprises {
-    line >= surprise.payoff and any setup in pages {
-      prints(setup, surprise.setup) and not is_past_turn(page, setup)
-    }
-  }
-}
-
 // The page comes before the opening where this line is read.
 pub spec fn is_behind_turn(line: Int, page: Page, pages: [Page]) -> Bool {
   any later in pages { prints(later, line) and is_past_turn(later, page) }
@@ -214,12 +206,7 @@ pub spec fn subjects_lead_on(pages: [Page], manuscript: Manuscript) -> Bool {
   }
 }
 
-pub spec fn subjects_hide_every_surprise(pages: [Page], manuscript: Manuscript) -> Bool {
-  every page in pages {
-    if page.subject is some(line) { not is_too_soon_for(page, line, pages, manuscript) }
-  }
-}
-
+// No subject is a surprise, or a line after one, before the opening where that surprise is read.
 pub spec fn subjects_wait_for_every_surprise(pages: [Page], manuscript: Manuscript) -> Bool {
   every surprise in manuscript.surprises {
     every page in pages {
