@@ -11,7 +11,7 @@ import ./src/loss {
 import ./src/manuscript { Manuscript }
 import ./src/page { Page, pages_of }
 import ./src/promises
-import ./src/refusal { Refusal, check_marks, check_pins, diagnose }
+import ./src/refusal { Refusal, check_marks, diagnose }
 import ./src/search { best_openings }
 import ./src/story { Story }
 import ./src/weight { gives_up_least, more_pages_add_no_weight, reported_weight }
@@ -24,8 +24,7 @@ pub data Plan { pages: List<Page>, compromises: List<Compromise> }
 export fn plan(manuscript: Manuscript, book: Book) -> Plan fails Refusal {
   claim terminates
   claim succeeds
-    == (manuscript.has_valid_marks()
-      and manuscript.has_valid_pins(book)
+    == (manuscript.has_valid_marks(book)
       and promises.can_be_made(manuscript.pins, manuscript, book))
   claim if fails refusal { refusal.is_true(manuscript, book) }
   claim if succeeds { promises.has_requested_pages(result.pages, book) }
@@ -71,8 +70,7 @@ export fn plan(manuscript: Manuscript, book: Book) -> Plan fails Refusal {
     every compromise in result.compromises { is_about_pace(compromise.kind) }
   }
 
-  check_marks(manuscript)
-  check_pins(manuscript, book)
+  check_marks(manuscript, book)
   story = Story(manuscript, book)
   layouts = all_layouts(story)
   openings = best_openings(story, layouts) else fail diagnose(story, layouts)
@@ -86,7 +84,7 @@ export fn plan(manuscript: Manuscript, book: Book) -> Plan fails Refusal {
 
 // With no required pin, neither the optional ones nor keeping surprises prompt gets a book refused.
 pub proof fn only_required_pins_refuse_a_book_with_room(manuscript: Manuscript, book: Book) {
-  require manuscript.has_valid_marks(), manuscript.has_valid_pins(book)
+  require manuscript.has_valid_marks(book)
   require every pin in manuscript.pins { pin.is_optional }
   claim if promises.has_room(manuscript, book) { not (plan(manuscript, book) fails _) }
 

@@ -16,15 +16,14 @@ import ./pin { Pin, pins_at, pins_by_opening }
 import ./promises
 import ./story { Story }
 import ./weight {
-  gives_up_least, layout_weight, marks_weight, missed_weight, opening_weight, page_weight,
-  pin_weight, reported_weight, total_weight,
+  broken_wishes_weight, gives_up_least, layout_weight, opening_weight, page_weight, pin_weight,
+  reported_weight, total_pin_weight, total_weight,
 }
 import ./wish { Wish, wishes_of }
 
 // Returns the compromises in order of their pages.
 pub fn list_compromises(story: Story, openings: [Opening], pages: [Page]) -> List<Compromise> {
-  proved require story.manuscript.has_valid_marks(),
-    story.manuscript.has_valid_pins(story.book),
+  proved require story.manuscript.has_valid_marks(story.book),
     are_pages_of(pages, openings, story.manuscript, story.book)
   claim reports_just_what_is_lost(result, pages, story.manuscript, story.book)
   claim reported_weight(result, story.manuscript, story.book)
@@ -42,8 +41,8 @@ pub fn list_compromises(story: Story, openings: [Opening], pages: [Page]) -> Lis
 
     invariant reported_weight(found, story.manuscript, story.book)
       == crowding_of(pages, story)
-        + openings[..at].sum(done => marks_weight(done, wishes))
-        + missed_weight(openings[..at], story.manuscript.pins, story.book)
+        + openings[..at].sum(done => broken_wishes_weight(done, wishes))
+        + total_pin_weight(openings[..at], story.manuscript.pins, story.book)
 
     proof opening_is_judged_alike(story, openings, pages, at)
     proof missed_pins_are_lost(story, openings, pages, at)
@@ -82,7 +81,8 @@ fn explain_opening(
         or is_wish_loss(loss, story.manuscript, opening, left_page))
   }
 
-  claim reported_weight(result, story.manuscript, story.book) == marks_weight(opening, wishes)
+  claim reported_weight(result, story.manuscript, story.book)
+    == broken_wishes_weight(opening, wishes)
 
   broken = wishes.filter(wish => wish.concerns(opening.lines) and not wish.is_met(opening))
   var found = broken.map(wish => explain_wish(story, wish, opening, left_page))

@@ -55,7 +55,7 @@ proof fn loss_breaks_a_wish(
   opening: Opening,
   left_page: Int,
 ) {
-  require story.manuscript.has_valid_marks(),
+  require story.manuscript.has_valid_story_marks(),
     opening.is_sound(story.manuscript, story.book.page_height)
   require is_view_of(view, opening, left_page), loss.page == view.page.number
   require gives_up(view, loss.kind, loss.lines, story.manuscript, story.book)
@@ -92,7 +92,7 @@ proof fn loss_breaks_a_wish(
 }
 
 proof fn opening_is_judged_alike(story: Story, openings: [Opening], pages: [Page], at: Size) {
-  require story.manuscript.has_valid_marks(),
+  require story.manuscript.has_valid_story_marks(),
     are_pages_of(pages, openings, story.manuscript, story.book),
     at < openings.size
 
@@ -151,7 +151,7 @@ proof fn weights_add_up(
   require are_pages_of(pages, openings, story.manuscript, story.book), count <= openings.size
   claim layout_weight(openings[..count], wishes, story.manuscript, story.book)
     == crowding_of(pages[..min(story.book.pages_before(count), pages.size)], story)
-      + openings[..count].sum(opening => marks_weight(opening, wishes))
+      + openings[..count].sum(opening => broken_wishes_weight(opening, wishes))
 
   if count > 0 { weights_add_up(story, openings, pages, wishes, count - 1) }
 }
@@ -163,7 +163,7 @@ proof fn opening_weighs_nothing(
   wishes: [Wish],
   at: Size,
 ) {
-  require story.manuscript.has_valid_marks(),
+  require story.manuscript.has_valid_story_marks(),
     are_pages_of(pages, openings, story.manuscript, story.book),
     at < openings.size
   require keeps_every_request(pages, story.manuscript, story.book)
@@ -200,7 +200,7 @@ proof fn no_pin_is_missed(story: Story, openings: [Opening], pages: [Page], coun
     are_pages_of(pages, openings, story.manuscript, story.book),
     count <= openings.size
   require keeps_every_request(pages, story.manuscript, story.book)
-  claim missed_weight(openings[..count], story.manuscript.pins, story.book) == 0
+  claim total_pin_weight(openings[..count], story.manuscript.pins, story.book) == 0
 
   if count > 0 {
     at = count - 1
@@ -215,8 +215,7 @@ proof fn no_pin_is_missed(story: Story, openings: [Opening], pages: [Page], coun
 
 // Pages that keep every request weigh nothing, and each request that's given up weighs something.
 pub proof fn nothing_is_lost_needlessly(story: Story, compromises: [Compromise], wishes: [Wish]) {
-  require story.manuscript.has_valid_marks(),
-    story.manuscript.has_valid_pins(story.book),
+  require story.manuscript.has_valid_marks(story.book),
     gives_up_least(compromises, wishes, story.manuscript, story.book)
   require every wish in wishes { wish.is_marked(story.manuscript) }
   claim if can_keep_every_request(story.manuscript, story.book) {

@@ -164,7 +164,7 @@ pub proof fn next_line_fits(manuscript: Manuscript, book: Book, at: Size, start:
 
 // An opening in the middle of the story never has to be empty, since it could take the next line.
 pub proof fn no_delay_is_needed(manuscript: Manuscript, book: Book, at: Size, start: Size) {
-  require manuscript.has_valid_marks()
+  require manuscript.has_valid_story_marks()
   require at < book.opening_count(), at > 0 or start == 0, can_finish(manuscript, book, at, start)
   claim any end in start..=manuscript.lines.size {
     can_start_with(manuscript, book, at, Span { start, end })

@@ -4,7 +4,7 @@ part of fit
 
 // Only a required pin can force a surprise to be delayed.
 pub proof fn room_is_enough(manuscript: Manuscript, book: Book) {
-  require manuscript.has_valid_marks(), every pin in manuscript.pins { pin.is_optional }
+  require manuscript.has_valid_story_marks(), every pin in manuscript.pins { pin.is_optional }
   claim can_be_made(manuscript.pins, manuscript, book) == has_room(manuscript, book)
 
   prove every pages: List<Page> {
@@ -79,7 +79,7 @@ pub proof fn pages_make_a_candidate(
 }
 
 pub proof fn pages_finish(pages: [Page], manuscript: Manuscript, book: Book, at: Size) {
-  require manuscript.has_valid_marks(),
+  require manuscript.has_valid_story_marks(),
     keeps_every_rule(pages, manuscript, book),
     at <= book.opening_count()
   claim can_finish(manuscript, book, at, opening_at(pages, book, at).lines.start)
@@ -140,7 +140,7 @@ pub proof fn candidate_makes_a_book(
   manuscript: Manuscript,
   book: Book,
 ) {
-  require manuscript.has_valid_marks(), is_candidate(openings, pins, manuscript, book)
+  require manuscript.has_valid_story_marks(), is_candidate(openings, pins, manuscript, book)
   claim can_be_made(pins, manuscript, book)
 
   pages = range_list(0, book.page_count).map(at => page_at(openings, manuscript, book, at))
@@ -157,7 +157,7 @@ pub proof fn openings_make_a_book(
   book: Book,
   start: Size,
 ) {
-  require manuscript.has_valid_marks(), openings.size <= book.opening_count()
+  require manuscript.has_valid_story_marks(), openings.size <= book.opening_count()
   require begin_book(openings, manuscript, book, start),
     can_finish(manuscript, book, openings.size, start)
   require have_no_delay(openings, manuscript),

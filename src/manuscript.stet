@@ -80,8 +80,12 @@ pub data Manuscript {
   pins: List<Pin> = [],
 }
 
-// This leaves out the pins, which can only be judged against a book.
-pub spec fn Manuscript.has_valid_marks(self) -> Bool {
+pub spec fn Manuscript.has_valid_marks(self, book: Book) -> Bool {
+  @has_valid_story_marks() and @has_valid_pins(book)
+}
+
+// A story mark is any mark but a pin. It names no page, so it can be judged without a book.
+pub spec fn Manuscript.has_valid_story_marks(self) -> Bool {
   (every surprise in @surprises { surprise.setup < surprise.payoff < @lines.size })
     and (every picture in @pictures { picture.line < @lines.size })
     and every refrain in @refrains {

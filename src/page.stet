@@ -23,7 +23,7 @@ pub data Page {
 }
 
 pub fn pages_of(story: Story, openings: [Opening]) -> List<Page> {
-  proved require story.manuscript.has_valid_marks(),
+  proved require story.manuscript.has_valid_story_marks(),
     is_whole_book(openings, story.manuscript, story.book)
   claim are_pages_of(result, openings, story.manuscript, story.book)
   claim promises.keeps_every_rule(result, story.manuscript, story.book)

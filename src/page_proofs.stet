@@ -65,7 +65,7 @@ proof fn surprises_are_hidden(
   manuscript: Manuscript,
   book: Book,
 ) {
-  require manuscript.has_valid_marks(), are_pages_of(pages, openings, manuscript, book)
+  require manuscript.has_valid_story_marks(), are_pages_of(pages, openings, manuscript, book)
   claim promises.hides_every_surprise(pages, manuscript)
 
   openings_are_in_order(openings, manuscript, book)
@@ -91,7 +91,7 @@ proof fn required_pictures_are_placed(
   manuscript: Manuscript,
   book: Book,
 ) {
-  require manuscript.has_valid_marks(), are_pages_of(pages, openings, manuscript, book)
+  require manuscript.has_valid_story_marks(), are_pages_of(pages, openings, manuscript, book)
   claim promises.has_required_pictures(pages, manuscript)
 
   prove every at, picture in manuscript.pictures {
@@ -154,7 +154,7 @@ pub proof fn every_rule_is_kept(
   manuscript: Manuscript,
   book: Book,
 ) {
-  require manuscript.has_valid_marks(), are_pages_of(pages, openings, manuscript, book)
+  require manuscript.has_valid_story_marks(), are_pages_of(pages, openings, manuscript, book)
   claim promises.keeps_every_rule(pages, manuscript, book)
 
   every_line_is_printed(pages, openings, manuscript, book)
@@ -231,7 +231,7 @@ proof fn later_openings_are_behind_turns(
 }
 
 proof fn subjects_are_well_chosen(pages: [Page], openings: [Opening], story: Story) {
-  require story.manuscript.has_valid_marks(),
+  require story.manuscript.has_valid_story_marks(),
     are_pages_of(pages, openings, story.manuscript, story.book)
   require every page in pages {
     opening = openings[story.book.opening_of(page.number)]

@@ -77,7 +77,7 @@ pub spec fn Refusal.is_true(self, manuscript: Manuscript, book: Book) -> Bool {
     :conflicting_pin(at) => is_first_to_fail(at, manuscript, book)
       and can_be_kept([manuscript.pins[at]], manuscript, book)
     // Without the first three, a count over the limit could be given for any hopeless story.
-    :too_few_pages(needed) => manuscript.has_valid_marks()
+    :too_few_pages(needed) => manuscript.has_valid_story_marks()
       and each_line_fits(manuscript, book)
       and can_be_kept(manuscript.pins, manuscript, book)
       and is_least_page_count(needed, manuscript, book)
@@ -103,8 +103,16 @@ spec fn is_first_to_fail(at: Size, manuscript: Manuscript, book: Book) -> Bool {
     and are_hopeless(manuscript.pins[..at + 1], manuscript, book)
 }
 
-pub fn check_marks(manuscript: Manuscript) fails Refusal {
-  claim succeeds == manuscript.has_valid_marks()
+pub fn check_marks(manuscript: Manuscript, book: Book) fails Refusal {
+  claim succeeds == manuscript.has_valid_marks(book)
+  claim if fails refusal { refusal.is_true(manuscript, book) }
+
+  check_story_marks(manuscript)
+  check_pins(manuscript, book)
+}
+
+fn check_story_marks(manuscript: Manuscript) fails Refusal {
+  claim succeeds == manuscript.has_valid_story_marks()
   claim if fails refusal {
     every book: Book { refusal.is_true(manuscript, book) }
   }
@@ -125,7 +133,7 @@ pub fn check_marks(manuscript: Manuscript) fails Refusal {
   }
 }
 
-pub fn check_pins(manuscript: Manuscript, book: Book) fails Refusal {
+fn check_pins(manuscript: Manuscript, book: Book) fails Refusal {
   claim succeeds == manuscript.has_valid_pins(book)
   claim if fails refusal { refusal.is_true(manuscript, book) }
 
@@ -137,7 +145,7 @@ pub fn check_pins(manuscript: Manuscript, book: Book) fails Refusal {
 
 // Says why the search found no plan.
 pub fn diagnose(story: Story, layouts: [Layout]) -> Refusal {
-  proved require story.manuscript.has_valid_marks(), story.manuscript.has_valid_pins(story.book)
+  proved require story.manuscript.has_valid_marks(story.book)
   proved require are_all_layouts(layouts, story, wishes_of(story.manuscript))
   proved require not can_be_made(story.manuscript.pins, story.manuscript, story.book)
   claim result.is_true(story.manuscript, story.book)

@@ -43,9 +43,7 @@ proof fn longest_run_is_best(manuscript: Manuscript, book: Book, at: Size, lines
 
 // A book that ends within the pinned openings is no longer than the one that was refused.
 proof fn filling_begins(manuscript: Manuscript, book: Book, start: Size, count: Size) {
-  require manuscript.has_valid_marks(),
-    manuscript.has_valid_pins(book),
-    not can_be_made(manuscript.pins, manuscript, book)
+  require manuscript.has_valid_marks(book), not can_be_made(manuscript.pins, manuscript, book)
   require passes_pins(count, manuscript.pins, book), count <= book.opening_count()
   require is_furthest(start, count, manuscript.pins, manuscript, book)
 
@@ -73,7 +71,7 @@ proof fn furthest_line_is_best(
   count: Size,
   page_count: PageCount,
 ) {
-  require manuscript.has_valid_marks(), manuscript.has_valid_pins(book)
+  require manuscript.has_valid_marks(book)
   require passes_pins(count, manuscript.pins, book), book.pages_before(count) <= page_count
   require is_furthest(start, count, manuscript.pins, manuscript, book)
 
@@ -159,7 +157,7 @@ proof fn spare_openings_stay_empty(manuscript: Manuscript, book: Book, at: Size)
 }
 
 proof fn no_page_count_is_enough(manuscript: Manuscript, book: Book, line: Size) {
-  require manuscript.has_valid_marks(), line < manuscript.lines.size
+  require manuscript.has_valid_story_marks(), line < manuscript.lines.size
   require not can_share(manuscript, book.page_height, Span.single(line), :both)
   claim every page_count: PageCount {
     not can_be_made(manuscript.pins, manuscript, Book { ..book, page_count })

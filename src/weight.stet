@@ -59,7 +59,7 @@ pub spec fn wish_weight(opening: Opening, wish: Wish) -> Int {
   if wish.concerns(opening.lines) and not wish.is_met(opening) { wish.compromise().cost } else { 0 }
 }
 
-pub spec fn marks_weight(opening: Opening, wishes: [Wish]) -> Int {
+pub spec fn broken_wishes_weight(opening: Opening, wishes: [Wish]) -> Int {
   wishes.sum(wish => wish_weight(opening, wish))
 }
 
@@ -70,7 +70,7 @@ pub spec fn opening_weight(
   book: Book,
 ) -> Int {
   opaque
-  marks_weight(opening, wishes) + art_weight(opening, manuscript, book)
+  broken_wishes_weight(opening, wishes) + art_weight(opening, manuscript, book)
 }
 
 pub spec fn layout_weight(
@@ -88,10 +88,10 @@ pub spec fn pin_weight(opening: Opening, pins: [Pin]) -> Int {
 }
 
 // The weight of the pins that the book's first openings miss.
-pub spec fn missed_weight(openings: [Opening], pins: [Pin], book: Book) -> Int {
+pub spec fn total_pin_weight(openings: [Opening], pins: [Pin], book: Book) -> Int {
   last = openings.last() else return 0
   at = openings.size - 1
-  missed_weight(openings[..at], pins, book) + pin_weight(last, pins_at(pins, book, at))
+  total_pin_weight(openings[..at], pins, book) + pin_weight(last, pins_at(pins, book, at))
 }
 
 pub spec fn total_weight(
@@ -100,7 +100,8 @@ pub spec fn total_weight(
   manuscript: Manuscript,
   book: Book,
 ) -> Int {
-  layout_weight(openings, wishes, manuscript, book) + missed_weight(openings, manuscript.pins, book)
+  layout_weight(openings, wishes, manuscript, book)
+    + total_pin_weight(openings, manuscript.pins, book)
 }
 
 pub spec fn gives_up_least(

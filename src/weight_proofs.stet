@@ -34,7 +34,7 @@ proof fn pictures_weigh_alike(
   require is_as_illustrated(opening, rival), opening.lines.end <= manuscript.lines.size
   require shows_own_pictures(opening, manuscript), shows_own_pictures(rival, manuscript)
   require every wish in wishes { wish.is_marked(manuscript) }
-  claim marks_weight(rival, wishes) - marks_weight(opening, wishes)
+  claim broken_wishes_weight(rival, wishes) - broken_wishes_weight(opening, wishes)
     == CompromiseKind.picture_dropped.cost * (
       pictures_granted(opening, wishes, manuscript) - pictures_granted(rival, wishes, manuscript)
     )
@@ -93,14 +93,14 @@ proof fn padding_keeps_the_rules(
   book: Book,
   longer: Book,
 ) {
-  require manuscript.has_valid_marks(),
+  require manuscript.has_valid_story_marks(),
     lengthens(longer, book),
     is_candidate(openings, manuscript.pins, manuscript, book)
   claim is_candidate(padded(openings, manuscript, longer), manuscript.pins, manuscript, longer)
 }
 
 pub proof fn more_pages_still_work(manuscript: Manuscript, book: Book, longer: Book) {
-  require manuscript.has_valid_marks(), lengthens(longer, book)
+  require manuscript.has_valid_story_marks(), lengthens(longer, book)
   claim if can_be_made(manuscript.pins, manuscript, book) {
     can_be_made(manuscript.pins, manuscript, longer)
   }
@@ -126,8 +126,8 @@ proof fn padding_misses_no_pin(
 ) {
   require manuscript.has_valid_pins(book), lengthens(longer, book)
   require openings.size == book.opening_count(), count <= longer.opening_count()
-  claim missed_weight(padded(openings, manuscript, longer)[..count], manuscript.pins, longer)
-    == missed_weight(openings[..min(count, openings.size)], manuscript.pins, book)
+  claim total_pin_weight(padded(openings, manuscript, longer)[..count], manuscript.pins, longer)
+    == total_pin_weight(openings[..min(count, openings.size)], manuscript.pins, book)
 
   if count > 0 {
     at = count - 1
@@ -181,7 +181,7 @@ pub proof fn more_pages_add_no_weight(
   book: Book,
   page_count: PageCount,
 ) {
-  require manuscript.has_valid_marks(), gives_up_least(compromises, wishes, manuscript, book)
+  require manuscript.has_valid_story_marks(), gives_up_least(compromises, wishes, manuscript, book)
   require manuscript.has_valid_pins(book), page_count >= book.page_count
 
   spec longer = Book { ..book, page_count }
