@@ -34,7 +34,10 @@ export fn plan(manuscript: Manuscript, book: Book) -> Plan fails Refusal {
   claim if succeeds { promises.spreads_face(result.pages, manuscript) }
   claim if succeeds { promises.has_required_pictures(result.pages, manuscript) }
   claim if succeeds { promises.pictures_sit_as_asked(result.pages, manuscript) }
-  claim if succeeds { promises.keeps_required_pins(result.pages, manuscript.pins) }
+  claim if succeeds {
+    promises.pages_keep_required_pins(result.pages, manuscript.pins)
+  }
+
   claim if succeeds {
     promises.moves_no_pinned_words(result.pages, manuscript.pins)
   }

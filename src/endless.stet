@@ -8,7 +8,8 @@ import ./layout { Layout, are_all_layouts }
 import ./manuscript { Manuscript, Span }
 import ./opening { Opening, begin_book, delays_surprise, have_no_delay }
 import ./pin {
-  Pin, keep_pins, keeps_pins_at, keeps_required, passes_pins, pins_at, pins_by_opening,
+  Pin, each_opening_keeps_required_pins, nth_opening_keeps_required_pins,
+  opening_keeps_required_pins, passes_pins, pins_at, pins_by_opening,
 }
 import ./story { Story }
 import ./wish { Wish, wishes_of }
@@ -23,7 +24,7 @@ pub spec fn may_come_at(
   opening.sides == book.endless_sides(at)
     and opening.is_sound(manuscript, book.page_height)
     and not delays_surprise(manuscript, opening.lines)
-    and keeps_pins_at(opening, at, pins, book)
+    and nth_opening_keeps_required_pins(opening, at, pins, book)
 }
 
 // The first `count` openings can hold just the lines before `end`, and keep their required pins.
@@ -121,7 +122,9 @@ fn reached_next(reached: [Bool], layouts: [Layout], sides: Sides, pins: [Pin]) -
   var next = List.filled(reached.size, false)
   for layout in layouts {
     opening = layout.opening
-    if opening.sides == sides and reached[opening.lines.start] and keeps_required(opening, pins) {
+    if opening.sides == sides
+        and reached[opening.lines.start]
+        and opening_keeps_required_pins(opening, pins) {
       next[opening.lines.end] = true
     }
   }

@@ -168,7 +168,7 @@ pub proof fn candidate_reaches(
 pub spec fn lead_to(openings: [Opening], end: Size, manuscript: Manuscript, book: Book) -> Bool {
   begin_book(openings, manuscript, book, end)
     and have_no_delay(openings, manuscript)
-    and keep_pins(openings, manuscript.pins, book)
+    and each_opening_keeps_required_pins(openings, manuscript.pins, book)
 }
 
 // The openings that reach a line can begin any book that has all of their pages.

@@ -10,7 +10,7 @@ import ./page {
   Page, are_pages_of, every_rule_is_kept, pins_are_judged_alike, read_in_order,
   surprises_are_prompt,
 }
-import ./pin { Pin, has_pinned_pages, keep_pins }
+import ./pin { Pin, each_opening_keeps_required_pins, has_pinned_pages }
 import ./promises { are_acceptable, can_be_made, has_room, keeps_every_rule, text_height }
 
 pub spec fn can_share(manuscript: Manuscript, page_height: Int, lines: Span, sides: Sides) -> Bool {
@@ -30,7 +30,7 @@ pub spec fn is_candidate(
   is_whole_book(openings, manuscript, book)
     and have_no_delay(openings, manuscript)
     and has_pinned_pages(book, pins)
-    and keep_pins(openings, pins, book)
+    and each_opening_keeps_required_pins(openings, pins, book)
 }
 
 // The lines from `start` on can fill the book's openings from `at` on, if those have no pins.

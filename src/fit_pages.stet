@@ -115,7 +115,7 @@ proof fn pages_are_in_order(pages: [Page]) {
 pub proof fn pinned_words_stay(pages: [Page], pins: [Pin], book: Book) {
   require promises.has_requested_pages(pages, book),
     promises.run_on(pages),
-    promises.keeps_required_pins(pages, pins)
+    promises.pages_keep_required_pins(pages, pins)
   claim promises.moves_no_pinned_words(pages, pins)
 
   pages_are_in_order(pages)
@@ -162,7 +162,7 @@ pub proof fn openings_make_a_book(
     can_finish(manuscript, book, openings.size, start)
   require have_no_delay(openings, manuscript),
     has_pinned_pages(book, pins),
-    keep_pins(openings, pins, book)
+    each_opening_keeps_required_pins(openings, pins, book)
   require every pin in pins { pin.is_optional or book.opening_of(pin.page) < openings.size }
   claim can_be_made(pins, manuscript, book)
   decreases book.opening_count() - openings.size

@@ -6,7 +6,7 @@ import ./compromise { Compromise, CompromiseKind }
 import ./manuscript { Manuscript, Placement, Span }
 import ./page { Page }
 import ./pin { Pin }
-import ./promises { are_acceptable, is_as_pinned, keeps_pin, picture_on, prints }
+import ./promises { are_acceptable, is_as_pinned, pages_keep_pin, picture_on, prints }
 
 // A compromise, without its wording.
 pub spec data Loss { kind: CompromiseKind, page: Int, lines: Span }
@@ -23,7 +23,7 @@ pub spec fn reports_just_what_is_lost(
 }
 
 pub spec fn keeps_or_reports(pin: Pin, compromises: [Compromise], pages: [Page]) -> Bool {
-  keeps_pin(pages, pin) or any compromise in compromises {
+  pages_keep_pin(pages, pin) or any compromise in compromises {
     compromise.kind is :pin_missed and compromise.page == pin.page
   }
 }

@@ -5,7 +5,7 @@ part page_proofs
 import ./book { Book }
 import ./manuscript { Manuscript, Span }
 import ./opening { Opening, have_no_delay, is_whole_book }
-import ./pin { Pin, has_pinned_pages, keep_pins }
+import ./pin { Pin, each_opening_keeps_required_pins, has_pinned_pages }
 import ./promises
 import ./story { Story }
 
@@ -35,8 +35,8 @@ pub fn pages_of(story: Story, openings: [Opening]) -> List<Page> {
   }
 
   claim if has_pinned_pages(story.book, story.manuscript.pins)
-      and keep_pins(openings, story.manuscript.pins, story.book) {
-    promises.keeps_required_pins(result, story.manuscript.pins)
+      and each_opening_keeps_required_pins(openings, story.manuscript.pins, story.book) {
+    promises.pages_keep_required_pins(result, story.manuscript.pins)
   }
 
   pages = List.filled_by(story.book.page_count, at => {

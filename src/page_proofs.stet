@@ -192,11 +192,11 @@ pub proof fn pins_are_judged_alike(
   book: Book,
 ) {
   require are_pages_of(pages, openings, manuscript, book)
-  claim promises.keeps_required_pins(pages, pins)
-    == (has_pinned_pages(book, pins) and keep_pins(openings, pins, book))
+  claim promises.pages_keep_required_pins(pages, pins)
+    == (has_pinned_pages(book, pins) and each_opening_keeps_required_pins(openings, pins, book))
 
   prove every pin in pins {
-    promises.keeps_pin(pages, pin)
+    promises.pages_keep_pin(pages, pin)
       == (book.has_page(pin.page) and pin.is_kept(openings[book.opening_of(pin.page)]))
   } by {
     if book.has_page(pin.page) { prove pages[pin.page - book.first_page].number == pin.page }

@@ -69,19 +69,25 @@ pub fn distinct_pins(pins: [Pin]) -> List<Pin> {
 }
 
 // `pins` are those on the opening's pages.
-pub fn keeps_required(opening: Opening, pins: [Pin]) -> Bool {
+pub fn opening_keeps_required_pins(opening: Opening, pins: [Pin]) -> Bool {
   pins.all(pin => pin.is_optional or pin.is_kept(opening))
 }
 
-pub spec fn keeps_pins_at(opening: Opening, at: Int, pins: [Pin], book: Book) -> Bool {
+// The opening has the index `at` in its book, and `pins` may be on any of the book's pages.
+pub spec fn nth_opening_keeps_required_pins(
+  opening: Opening,
+  at: Int,
+  pins: [Pin],
+  book: Book,
+) -> Bool {
   every pin in pins {
     if not pin.is_optional and book.opening_of(pin.page) == at { pin.is_kept(opening) }
   }
 }
 
-// These are the book's first openings, and each keeps its required pins.
-pub spec fn keep_pins(openings: [Opening], pins: [Pin], book: Book) -> Bool {
-  every at, opening in openings { keeps_pins_at(opening, at, pins, book) }
+// These are the book's first openings.
+pub spec fn each_opening_keeps_required_pins(openings: [Opening], pins: [Pin], book: Book) -> Bool {
+  every at, opening in openings { nth_opening_keeps_required_pins(opening, at, pins, book) }
 }
 
 pub spec fn has_pinned_pages(book: Book, pins: [Pin]) -> Bool {

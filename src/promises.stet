@@ -150,12 +150,12 @@ pub spec fn is_as_pinned(page: Page, pin: Pin) -> Bool {
   }
 }
 
-pub spec fn keeps_pin(pages: [Page], pin: Pin) -> Bool {
+pub spec fn pages_keep_pin(pages: [Page], pin: Pin) -> Bool {
   any page in pages { page.number == pin.page and is_as_pinned(page, pin) }
 }
 
-pub spec fn keeps_required_pins(pages: [Page], pins: [Pin]) -> Bool {
-  every pin in pins { pin.is_optional or keeps_pin(pages, pin) }
+pub spec fn pages_keep_required_pins(pages: [Page], pins: [Pin]) -> Bool {
+  every pin in pins { pin.is_optional or pages_keep_pin(pages, pin) }
 }
 
 // No line leaves the page that a required pin holds it to, or comes onto one that it closes.
@@ -220,7 +220,7 @@ pub spec fn subjects_wait_for_every_surprise(pages: [Page], manuscript: Manuscri
 pub spec fn are_acceptable(pages: [Page], pins: [Pin], manuscript: Manuscript, book: Book) -> Bool {
   keeps_every_rule(pages, manuscript, book)
     and delays_no_surprise(pages, manuscript)
-    and keeps_required_pins(pages, pins)
+    and pages_keep_required_pins(pages, pins)
 }
 
 // There are such pages, whether or not the planner would think of them.

@@ -8,7 +8,10 @@ import ./fit { is_candidate, openings_of, pages_make_a_candidate }
 import ./layout { Layout, are_all_layouts, has_match }
 import ./opening { Opening, begin_book, have_no_delay }
 import ./page { Page }
-import ./pin { Pin, keep_pins, keeps_pins_at, keeps_required, pins_at, pins_by_opening }
+import ./pin {
+  Pin, each_opening_keeps_required_pins, nth_opening_keeps_required_pins,
+  opening_keeps_required_pins, pins_at, pins_by_opening,
+}
 import ./promises { are_acceptable, can_be_made }
 import ./story { Story }
 import ./weight { is_least_weight, opening_weight, pin_weight, total_weight }
@@ -58,7 +61,7 @@ pub fn best_openings(story: Story, layouts: [Layout]) -> List<Opening>? {
   for at in 0..story.book.opening_count() {
     invariant openings.size == at and begin_book(openings, story.manuscript, story.book, line)
     invariant have_no_delay(openings, story.manuscript)
-      and keep_pins(openings, story.manuscript.pins, story.book)
+      and each_opening_keeps_required_pins(openings, story.manuscript.pins, story.book)
     invariant line < routes[at].size and routes[at][line] is not none
     invariant total_weight(openings, wishes, story.manuscript, story.book)
         + route_weight(routes[at], line)
@@ -128,7 +131,7 @@ fn routes_from(story: Story, layouts: [Layout], at: Size, pins: [Pin], onward: R
     // Most layouts lose on their requests alone, and this spares adding up the rest of their costs.
     requests = layout.cost.requests + rest.cost.requests
     if routes[lines.start] is some(rival) and rival.cost.requests < requests { continue }
-    if not keeps_required(layout.opening, pins) { continue }
+    if not opening_keeps_required_pins(layout.opening, pins) { continue }
     cost = drift[lines.start].plus(layout.cost).plus(pin_cost(layout.opening, pins)).plus(rest.cost)
     if routes[lines.start] is some(rival) and rival.cost < cost { continue }
     routes[lines.start] = Route { cost, layout: index }

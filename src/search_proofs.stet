@@ -5,7 +5,7 @@ part of search
 
 spec fn suits(opening: Opening, story: Story, at: Size) -> Bool {
   opening.sides == story.book.sides(at)
-    and keeps_pins_at(opening, at, story.manuscript.pins, story.book)
+    and nth_opening_keeps_required_pins(opening, at, story.manuscript.pins, story.book)
 }
 
 // Each of these routes starts at its own line, suits the opening `at`, and joins an onward route.
