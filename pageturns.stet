@@ -3,7 +3,7 @@
 import ./src/book { Book, PageCount }
 import ./src/compromise { Compromise }
 import ./src/explain { list_compromises, no_pin_is_missed_silently, nothing_is_lost_needlessly }
-import ./src/fit { pinned_words_stay, room_is_enough }
+import ./src/fit { only_required_pins_force_a_delay, pinned_words_stay }
 import ./src/layout { all_layouts }
 import ./src/loss {
   can_keep_every_request, is_about_pace, keeps_or_reports, reports_just_what_is_lost,
@@ -24,8 +24,7 @@ pub data Plan { pages: List<Page>, compromises: List<Compromise> }
 export fn plan(manuscript: Manuscript, book: Book) -> Plan fails Refusal {
   claim terminates
   claim succeeds
-    == (manuscript.has_valid_marks(book)
-      and promises.can_be_made(manuscript.pins, manuscript, book))
+    == (manuscript.has_valid_marks(book) and promises.fits_book(manuscript.pins, manuscript, book))
   claim if fails refusal { refusal.is_true(manuscript, book) }
   claim if succeeds { promises.has_requested_pages(result.pages, book) }
   claim if succeeds { promises.has_every_line_in_order(result.pages, manuscript) }
@@ -86,12 +85,14 @@ export fn plan(manuscript: Manuscript, book: Book) -> Plan fails Refusal {
 }
 
 // With no required pin, neither the optional ones nor keeping surprises prompt gets a book refused.
-pub proof fn only_required_pins_refuse_a_book_with_room(manuscript: Manuscript, book: Book) {
+pub proof fn only_required_pins_refuse_a_story_that_fits(manuscript: Manuscript, book: Book) {
   require manuscript.has_valid_marks(book)
   require every pin in manuscript.pins { pin.is_optional }
-  claim if promises.has_room(manuscript, book) { not (plan(manuscript, book) fails _) }
+  claim if promises.fits_book_ignoring_pins_and_delays(manuscript, book) {
+    not (plan(manuscript, book) fails _)
+  }
 
-  room_is_enough(manuscript, book)
+  only_required_pins_force_a_delay(manuscript, book)
 }
 
 pub proof fn more_pages_give_up_no_more(manuscript: Manuscript, book: Book, page_count: PageCount) {

@@ -46,7 +46,7 @@ pub spec fn can_reach(
 }
 
 // Some number of pages, even one over the limit, would hold the story and keep the required pins.
-pub spec fn can_be_kept(pins: [Pin], manuscript: Manuscript, book: Book) -> Bool {
+pub spec fn fits_endless_book(pins: [Pin], manuscript: Manuscript, book: Book) -> Bool {
   opaque
   any count: Size {
     passes_pins(count, pins, book)
@@ -95,7 +95,7 @@ pub fn furthest_line(story: Story, layouts: [Layout], pins: [Pin]) -> Size? {
   proved require each_line_fits(story.manuscript, story.book)
   proved require story.manuscript.has_valid_pins(story.book),
     every pin in pins { story.manuscript.pins.has(pin) }
-  claim (result is not none) == can_be_kept(pins, story.manuscript, story.book)
+  claim (result is not none) == fits_endless_book(pins, story.manuscript, story.book)
   claim if result is some(line) {
     is_furthest(line, pinned_openings(pins, story.book), pins, story.manuscript, story.book)
   }

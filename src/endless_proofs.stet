@@ -73,7 +73,7 @@ proof fn rest_can_follow(
     passes_pins(count, pins, book),
     count <= book.opening_count() + start
   require can_reach(start, count, pins, manuscript, book)
-  claim can_be_kept(pins, manuscript, book)
+  claim fits_endless_book(pins, manuscript, book)
   decreases manuscript.lines.size - start
 
   if start < manuscript.lines.size {
@@ -110,11 +110,11 @@ proof fn passing_pins_is_enough(count: Size, pins: [Pin], manuscript: Manuscript
     if passes_pins(other, pins, book) { count <= other }
   }
 
-  claim can_be_kept(pins, manuscript, book)
+  claim fits_endless_book(pins, manuscript, book)
     == any line: Size { can_reach(line, count, pins, manuscript, book) }
 
   prove every line: Size {
-    if can_reach(line, count, pins, manuscript, book) { can_be_kept(pins, manuscript, book) }
+    if can_reach(line, count, pins, manuscript, book) { fits_endless_book(pins, manuscript, book) }
   } by {
     rest_can_follow(line, count, pins, manuscript, book)
   }
@@ -128,9 +128,9 @@ proof fn passing_pins_is_enough(count: Size, pins: [Pin], manuscript: Manuscript
   }
 }
 
-pub proof fn no_pins_can_be_kept(pins: [Pin], manuscript: Manuscript, book: Book) {
+pub proof fn unpinned_story_fits_endless_book(pins: [Pin], manuscript: Manuscript, book: Book) {
   require each_line_fits(manuscript, book), pins.size == 0
-  claim can_be_kept(pins, manuscript, book)
+  claim fits_endless_book(pins, manuscript, book)
 
   empty = Opening { sides: book.endless_sides(0), lines: Span { start: 0, end: 0 }, split: 0 }
   prove may_come_at(empty, 0, pins, manuscript, book)

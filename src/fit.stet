@@ -11,7 +11,9 @@ import ./page {
   surprises_are_prompt,
 }
 import ./pin { Pin, each_opening_keeps_required_pins, has_pinned_pages }
-import ./promises { are_acceptable, can_be_made, has_room, keeps_every_rule, text_height }
+import ./promises {
+  are_acceptable, fits_book, fits_book_ignoring_pins_and_delays, keeps_every_rule, text_height,
+}
 
 pub spec fn can_share(manuscript: Manuscript, page_height: Int, lines: Span, sides: Sides) -> Bool {
   opaque

@@ -2,13 +2,13 @@
 
 part of fit
 
-// Only a required pin can force a surprise to be delayed.
-pub proof fn room_is_enough(manuscript: Manuscript, book: Book) {
+pub proof fn only_required_pins_force_a_delay(manuscript: Manuscript, book: Book) {
   require manuscript.has_valid_story_marks(), every pin in manuscript.pins { pin.is_optional }
-  claim can_be_made(manuscript.pins, manuscript, book) == has_room(manuscript, book)
+  claim fits_book(manuscript.pins, manuscript, book)
+    == fits_book_ignoring_pins_and_delays(manuscript, book)
 
   prove every pages: List<Page> {
-    if keeps_every_rule(pages, manuscript, book) { can_be_made(manuscript.pins, manuscript, book) }
+    if keeps_every_rule(pages, manuscript, book) { fits_book(manuscript.pins, manuscript, book) }
   } by {
     pages_finish(pages, manuscript, book, 0)
     openings_make_a_book([], manuscript.pins, manuscript, book, 0)
@@ -141,7 +141,7 @@ pub proof fn candidate_makes_a_book(
   book: Book,
 ) {
   require manuscript.has_valid_story_marks(), is_candidate(openings, pins, manuscript, book)
-  claim can_be_made(pins, manuscript, book)
+  claim fits_book(pins, manuscript, book)
 
   pages = range_list(0, book.page_count).map(at => page_at(openings, manuscript, book, at))
   every_rule_is_kept(pages, openings, manuscript, book)
@@ -164,7 +164,7 @@ pub proof fn openings_make_a_book(
     has_pinned_pages(book, pins),
     each_opening_keeps_required_pins(openings, pins, book)
   require every pin in pins { pin.is_optional or book.opening_of(pin.page) < openings.size }
-  claim can_be_made(pins, manuscript, book)
+  claim fits_book(pins, manuscript, book)
   decreases book.opening_count() - openings.size
 
   if openings.size == book.opening_count() {
@@ -177,7 +177,7 @@ pub proof fn openings_make_a_book(
           and next.sides == book.sides(openings.size)
           and not delays_surprise(manuscript, next.lines)
           and can_finish(manuscript, book, openings.size + 1, next.lines.end) {
-        can_be_made(pins, manuscript, book)
+        fits_book(pins, manuscript, book)
       }
     } by {
       openings_make_a_book(openings + [next], pins, manuscript, book, next.lines.end)

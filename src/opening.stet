@@ -104,8 +104,8 @@ pub fn spoils_surprise(story: Story, lines: Span) -> Bool {
   )
 }
 
-// An empty opening between a setup and its surprise would kill the joke. Ruling that out refuses no
-// book, since such an opening could go at the end instead.
+// An empty opening between a setup and its surprise would kill the joke. Ruling that out can only
+// refuse a book that has a required pin. In any other, such an opening could go at the end instead.
 pub fn delays_surprise(manuscript: Manuscript, lines: Span) -> Bool {
   lines.is_empty()
     and manuscript.surprises.any(surprise => surprise.setup < lines.start <= surprise.payoff)

@@ -224,13 +224,13 @@ pub spec fn are_acceptable(pages: [Page], pins: [Pin], manuscript: Manuscript, b
 }
 
 // There are such pages, whether or not the planner would think of them.
-pub spec fn can_be_made(pins: [Pin], manuscript: Manuscript, book: Book) -> Bool {
+pub spec fn fits_book(pins: [Pin], manuscript: Manuscript, book: Book) -> Bool {
   opaque
   any pages: List<Page> { are_acceptable(pages, pins, manuscript, book) }
 }
 
-// The same, if pins were ignored and surprises could be delayed.
-pub spec fn has_room(manuscript: Manuscript, book: Book) -> Bool {
+// These pages may miss required pins, or have an empty opening between a setup and its surprise.
+pub spec fn fits_book_ignoring_pins_and_delays(manuscript: Manuscript, book: Book) -> Bool {
   opaque
   any pages: List<Page> { keeps_every_rule(pages, manuscript, book) }
 }

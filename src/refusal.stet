@@ -4,7 +4,7 @@ part refusal_proofs
 
 import ./book { Book, PageCount, Sides }
 import ./endless {
-  can_be_kept, each_line_fits, furthest_line, is_furthest, lead_to, pinned_openings,
+  each_line_fits, fits_endless_book, furthest_line, is_furthest, lead_to, pinned_openings,
 }
 import ./fit { can_finish, can_share }
 import ./layout { Layout, are_all_layouts, best_layouts, no_longer_run_fits }
@@ -12,7 +12,7 @@ import ./manuscript { Manuscript, Span }
 import ./opening { Opening }
 import ./page { Page }
 import ./pin { Pin, passes_pins }
-import ./promises { are_acceptable, can_be_made }
+import ./promises { are_acceptable, fits_book }
 import ./story { Story }
 import ./weight { more_pages_still_work }
 import ./wish { wishes_of }
@@ -70,36 +70,35 @@ pub spec fn Refusal.is_true(self, manuscript: Manuscript, book: Book) -> Bool {
       and manuscript.lines[line].height <= book.page_height
       and not can_share(manuscript, book.page_height, Span.single(line), :both)
       and every page_count: PageCount {
-        not can_be_made(manuscript.pins, manuscript, Book { ..book, page_count })
+        not fits_book(manuscript.pins, manuscript, Book { ..book, page_count })
       }
     :impossible_pin(at) => is_first_to_fail(at, manuscript, book)
       and are_hopeless([manuscript.pins[at]], manuscript, book)
     :conflicting_pin(at) => is_first_to_fail(at, manuscript, book)
-      and can_be_kept([manuscript.pins[at]], manuscript, book)
+      and fits_endless_book([manuscript.pins[at]], manuscript, book)
     // Without the first three, a count over the limit could be given for any hopeless story.
     :too_few_pages(needed) => manuscript.has_valid_story_marks()
       and each_line_fits(manuscript, book)
-      and can_be_kept(manuscript.pins, manuscript, book)
+      and fits_endless_book(manuscript.pins, manuscript, book)
       and is_least_page_count(needed, manuscript, book)
   }
 }
 
 spec fn is_least_page_count(needed: Int, manuscript: Manuscript, book: Book) -> Bool {
   every page_count: PageCount {
-    can_be_made(manuscript.pins, manuscript, Book { ..book, page_count }) == (page_count >= needed)
+    fits_book(manuscript.pins, manuscript, Book { ..book, page_count }) == (page_count >= needed)
   }
 }
 
 spec fn are_hopeless(pins: [Pin], manuscript: Manuscript, book: Book) -> Bool {
-  not can_be_kept(pins, manuscript, book) and every page_count: PageCount {
-    not can_be_made(pins, manuscript, Book { ..book, page_count })
-  }
+  not fits_endless_book(pins, manuscript, book)
+    and every page_count: PageCount { not fits_book(pins, manuscript, Book { ..book, page_count }) }
 }
 
 // The pin can't be an optional one, since those make no difference to what can be kept.
 spec fn is_first_to_fail(at: Size, manuscript: Manuscript, book: Book) -> Bool {
   at < manuscript.pins.size
-    and can_be_kept(manuscript.pins[..at], manuscript, book)
+    and fits_endless_book(manuscript.pins[..at], manuscript, book)
     and are_hopeless(manuscript.pins[..at + 1], manuscript, book)
 }
 
@@ -147,7 +146,7 @@ fn check_pins(manuscript: Manuscript, book: Book) fails Refusal {
 pub fn diagnose(story: Story, layouts: [Layout]) -> Refusal {
   proved require story.manuscript.has_valid_marks(story.book)
   proved require are_all_layouts(layouts, story, wishes_of(story.manuscript))
-  proved require not can_be_made(story.manuscript.pins, story.manuscript, story.book)
+  proved require not fits_book(story.manuscript.pins, story.manuscript, story.book)
   claim result.is_true(story.manuscript, story.book)
 
   for line in 0..story.line_count() {
@@ -170,15 +169,15 @@ fn diagnose_pins(story: Story, layouts: [Layout]) -> Refusal {
   proved require story.manuscript.has_valid_pins(story.book),
     each_line_fits(story.manuscript, story.book)
   proved require are_all_layouts(layouts, story, wishes_of(story.manuscript))
-  proved require not can_be_kept(story.manuscript.pins, story.manuscript, story.book)
+  proved require not fits_endless_book(story.manuscript.pins, story.manuscript, story.book)
   claim result.is_true(story.manuscript, story.book)
 
   pins = story.manuscript.pins
-  proof endless.no_pins_can_be_kept(pins[..0], story.manuscript, story.book)
+  proof endless.unpinned_story_fits_endless_book(pins[..0], story.manuscript, story.book)
   var kept: Size = 0, too_many = pins.size
   while kept + 1 < too_many {
-    invariant can_be_kept(pins[..kept], story.manuscript, story.book)
-    invariant not can_be_kept(pins[..too_many], story.manuscript, story.book)
+    invariant fits_endless_book(pins[..kept], story.manuscript, story.book)
+    invariant not fits_endless_book(pins[..too_many], story.manuscript, story.book)
 
     count = (kept + too_many) / 2
     if furthest_line(story, layouts, pins[..count]) is none {
@@ -188,8 +187,8 @@ fn diagnose_pins(story: Story, layouts: [Layout]) -> Refusal {
     }
   }
 
-  proof no_page_count_keeps(pins[..too_many], story.manuscript, story.book)
-  proof no_page_count_keeps([pins[kept]], story.manuscript, story.book)
+  proof no_book_fits_more_than_an_endless_one(pins[..too_many], story.manuscript, story.book)
+  proof no_book_fits_more_than_an_endless_one([pins[kept]], story.manuscript, story.book)
   is_impossible = furthest_line(story, layouts, [pins[kept]]) is none
   if is_impossible { :impossible_pin(kept) } else { :conflicting_pin(kept) }
 }

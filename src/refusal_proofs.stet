@@ -21,7 +21,7 @@ spec fn has_filled(manuscript: Manuscript, book: Book, start: Size, pages: Int) 
 }
 
 spec fn loses_nothing(manuscript: Manuscript, book: Book, start: Size, pages: Size) -> Bool {
-  can_be_made(manuscript.pins, manuscript, book)
+  fits_book(manuscript.pins, manuscript, book)
     == if start == manuscript.lines.size {
       book.page_count >= pages
     } else {
@@ -43,7 +43,7 @@ proof fn longest_run_is_best(manuscript: Manuscript, book: Book, at: Size, lines
 
 // A book that ends within the pinned openings is no longer than the one that was refused.
 proof fn filling_begins(manuscript: Manuscript, book: Book, start: Size, count: Size) {
-  require manuscript.has_valid_marks(book), not can_be_made(manuscript.pins, manuscript, book)
+  require manuscript.has_valid_marks(book), not fits_book(manuscript.pins, manuscript, book)
   require passes_pins(count, manuscript.pins, book), count <= book.opening_count()
   require is_furthest(start, count, manuscript.pins, manuscript, book)
 
@@ -77,8 +77,7 @@ proof fn furthest_line_is_best(
 
   spec other = Book { ..book, page_count }
 
-  claim can_be_made(manuscript.pins, manuscript, other)
-    == can_finish(manuscript, other, count, start)
+  claim fits_book(manuscript.pins, manuscript, other) == can_finish(manuscript, other, count, start)
 
   pins = manuscript.pins
   prove every pages: List<Page> {
@@ -98,7 +97,7 @@ proof fn furthest_line_is_best(
     if openings.size == count
         and lead_to(openings, start, manuscript, other)
         and can_finish(manuscript, other, count, start) {
-      can_be_made(pins, manuscript, other)
+      fits_book(pins, manuscript, other)
     }
   } by {
     fit.openings_make_a_book(openings, pins, manuscript, other, start)
@@ -136,7 +135,7 @@ proof fn one_more_page_is_enough(manuscript: Manuscript, book: Book, start: Size
     :left_only,
   )
   claim every page_count: PageCount {
-    can_be_made(manuscript.pins, manuscript, Book { ..book, page_count }) == (page_count > pages)
+    fits_book(manuscript.pins, manuscript, Book { ..book, page_count }) == (page_count > pages)
   } by {
     other = Book { ..book, page_count }
     rest = Span { start, end: manuscript.lines.size }
@@ -160,7 +159,7 @@ proof fn no_page_count_is_enough(manuscript: Manuscript, book: Book, line: Size)
   require manuscript.has_valid_story_marks(), line < manuscript.lines.size
   require not can_share(manuscript, book.page_height, Span.single(line), :both)
   claim every page_count: PageCount {
-    not can_be_made(manuscript.pins, manuscript, Book { ..book, page_count })
+    not fits_book(manuscript.pins, manuscript, Book { ..book, page_count })
   } by {
     other = Book { ..book, page_count }
     prove every pages: List<Page> {
@@ -175,15 +174,17 @@ proof fn no_page_count_is_enough(manuscript: Manuscript, book: Book, line: Size)
   }
 }
 
-proof fn no_page_count_keeps(pins: [Pin], manuscript: Manuscript, book: Book) {
+proof fn no_book_fits_more_than_an_endless_one(pins: [Pin], manuscript: Manuscript, book: Book) {
   claim every page_count: PageCount {
-    if can_be_made(pins, manuscript, Book { ..book, page_count }) {
-      can_be_kept(pins, manuscript, book)
+    if fits_book(pins, manuscript, Book { ..book, page_count }) {
+      fits_endless_book(pins, manuscript, book)
     }
   } by {
     other = Book { ..book, page_count }
     prove every pages: List<Page> {
-      if are_acceptable(pages, pins, manuscript, other) { can_be_kept(pins, manuscript, book) }
+      if are_acceptable(pages, pins, manuscript, other) {
+        fits_endless_book(pins, manuscript, book)
+      }
     } by {
       openings = fit.openings_of(pages, other)
       fit.pages_make_a_candidate(pages, pins, manuscript, other)

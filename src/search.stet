@@ -12,7 +12,7 @@ import ./pin {
   Pin, each_opening_keeps_required_pins, nth_opening_keeps_required_pins,
   opening_keeps_required_pins, pins_at, pins_by_opening,
 }
-import ./promises { are_acceptable, can_be_made }
+import ./promises { are_acceptable, fits_book }
 import ./story { Story }
 import ./weight { is_least_weight, opening_weight, pin_weight, total_weight }
 import ./wish { Wish, wishes_of }
@@ -36,7 +36,7 @@ pub fn best_openings(story: Story, layouts: [Layout]) -> List<Opening>? {
   spec wishes = wishes_of(story.manuscript)
 
   claim if result is none {
-    not can_be_made(story.manuscript.pins, story.manuscript, story.book)
+    not fits_book(story.manuscript.pins, story.manuscript, story.book)
   }
 
   claim if result is some(found) {

@@ -78,7 +78,7 @@ spec fn start_with(routes: Routes, first_layouts: [Size]) -> Bool {
 
 proof fn route_is_found(routes: [Routes], story: Story, layouts: [Layout], wishes: [Wish]) {
   require are_all_layouts(layouts, story, wishes), are_all_routes(routes, story, layouts)
-  claim if can_be_made(story.manuscript.pins, story.manuscript, story.book) {
+  claim if fits_book(story.manuscript.pins, story.manuscript, story.book) {
     has_route(routes[0], 0)
   }
 

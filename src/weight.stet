@@ -11,7 +11,7 @@ import ./manuscript { Manuscript, Span }
 import ./opening { Opening }
 import ./page { Page }
 import ./pin { Pin, pins_at }
-import ./promises { are_acceptable, can_be_made, text_height }
+import ./promises { are_acceptable, fits_book, text_height }
 import ./wish { Wish, are_wishes_of }
 
 pub spec fn reported_weight(compromises: [Compromise], manuscript: Manuscript, book: Book) -> Int {

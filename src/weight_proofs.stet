@@ -101,13 +101,13 @@ proof fn padding_keeps_the_rules(
 
 pub proof fn more_pages_still_work(manuscript: Manuscript, book: Book, longer: Book) {
   require manuscript.has_valid_story_marks(), lengthens(longer, book)
-  claim if can_be_made(manuscript.pins, manuscript, book) {
-    can_be_made(manuscript.pins, manuscript, longer)
+  claim if fits_book(manuscript.pins, manuscript, book) {
+    fits_book(manuscript.pins, manuscript, longer)
   }
 
   pins = manuscript.pins
   prove every pages: List<Page> {
-    if are_acceptable(pages, pins, manuscript, book) { can_be_made(pins, manuscript, longer) }
+    if are_acceptable(pages, pins, manuscript, book) { fits_book(pins, manuscript, longer) }
   } by {
     openings = openings_of(pages, book)
     pages_make_a_candidate(pages, pins, manuscript, book)
@@ -186,7 +186,7 @@ pub proof fn more_pages_add_no_weight(
 
   spec longer = Book { ..book, page_count }
 
-  claim can_be_made(manuscript.pins, manuscript, longer)
+  claim fits_book(manuscript.pins, manuscript, longer)
   claim every others: List<Compromise> {
     if gives_up_least(others, wishes, manuscript, longer) {
       reported_weight(others, manuscript, longer) <= reported_weight(compromises, manuscript, book)
@@ -195,7 +195,7 @@ pub proof fn more_pages_add_no_weight(
 
   prove every openings: List<Opening> {
     if is_candidate(openings, manuscript.pins, manuscript, book) {
-      can_be_made(manuscript.pins, manuscript, longer) and any all: List<Opening> {
+      fits_book(manuscript.pins, manuscript, longer) and any all: List<Opening> {
         is_candidate(all, manuscript.pins, manuscript, longer)
           and total_weight(all, wishes, manuscript, longer)
             == total_weight(openings, wishes, manuscript, book)
