@@ -1,4 +1,5 @@
-// Divides a picture book's manuscript among a fixed number of pages.
+// Divides a picture book's manuscript among a fixed number of pages. The rules that its claims keep
+// are numbered as in NOTES.md.
 
 import ./src/book { Book, PageCount }
 import ./src/compromise { Compromise }
@@ -23,34 +24,31 @@ pub data Plan { pages: List<Page>, compromises: List<Compromise> }
 // Returns the most even of the plans that give up least of the marks and the room for art.
 export fn plan(manuscript: Manuscript, book: Book) -> Plan fails Refusal {
   claim terminates
-  claim succeeds
-    == (manuscript.has_valid_marks(book) and promises.fits_book(manuscript.pins, manuscript, book))
-  claim if fails refusal { refusal.is_true(manuscript, book) }
-  claim if succeeds { promises.has_requested_pages(result.pages, book) }
+
+  // Rule 1: every line is printed once, and in order.
   claim if succeeds { promises.has_every_line_in_order(result.pages, manuscript) }
   claim if succeeds { promises.run_on(result.pages) }
+
+  // Rule 2: the plan has just the pages that were asked for.
+  claim if succeeds { promises.has_requested_pages(result.pages, book) }
+
+  // Rule 3: a surprise is behind a turn, no picture gives it away, and no empty opening delays it.
   claim if succeeds { promises.hides_every_surprise(result.pages, manuscript) }
-  claim if succeeds { promises.spreads_face(result.pages, manuscript) }
-  claim if succeeds { promises.has_required_pictures(result.pages, manuscript) }
-  claim if succeeds { promises.pictures_sit_as_asked(result.pages, manuscript) }
-  claim if succeeds {
-    promises.pages_keep_required_pins(result.pages, manuscript.pins)
-  }
-
-  claim if succeeds {
-    promises.moves_no_pinned_words(result.pages, manuscript.pins)
-  }
-
-  claim if succeeds {
-    promises.just_spare_pages_have_subjects(result.pages, manuscript)
-  }
-
-  claim if succeeds { promises.subjects_lead_on(result.pages, manuscript) }
   claim if succeeds {
     promises.subjects_wait_for_every_surprise(result.pages, manuscript)
   }
 
+  claim if succeeds { promises.delays_no_surprise(result.pages, manuscript) }
+
+  // Rule 4: a spread is on facing pages. Every other picture is placed as asked too.
+  claim if succeeds { promises.spreads_face(result.pages, manuscript) }
+  claim if succeeds { promises.has_required_pictures(result.pages, manuscript) }
+  claim if succeeds { promises.pictures_sit_as_asked(result.pages, manuscript) }
+
+  // Rule 5: no page gets more text than it can hold.
   claim if succeeds { promises.all_text_fits(result.pages, manuscript, book) }
+
+  // Rule 6: the author is told of all that's given up, page by page.
   claim if succeeds {
     reports_just_what_is_lost(result.compromises, result.pages, manuscript, book)
   }
@@ -59,18 +57,40 @@ export fn plan(manuscript: Manuscript, book: Book) -> Plan fails Refusal {
     every pin in manuscript.pins { keeps_or_reports(pin, result.compromises, result.pages) }
   }
 
-  claim if succeeds { promises.delays_no_surprise(result.pages, manuscript) }
   claim if succeeds {
     result.compromises.map(compromise => compromise.page).is_sorted()
   }
 
+  // Rule 7: a book is refused only if it can't be laid out, and the reason that's given is true.
+  claim succeeds
+    == (manuscript.has_valid_marks(book) and promises.fits_book(manuscript.pins, manuscript, book))
+  claim if fails refusal { refusal.is_true(manuscript, book) }
+
+  // Rule 8: if every request can be kept, it is.
+  claim if succeeds and can_keep_every_request(manuscript, book) {
+    every compromise in result.compromises { is_about_pace(compromise.kind) }
+  }
+
+  // Rule 9: no plan gives up less. `more_pages_give_up_no_more`, below, follows from this.
   claim if succeeds {
     gives_up_least(result.compromises, wishes_of(manuscript), manuscript, book)
   }
 
-  claim if succeeds and can_keep_every_request(manuscript, book) {
-    every compromise in result.compromises { is_about_pace(compromise.kind) }
+  // Rule 10: every required pin is kept.
+  claim if succeeds {
+    promises.pages_keep_required_pins(result.pages, manuscript.pins)
   }
+
+  claim if succeeds {
+    promises.moves_no_pinned_words(result.pages, manuscript.pins)
+  }
+
+  // Rule 11: each spare page has a subject, chosen as README.md says, and no other page has one.
+  claim if succeeds {
+    promises.just_spare_pages_have_subjects(result.pages, manuscript)
+  }
+
+  claim if succeeds { promises.subjects_lead_on(result.pages, manuscript) }
 
   check_marks(manuscript, book)
   story = Story(manuscript, book)
