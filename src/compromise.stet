@@ -1,4 +1,4 @@
-// The things that a plan may give up, and what each one costs it.
+// The things that a plan may give up. What each one costs is in cost.stet.
 
 import ./book { Book }
 import ./loss { word_count }
@@ -6,33 +6,30 @@ import ./manuscript { Manuscript, Span }
 import ./opening { Opening }
 import ./story { Story }
 
-// The first three count as unevenness, where facing pages with half as many words again as their
-// share cost 1,000,000. The rest are the author's requests, which are weighed among themselves.
-pub table CompromiseKind | cost: Int {
+// The first three are about the pace. Each of the rest gives up one of the author's requests.
+pub type CompromiseKind =
   // An opening has over one and a half times its share of the words.
-  wordy_opening          | 300_000
+  | wordy_opening
   // An opening with no large picture has under half its share of the words.
-  sparse_opening         | 300_000
+  | sparse_opening
   // An opening has no lines.
-  empty_opening          | 1_000_000
-  // A page with no large picture leaves less than the wanted height for art. Its cost has no fixed
-  // part, and all comes from how much it loses.
-  crowded_page           | 0
+  | empty_opening
+  // A page with no large picture leaves less than the wanted height for art.
+  | crowded_page
   // A scene starts on the page where the one before ends.
-  scene_starts_mid_page  | 1_500_000
+  | scene_starts_mid_page
   // A scene starts partway through a spread, so one picture has to serve two scenes.
-  scene_shares_spread    | 2_500_000
+  | scene_shares_spread
   // A surprise isn't the first line after its turn, so it's in view before it's read.
-  surprise_shown_early   | 3_000_000
+  | surprise_shown_early
   // An occurrence of a refrain runs over more than one page.
-  refrain_split          | 2_500_000
+  | refrain_split
   // An occurrence of a refrain is on one page, but not in its usual place.
-  refrain_misplaced      | 1_200_000
+  | refrain_misplaced
   // An optional picture is left out.
-  picture_dropped        | 6_000_000
+  | picture_dropped
   // An optional pin isn't kept.
-  pin_missed             | 4_000_000
-}
+  | pin_missed
 
 pub data Compromise {
   kind: CompromiseKind,

@@ -16,7 +16,7 @@ fn first_opening_cost(words: WordCount, height: Length, min_art_height: Length) 
   opening = Opening { sides: :both, lines: Span.single(0), split: 1 }
   cost =
     opening_cost(story_starting_with(Line { height, words }, min_art_height), opening, wishes: [])
-  (cost.requests, cost.unevenness)
+  (cost.weight, cost.unevenness)
 }
 
 test first_opening_cost {
@@ -34,14 +34,14 @@ test first_opening_cost {
 }
 
 // All of the tallest page is wanted for art.
-fn cost_of_losing(height: Length) -> Int {
+fn weight_of_losing(height: Length) -> Int {
   most = 2_147_483_647
   book = Book { page_count: 1, first_page: 2, page_height: most, min_art_height: most }
   story = Story(Manuscript { lines: [Line { height, words: 0 }] }, book)
-  crowding_cost(story, Span.single(0), picture: none)
+  weigh_page(story, Span.single(0), picture: none)
 }
 
-test cost_of_losing {
+test weight_of_losing {
   0             => 0
   1             => 1
   2_147_483_647 => 12_000_000
@@ -51,8 +51,8 @@ fn drift_after(words: WordCount) -> Cost {
   drift_cost(story_starting_with(Line { height: 0, words }), 1, 1)
 }
 
-test drift_after {
-  20 => Cost { requests: 0, unevenness: 0, opening_heaps: 0, page_heaps: 0 }
-  30 => Cost { requests: 0, unevenness: 1000, opening_heaps: 0, page_heaps: 0 }
-  15 => Cost { requests: 0, unevenness: 500, opening_heaps: 0, page_heaps: 0 }
+test "drifting from an even pace adds only unevenness" {
+  expect drift_after(20) == Cost {}
+  expect drift_after(30) == Cost { unevenness: 1000 }
+  expect drift_after(15) == Cost { unevenness: 500 }
 }

@@ -103,9 +103,9 @@ fn offer(edit layouts: List<Layout>, layout: Layout, pins: [Pin]) {
 
   claim layouts.size > 0
   claim every kept in layouts { kept == layout or (old layouts).has(kept) }
-  claim has_like(layouts, layout.opening, layout.cost.requests, pins)
+  claim has_like(layouts, layout.opening, layout.cost.weight, pins)
   claim every earlier in old layouts {
-    has_like(layouts, earlier.opening, earlier.cost.requests, pins)
+    has_like(layouts, earlier.opening, earlier.cost.weight, pins)
   }
 
   last = layouts.size - 1
@@ -165,7 +165,7 @@ fn first_that_fits(story: Story, bare: Opening, pictures: [Size], sides: Sides) 
 }
 
 // Returns the best layouts of each run of lines that can share an opening, including the empty
-// runs.
+// runs. They're in order of their sides, starts, ends and splits, which decides the search's ties.
 pub fn all_layouts(story: Story) -> List<Layout> {
   claim are_all_layouts(result, story, wishes_of(story.manuscript))
 

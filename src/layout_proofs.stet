@@ -90,7 +90,7 @@ pub proof fn no_longer_run_fits(story: Story, lines: Span, sides: Sides) {
 }
 
 pub spec fn has_true_weight(layout: Layout, story: Story, wishes: [Wish]) -> Bool {
-  layout.cost.requests == opening_weight(layout.opening, wishes, story.manuscript, story.book)
+  layout.cost.weight == opening_weight(layout.opening, wishes, story.manuscript, story.book)
 }
 
 // One of the layouts could take the rival's place anywhere in the book, and give up no more.
@@ -108,7 +108,7 @@ pub spec fn has_like(layouts: [Layout], rival: Opening, weight: Int, pins: [Pin]
   any layout in layouts {
     layout.opening.lines == rival.lines
       and layout.opening.sides == rival.sides
-      and layout.cost.requests <= weight
+      and layout.cost.weight <= weight
       and every pin in pins { pin.is_kept(layout.opening) == pin.is_kept(rival) }
   }
 }

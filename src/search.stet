@@ -128,11 +128,14 @@ fn routes_from(story: Story, layouts: [Layout], at: Size, pins: [Pin], onward: R
     lines = layout.opening.lines
     rest = onward[lines.end] else continue
 
-    // Most layouts lose on their requests alone, and this spares adding up the rest of their costs.
-    requests = layout.cost.requests + rest.cost.requests
-    if routes[lines.start] is some(rival) and rival.cost.requests < requests { continue }
+    // Most layouts lose on their weight alone, and this spares adding up the rest of their costs.
+    weight = layout.cost.weight + rest.cost.weight
+    if routes[lines.start] is some(rival) and rival.cost.weight < weight { continue }
     if not opening_keeps_required_pins(layout.opening, pins) { continue }
     cost = drift[lines.start].plus(layout.cost).plus(pin_cost(layout.opening, pins)).plus(rest.cost)
+
+    // A tie goes to the later layout. Those from one line are in order of their ends and then their
+    // splits, so that's the one with more lines, or else with more of them on its left page.
     if routes[lines.start] is some(rival) and rival.cost < cost { continue }
     routes[lines.start] = Route { cost, layout: index }
   }

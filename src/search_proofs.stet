@@ -17,7 +17,7 @@ spec fn lead_on(routes: Routes, onward: Routes, story: Story, layouts: [Layout],
         and layouts[route.layout].opening.lines.start == line
         and layouts[route.layout].opening.lines.end < onward.size
         and onward[layouts[route.layout].opening.lines.end] is not none
-        and route.cost.requests == weight_via(layouts[route.layout], onward, story, at)
+        and route.cost.weight == weight_via(layouts[route.layout], onward, story, at)
     }
   }
 }
@@ -45,11 +45,11 @@ spec fn has_route(routes: Routes, line: Size) -> Bool {
 }
 
 spec fn route_weight(routes: Routes, line: Size) -> Int {
-  if line < routes.size and routes[line] is some(route) { route.cost.requests } else { 0 }
+  if line < routes.size and routes[line] is some(route) { route.cost.weight } else { 0 }
 }
 
 spec fn weight_via(layout: Layout, onward: Routes, story: Story, at: Size) -> Int {
-  layout.cost.requests
+  layout.cost.weight
     + pin_weight(layout.opening, pins_at(story.manuscript.pins, story.book, at))
     + route_weight(onward, layout.opening.lines.end)
 }
@@ -128,7 +128,7 @@ proof fn route_is_lightest(
       layout.opening.lines == rival[at].lines
         and suits(layout.opening, story, at)
         and pin_weight(layout.opening, pins) == pin_weight(rival[at], pins)
-        and layout.cost.requests <= opening_weight(rival[at], wishes, story.manuscript, story.book)
+        and layout.cost.weight <= opening_weight(rival[at], wishes, story.manuscript, story.book)
     }
   }
 }

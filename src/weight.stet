@@ -4,9 +4,9 @@
 part weight_proofs
 
 import ./book { Book, PageCount }
-import ./compromise { Compromise, CompromiseKind }
+import ./compromise { Compromise }
+import ./cost
 import ./fit { candidate_makes_a_book, is_candidate, openings_of, pages_make_a_candidate }
-import ./loss { is_about_pace }
 import ./manuscript { Manuscript, Span }
 import ./opening { Opening }
 import ./page { Page }
@@ -19,9 +19,17 @@ pub spec fn reported_weight(compromises: [Compromise], manuscript: Manuscript, b
 }
 
 pub spec fn compromise_weight(compromise: Compromise, manuscript: Manuscript, book: Book) -> Int {
-  if is_about_pace(compromise.kind) { return 0 }
-  if compromise.kind is :crowded_page { return crowded_weight(compromise.lines, manuscript, book) }
-  compromise.kind.cost
+  match compromise.kind {
+    :wordy_opening | :sparse_opening | :empty_opening => 0
+    :crowded_page => crowded_weight(compromise.lines, manuscript, book)
+    :scene_starts_mid_page => cost.scene_starts_mid_page_weight
+    :scene_shares_spread => cost.scene_shares_spread_weight
+    :surprise_shown_early => cost.surprise_shown_early_weight
+    :refrain_split => cost.refrain_split_weight
+    :refrain_misplaced => cost.refrain_misplaced_weight
+    :picture_dropped => cost.picture_dropped_weight
+    :pin_missed => cost.pin_missed_weight
+  }
 }
 
 pub spec fn lost_art_height(lines: Span, manuscript: Manuscript, book: Book) -> Int {
@@ -41,7 +49,7 @@ pub spec fn crowded_weight(lines: Span, manuscript: Manuscript, book: Book) -> I
   // Such a page isn't crowded, so no plan reports it, and any weight will do.
   if lost <= 0 or wanted <= 0 { return 1 }
 
-  scaled = CompromiseKind.picture_dropped.cost * (lost * wanted + lost * lost)
+  scaled = cost.picture_dropped_weight * (lost * wanted + lost * lost)
   (scaled + wanted * wanted - 1) / (wanted * wanted)
 }
 
@@ -56,7 +64,11 @@ pub spec fn art_weight(opening: Opening, manuscript: Manuscript, book: Book) -> 
 }
 
 pub spec fn wish_weight(opening: Opening, wish: Wish) -> Int {
-  if wish.concerns(opening.lines) and not wish.is_met(opening) { wish.compromise().cost } else { 0 }
+  if wish.concerns(opening.lines) and not wish.is_met(opening) {
+    cost.goal_weight(wish.goal)
+  } else {
+    0
+  }
 }
 
 pub spec fn broken_wishes_weight(opening: Opening, wishes: [Wish]) -> Int {
@@ -84,7 +96,7 @@ pub spec fn layout_weight(
 
 // `pins` are those on the opening's pages.
 pub spec fn pin_weight(opening: Opening, pins: [Pin]) -> Int {
-  pins.count(pin => not pin.is_kept(opening)) * CompromiseKind.pin_missed.cost
+  pins.count(pin => not pin.is_kept(opening)) * cost.pin_missed_weight
 }
 
 // The weight of the pins that the book's first openings miss.

@@ -35,7 +35,7 @@ proof fn pictures_weigh_alike(
   require shows_own_pictures(opening, manuscript), shows_own_pictures(rival, manuscript)
   require every wish in wishes { wish.is_marked(manuscript) }
   claim broken_wishes_weight(rival, wishes) - broken_wishes_weight(opening, wishes)
-    == CompromiseKind.picture_dropped.cost * (
+    == cost.picture_dropped_weight * (
       pictures_granted(opening, wishes, manuscript) - pictures_granted(rival, wishes, manuscript)
     )
 

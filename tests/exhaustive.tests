@@ -203,7 +203,7 @@ fn library_cost(draft: Draft) -> Score {
     total = total.plus(pin_cost(opening, own_pins))
   }
 
-  (total.requests, total.unevenness, total.opening_heaps, total.page_heaps)
+  (total.weight, total.unevenness, total.squared_lines_per_opening, total.squared_lines_per_page)
 }
 
 fn is_true(refusal: Refusal, manuscript: Manuscript, book: Book) -> Bool {

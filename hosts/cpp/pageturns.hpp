@@ -270,8 +270,9 @@ inline Plan copy_plan(const pageturns_Plan &source) {
 
 } // namespace detail
 
-// Returns the plan that best balances the reading pace against room for art. Throws Refusal if
-// there's none, and std::logic_error if a number is out of range. Any thread may call it.
+// Returns a plan that gives up least of the marks and the room for art. An even reading pace only
+// decides among the plans that tie for that. Throws Refusal if the book can't be planned, and
+// std::logic_error if a number is out of range. Any thread may call it.
 inline Plan plan(const Manuscript &manuscript, const Book &book) {
   using detail::lend, detail::to_c;
 
