@@ -15,6 +15,8 @@ import ./promises {
   are_acceptable, fits_book, fits_book_ignoring_pins_and_delays, keeps_every_rule, text_height,
 }
 
+// These lines can share one opening that has these sides, along with the pictures that they
+// require.
 pub spec fn can_share(manuscript: Manuscript, page_height: Int, lines: Span, sides: Sides) -> Bool {
   opaque
   any opening: Opening {

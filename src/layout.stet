@@ -75,7 +75,7 @@ pub fn best_layouts(
       invariant beat_earlier_splits(best, bare, story, wishes, own_pins)
       invariant every tried in 0..at {
         if choices[tried].has_required_pictures(story.manuscript) {
-          has_match(best, choices[tried], story, wishes, own_pins)
+          has_stand_in(best, choices[tried], story, wishes, own_pins)
         }
       }
 
@@ -103,9 +103,9 @@ fn offer(edit layouts: List<Layout>, layout: Layout, pins: [Pin]) {
 
   claim layouts.size > 0
   claim every kept in layouts { kept == layout or (old layouts).has(kept) }
-  claim has_like(layouts, layout.opening, layout.cost.weight, pins)
+  claim has_stand_in_weighing_at_most(layouts, layout.opening, layout.cost.weight, pins)
   claim every earlier in old layouts {
-    has_like(layouts, earlier.opening, earlier.cost.weight, pins)
+    has_stand_in_weighing_at_most(layouts, earlier.opening, earlier.cost.weight, pins)
   }
 
   last = layouts.size - 1
@@ -206,7 +206,7 @@ fn layouts_from(
           and rival.lines.start == start
           and rival.sides == sides
           and rival.lines.end < end {
-        has_match(layouts, rival, story, wishes, pins)
+        has_stand_in(layouts, rival, story, wishes, pins)
       }
     }
 
@@ -215,7 +215,12 @@ fn layouts_from(
     best = best_layouts(story, lines, sides, wishes, pins)
     prove every rival: Opening {
       if is_usable(rival, story) and rival.lines.start == start and rival.sides == sides {
-        can_hold(story, Span { start, end: rival.lines.end }, sides)
+        can_share(
+          story.manuscript,
+          story.book.page_height,
+          Span { start, end: rival.lines.end },
+          sides,
+        )
       }
     }
 
@@ -237,11 +242,11 @@ pub spec fn are_usable(layouts: [Layout], story: Story, wishes: [Wish]) -> Bool 
   }
 }
 
-// Each of these layouts is usable, and every usable opening has its match among them.
+// Each of these layouts is usable, and every usable opening has a stand-in among them.
 pub spec fn are_all_layouts(layouts: [Layout], story: Story, wishes: [Wish]) -> Bool {
   are_usable(layouts, story, wishes) and every rival: Opening {
     if is_usable(rival, story) {
-      has_match(layouts, rival, story, wishes, story.manuscript.pins)
+      has_stand_in(layouts, rival, story, wishes, story.manuscript.pins)
     }
   }
 }

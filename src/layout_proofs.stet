@@ -2,10 +2,6 @@
 
 part of layout
 
-spec fn can_hold(story: Story, lines: Span, sides: Sides) -> Bool {
-  can_share(story.manuscript, story.book.page_height, lines, sides)
-}
-
 // The rival is sound, and differs from `bare` only in its pictures.
 spec fn illustrates(rival: Opening, bare: Opening, story: Story) -> Bool {
   rival.sides == bare.sides
@@ -61,7 +57,7 @@ spec fn suits(picture: Picture, story: Story, bare: Opening, sides: Sides) -> Bo
 }
 
 proof fn some_split_works(story: Story, lines: Span, sides: Sides) {
-  claim if can_hold(story, lines, sides) {
+  claim if can_share(story.manuscript, story.book.page_height, lines, sides) {
     any split in lines.start..=lines.end { can_illustrate(story, Opening { sides, lines, split }) }
   }
 
@@ -77,7 +73,14 @@ proof fn some_split_works(story: Story, lines: Span, sides: Sides) {
 pub proof fn no_longer_run_fits(story: Story, lines: Span, sides: Sides) {
   require lines.start <= lines.end
   claim every end in lines.end..=story.line_count() {
-    if can_hold(story, Span { start: lines.start, end }, sides) { can_hold(story, lines, sides) }
+    if can_share(
+      story.manuscript,
+      story.book.page_height,
+      Span { start: lines.start, end },
+      sides,
+    ) {
+      can_share(story.manuscript, story.book.page_height, lines, sides)
+    }
   } by {
     fewer_lines_fit(
       story.manuscript,
@@ -94,17 +97,27 @@ pub spec fn has_true_weight(layout: Layout, story: Story, wishes: [Wish]) -> Boo
 }
 
 // One of the layouts could take the rival's place anywhere in the book, and give up no more.
-pub spec fn has_match(
+pub spec fn has_stand_in(
   layouts: [Layout],
   rival: Opening,
   story: Story,
   wishes: [Wish],
   pins: [Pin],
 ) -> Bool {
-  has_like(layouts, rival, opening_weight(rival, wishes, story.manuscript, story.book), pins)
+  has_stand_in_weighing_at_most(
+    layouts,
+    rival,
+    opening_weight(rival, wishes, story.manuscript, story.book),
+    pins,
+  )
 }
 
-pub spec fn has_like(layouts: [Layout], rival: Opening, weight: Int, pins: [Pin]) -> Bool {
+pub spec fn has_stand_in_weighing_at_most(
+  layouts: [Layout],
+  rival: Opening,
+  weight: Int,
+  pins: [Pin],
+) -> Bool {
   any layout in layouts {
     layout.opening.lines == rival.lines
       and layout.opening.sides == rival.sides
@@ -129,7 +142,7 @@ spec fn beat_earlier_splits(
 ) -> Bool {
   not are_wishes_of(wishes, story.manuscript) or every rival: Opening {
     if rearranges(rival, bare, story) and rival.split < bare.split {
-      has_match(best, rival, story, wishes, pins)
+      has_stand_in(best, rival, story, wishes, pins)
     }
   }
 }
@@ -160,13 +173,13 @@ proof fn choices_are_enough(
   require match_every_rival(choices, bare, story)
   require every choice in choices {
     if choice.has_required_pictures(story.manuscript) {
-      has_match(best, choice, story, wishes, pins)
+      has_stand_in(best, choice, story, wishes, pins)
     }
   }
 
   claim every rival: Opening {
     if are_wishes_of(wishes, story.manuscript) and illustrates(rival, bare, story) {
-      has_match(best, rival, story, wishes, pins)
+      has_stand_in(best, rival, story, wishes, pins)
     }
   } by {
     choice = choices[if rival.has_spread() { 1 } else { 0 }]
@@ -182,8 +195,8 @@ proof fn distinct_pins_are_enough(
 ) {
   require every pin in story.manuscript.pins { distinct.has(pin.on_its_side()) }
   claim every rival: Opening {
-    if has_match(layouts, rival, story, wishes, distinct) {
-      has_match(layouts, rival, story, wishes, story.manuscript.pins)
+    if has_stand_in(layouts, rival, story, wishes, distinct) {
+      has_stand_in(layouts, rival, story, wishes, story.manuscript.pins)
     }
   }
 }
@@ -198,7 +211,7 @@ spec fn has_runs_from(
 ) -> Bool {
   every rival: Opening {
     if is_usable(rival, story) and rival.lines.start == start and rival.sides == sides {
-      has_match(layouts, rival, story, wishes, pins)
+      has_stand_in(layouts, rival, story, wishes, pins)
     }
   }
 }
@@ -215,7 +228,7 @@ spec fn have_runs_before(
   every rival: Opening {
     if is_usable(rival, story)
         and (Int(rival.sides) < at or (Int(rival.sides) == at and rival.lines.start < start)) {
-      has_match(layouts, rival, story, wishes, pins)
+      has_stand_in(layouts, rival, story, wishes, pins)
     }
   }
 }

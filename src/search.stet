@@ -5,7 +5,7 @@ part search_proofs
 
 import ./cost { Cost, drift_cost, pin_cost }
 import ./fit { is_candidate, openings_of, pages_make_a_candidate }
-import ./layout { Layout, are_all_layouts, has_match }
+import ./layout { Layout, are_all_layouts, has_stand_in }
 import ./opening { Opening, begin_book, have_no_delay }
 import ./page { Page }
 import ./pin {

@@ -116,7 +116,7 @@ proof fn route_is_lightest(
     route_is_lightest(routes, story, layouts, wishes, rival, at + 1)
 
     // The search tried a layout that's as good as the rival's opening.
-    prove has_match(layouts, rival[at], story, wishes, story.manuscript.pins)
+    prove has_stand_in(layouts, rival[at], story, wishes, story.manuscript.pins)
     pins = pins_at(story.manuscript.pins, story.book, at)
 
     // That opening adds its own weight, and that of the pins that it misses.
