@@ -14,10 +14,22 @@ import ./wish { Wish, are_wishes_of, wishes_of }
 
 pub data Layout { opening: Opening, cost: Cost }
 
-spec fn is_layout_of(layout: Layout, story: Story, lines: Span, sides: Sides) -> Bool {
-  layout.opening.lines == lines
-    and layout.opening.sides == sides
-    and layout.opening.is_sound(story.manuscript, story.book.page_height)
+// The marks that bear on one run of lines.
+data RunMarks {
+  // These are indexes of the manuscript's pictures. The first that fits a page gets it, so
+  // `pictures` begins with the required ones.
+  required_pictures: List<Size>,
+  pictures: List<Size>,
+  wishes: List<Wish>,
+  pins: List<Pin>,
+  // The wishes that this run's were picked from.
+  all_wishes: ProofOnly<List<Wish>>,
+}
+
+spec fn arranges(opening: Opening, story: Story, lines: Span, sides: Sides) -> Bool {
+  opening.lines == lines
+    and opening.sides == sides
+    and opening.is_sound(story.manuscript, story.book.page_height)
 }
 
 // A pin may rule out the best layout of these lines, or add to its cost, so this returns the best
@@ -32,66 +44,29 @@ pub fn best_layouts(
 ) -> List<Layout> {
   require lines.end <= story.line_count()
   claim (result.size > 0) == can_share(story.manuscript, story.book.page_height, lines, sides)
-  claim every found in result { is_layout_of(found, story, lines, sides) }
+  claim every found in result { arranges(found.opening, story, lines, sides) }
   claim every found in result { has_true_weight(found, story, wishes) }
-  claim beat_earlier_splits(
-    result,
-    Opening { sides, lines, split: lines.end + 1 },
-    story,
-    wishes,
-    pins,
-  )
+  claim every rival: Opening {
+    if are_wishes_of(wishes, story.manuscript) and arranges(rival, story, lines, sides) {
+      has_stand_in(result, rival, story, wishes, pins)
+    }
+  }
 
   if spoils_surprise(story, lines) { return [] }
 
-  // The first picture that fits a page gets it, so the required ones come first.
-  required = pictures_of(story, lines, is_optional: false)
-  pictures = required + pictures_of(story, lines, is_optional: true)
-  prove are_pictures_of(pictures[required.size..], story, lines, is_optional: true)
-  own_wishes = wishes.filter(wish => wish.concerns(lines))
-  own_pins = pins.filter(pin => pin.may_be_kept(lines))
+  marks = marks_on(story, lines, wishes, pins)
   var best = List<Layout>()
   for split in lines.start..lines.end + 1 {
-    invariant every found in best { is_layout_of(found, story, lines, sides) }
-    invariant best.size > 0 or every tried in lines.start..split {
-      not can_illustrate(story, Opening { sides, lines, split: tried })
+    invariant every found in best {
+      arranges(found.opening, story, lines, sides) and has_true_weight(found, story, wishes)
     }
 
-    invariant every found in best { has_true_weight(found, story, wishes) }
-    invariant beat_earlier_splits(best, Opening { sides, lines, split }, story, wishes, own_pins)
+    invariant cover_splits_before(split, best, story, lines, sides, marks)
 
-    bare = Opening { sides, lines, split }
-    if not bare.text_fits(story) { continue }
-
-    choices = illustrated(story, bare, pictures)
-    spec had_best = best.size > 0
-    for at, opening in choices {
-      invariant every found in best { is_layout_of(found, story, lines, sides) }
-      invariant best.size > 0
-        or (not had_best
-          and every tried in 0..at { not choices[tried].has_required_pictures(story.manuscript) })
-
-      invariant every found in best { has_true_weight(found, story, wishes) }
-      invariant beat_earlier_splits(best, bare, story, wishes, own_pins)
-      invariant every tried in 0..at {
-        if choices[tried].has_required_pictures(story.manuscript) {
-          has_stand_in(best, choices[tried], story, wishes, own_pins)
-        }
-      }
-
-      // Where no picture fits, the two choices are the same, and costing one is enough.
-      if at > 0 and opening == choices[0] { continue }
-      if not required.all(picture => opening.shows(picture)) { continue }
-
-      cost = opening_cost(story, opening, own_wishes)
-      proof only_own_wishes_weigh(opening, wishes, own_wishes, story.manuscript, story.book)
-      offer(edit best, Layout { opening, cost }, own_pins)
-    }
-
-    proof choices_are_enough(best, bare, choices, story, wishes, own_pins)
+    layout = best_illustrated(story, Opening { sides, lines, split }, marks) else continue
+    offer(edit best, layout, marks.pins)
   }
 
-  proof some_split_works(story, lines, sides)
   best
 }
 
@@ -117,6 +92,21 @@ fn offer(edit layouts: List<Layout>, layout: Layout, pins: [Pin]) {
   }
 }
 
+fn marks_on(story: Story, lines: Span, wishes: [Wish], pins: [Pin]) -> RunMarks {
+  claim are_marks_on(result, story, lines)
+
+  required_pictures = pictures_of(story, lines, is_optional: false)
+  pictures = required_pictures + pictures_of(story, lines, is_optional: true)
+  prove are_pictures_of(pictures[required_pictures.size..], story, lines, is_optional: true)
+  RunMarks {
+    required_pictures,
+    pictures,
+    wishes: wishes.filter(wish => wish.concerns(lines)),
+    pins: pins.filter(pin => pin.may_be_kept(lines)),
+    all_wishes: proof_only(wishes),
+  }
+}
+
 // Returns the indexes of these lines' optional pictures, or of their required ones.
 fn pictures_of(story: Story, lines: Span, is_optional: Bool) -> List<Size> {
   claim are_pictures_of(result, story, lines, is_optional)
@@ -129,34 +119,74 @@ fn pictures_of(story: Story, lines: Span, is_optional: Bool) -> List<Size> {
   found
 }
 
-// Returns the opening with a picture for each page, and with a spread, as far as any fit.
-fn illustrated(story: Story, bare: Opening, pictures: [Size]) -> [Opening; 2] {
+// Returns the cheaper of two ways to add pictures to an opening that has none: page by page, or as
+// a spread. It's none if the text or the required pictures don't fit.
+fn best_illustrated(story: Story, bare: Opening, marks: RunMarks) -> Layout? {
+  proved require are_marks_on(marks, story, bare.lines), not spoils_surprise(story, bare.lines)
+  proved require bare.lines.start <= bare.split <= bare.lines.end <= story.line_count()
+  claim if result is some(best) {
+    illustrates(best.opening, bare, story) and has_true_weight(best, story, marks.all_wishes)
+  }
+
+  claim is_lightest_illustration(result, bare, story, marks.all_wishes)
+
+  if not bare.text_fits(story) { return none }
+
+  by_page = with_page_pictures(story, bare, marks.pictures)
+  as_spread = with_spread(story, bare, marks.pictures)
+  proof two_ways_are_enough(by_page, as_spread, bare, story, marks.all_wishes)
+
+  page_layout = layout_of(story, by_page, marks)
+  spread = as_spread else return page_layout
+  spread_layout = layout_of(story, spread, marks) else return page_layout
+
+  // A tie goes to the spread.
+  if page_layout is some(layout) and layout.cost < spread_layout.cost {
+    layout
+  } else {
+    spread_layout
+  }
+}
+
+// Returns none if the opening leaves out a required picture. This and `first_that_fits` are inline
+// because calling them makes a book with many pictures take up to 15% longer.
+inline fn layout_of(story: Story, opening: Opening, marks: RunMarks) -> Layout? {
+  proved require are_marks_on(marks, story, opening.lines)
+  claim (result is not none) == opening.has_required_pictures(story.manuscript)
+  claim if result is some(layout) {
+    layout.opening == opening and has_true_weight(layout, story, marks.all_wishes)
+  }
+
+  if not marks.required_pictures.all(picture => opening.shows(picture)) { return none }
+
+  proof only_own_wishes_weigh(opening, marks.all_wishes, marks.wishes, story.manuscript, story.book)
+  Layout { opening, cost: opening_cost(story, opening, marks.wishes) }
+}
+
+// Gives each page the first picture that fits it, if any does.
+fn with_page_pictures(story: Story, bare: Opening, pictures: [Size]) -> Opening {
   proved require are_ranked(pictures, story, bare.lines)
   proved require bare.lines.start <= bare.split <= bare.lines.end <= story.line_count()
-  claim every opening in result {
-    opening.sides == bare.sides
-      and opening.lines == bare.lines
-      and opening.split == bare.split
-      and opening.has_sound_pictures(story.manuscript)
-  }
-
-  // Each required picture has just one place. If they can all be shown, no two want the same page.
-  claim if can_illustrate(story, bare) {
-    result[0].has_required_pictures(story.manuscript)
-      or result[1].has_required_pictures(story.manuscript)
-  }
-
-  claim match_every_rival(result, bare, story)
+  claim adds_sound_pictures(result, bare, story)
+  claim is_fullest(result, bare, story, has_spread: false)
 
   left_picture = first_that_fits(story, bare, pictures, :left_only)
   right_picture = first_that_fits(story, bare, pictures, :right_only)
-  spread = first_that_fits(story, bare, pictures, :both)
-  with_page_pictures = Opening { ..bare, left_picture, right_picture }
-  with_spread = Opening { ..bare, left_picture: spread, right_picture: spread }
-  [with_page_pictures, with_spread]
+  Opening { ..bare, left_picture, right_picture }
 }
 
-fn first_that_fits(story: Story, bare: Opening, pictures: [Size], sides: Sides) -> Size? {
+// Returns none if no spread fits.
+fn with_spread(story: Story, bare: Opening, pictures: [Size]) -> Opening? {
+  proved require are_ranked(pictures, story, bare.lines)
+  proved require bare.lines.start <= bare.split <= bare.lines.end <= story.line_count()
+  claim if result is some(opening) { adds_sound_pictures(opening, bare, story) }
+  claim is_fullest(result, bare, story, has_spread: true)
+
+  spread = try first_that_fits(story, bare, pictures, :both)
+  Opening { ..bare, left_picture: spread, right_picture: spread }
+}
+
+inline fn first_that_fits(story: Story, bare: Opening, pictures: [Size], sides: Sides) -> Size? {
   proved require are_ranked(pictures, story, bare.lines)
   proved require bare.lines.start <= bare.split <= bare.lines.end <= story.line_count()
   claim is_fair_choice(result, story, bare, sides)

@@ -10,9 +10,12 @@ spec fn illustrates(rival: Opening, bare: Opening, story: Story) -> Bool {
     and rival.is_sound(story.manuscript, story.book.page_height)
 }
 
-spec fn can_illustrate(story: Story, bare: Opening) -> Bool {
-  opaque
-  any rival: Opening { illustrates(rival, bare, story) }
+// The opening differs from `bare` only in its pictures, which fit but may lack a required one.
+spec fn adds_sound_pictures(opening: Opening, bare: Opening, story: Story) -> Bool {
+  opening.sides == bare.sides
+    and opening.lines == bare.lines
+    and opening.split == bare.split
+    and opening.has_sound_pictures(story.manuscript)
 }
 
 spec fn are_pictures_of(indexes: [Size], story: Story, lines: Span, is_optional: Bool) -> Bool {
@@ -35,6 +38,12 @@ spec fn are_ranked(indexes: [Size], story: Story, lines: Span) -> Bool {
   }
 }
 
+spec fn are_marks_on(marks: RunMarks, story: Story, lines: Span) -> Bool {
+  are_pictures_of(marks.required_pictures, story, lines, is_optional: false)
+    and are_ranked(marks.pictures, story, lines)
+    and marks.wishes == marks.all_wishes.filter(wish => wish.concerns(lines))
+}
+
 // A picture is chosen just if any fits these sides. It fits them, and is a required one if any of
 // those does.
 spec fn is_fair_choice(chosen: Size?, story: Story, bare: Opening, sides: Sides) -> Bool {
@@ -54,20 +63,6 @@ spec fn is_fair_choice(chosen: Size?, story: Story, bare: Opening, sides: Sides)
 spec fn suits(picture: Picture, story: Story, bare: Opening, sides: Sides) -> Bool {
   bare.lines.start <= bare.split <= bare.lines.end <= story.line_count()
     and bare.picture_fits(story, picture, sides)
-}
-
-proof fn some_split_works(story: Story, lines: Span, sides: Sides) {
-  claim if can_share(story.manuscript, story.book.page_height, lines, sides) {
-    any split in lines.start..=lines.end { can_illustrate(story, Opening { sides, lines, split }) }
-  }
-
-  prove every rival: Opening {
-    if rival.is_sound(story.manuscript, story.book.page_height)
-        and rival.sides == sides
-        and rival.lines == lines {
-      can_illustrate(story, Opening { sides, lines, split: rival.split })
-    }
-  }
 }
 
 pub proof fn no_longer_run_fits(story: Story, lines: Span, sides: Sides) {
@@ -126,64 +121,83 @@ pub spec fn has_stand_in_weighing_at_most(
   }
 }
 
-// The rival is sound, and has the same lines on the same sides.
-spec fn rearranges(rival: Opening, opening: Opening, story: Story) -> Bool {
-  rival.sides == opening.sides
-    and rival.lines == opening.lines
-    and rival.is_sound(story.manuscript, story.book.page_height)
-}
-
-spec fn beat_earlier_splits(
-  best: [Layout],
-  bare: Opening,
+// If the lines can be arranged with an earlier split, there's a layout, and one that stands in for
+// that arrangement.
+spec fn cover_splits_before(
+  split: Int,
+  layouts: [Layout],
   story: Story,
-  wishes: [Wish],
-  pins: [Pin],
+  lines: Span,
+  sides: Sides,
+  marks: RunMarks,
 ) -> Bool {
-  not are_wishes_of(wishes, story.manuscript) or every rival: Opening {
-    if rearranges(rival, bare, story) and rival.split < bare.split {
-      has_stand_in(best, rival, story, wishes, pins)
+  every rival: Opening {
+    if arranges(rival, story, lines, sides) and rival.split < split {
+      layouts.size > 0
+        and if are_wishes_of(marks.all_wishes, story.manuscript) {
+          has_stand_in(layouts, rival, story, marks.all_wishes, marks.pins)
+        }
     }
   }
 }
 
-spec fn stands_in_for(opening: Opening, rival: Opening, story: Story) -> Bool {
-  opening.sides == rival.sides
-    and is_as_illustrated(opening, rival)
-    and opening.is_sound(story.manuscript, story.book.page_height)
-}
-
-spec fn match_every_rival(choices: [Opening; 2], bare: Opening, story: Story) -> Bool {
-  opaque
+// There's a layout if `bare` can be illustrated at all, and no way to illustrate it weighs less.
+spec fn is_lightest_illustration(
+  best: Layout?,
+  bare: Opening,
+  story: Story,
+  wishes: [Wish],
+) -> Bool {
   every rival: Opening {
     if illustrates(rival, bare, story) {
-      stands_in_for(choices[if rival.has_spread() { 1 } else { 0 }], rival, story)
+      best is some(layout)
+        and if are_wishes_of(wishes, story.manuscript) {
+          layout.cost.weight <= opening_weight(rival, wishes, story.manuscript, story.book)
+        }
     }
   }
 }
 
-proof fn choices_are_enough(
-  best: [Layout],
-  bare: Opening,
-  choices: [Opening; 2],
-  story: Story,
-  wishes: [Wish],
-  pins: [Pin],
-) {
-  require match_every_rival(choices, bare, story)
-  require every choice in choices {
-    if choice.has_required_pictures(story.manuscript) {
-      has_stand_in(best, choice, story, wishes, pins)
+// Of the ways to illustrate `bare` with a spread, or without one, none has a picture where the
+// choice doesn't. The choice is sound if any of them is, since each required picture has just one
+// place.
+spec fn is_fullest(choice: Opening?, bare: Opening, story: Story, has_spread: Bool) -> Bool {
+  opaque
+  every rival: Opening {
+    if illustrates(rival, bare, story) and rival.has_spread() == has_spread {
+      choice is some(opening)
+        and illustrates(opening, bare, story)
+        and is_as_illustrated(opening, rival)
     }
   }
+}
 
+proof fn two_ways_are_enough(
+  by_page: Opening,
+  as_spread: Opening?,
+  bare: Opening,
+  story: Story,
+  wishes: [Wish],
+) {
+  require is_fullest(by_page, bare, story, has_spread: false)
+  require is_fullest(as_spread, bare, story, has_spread: true)
   claim every rival: Opening {
-    if are_wishes_of(wishes, story.manuscript) and illustrates(rival, bare, story) {
-      has_stand_in(best, rival, story, wishes, pins)
+    choice: Opening? = if rival.has_spread() { as_spread } else { by_page }
+    if illustrates(rival, bare, story) {
+      choice is some(opening)
+        and opening.has_required_pictures(story.manuscript)
+        and if are_wishes_of(wishes, story.manuscript) {
+          opening_weight(opening, wishes, story.manuscript, story.book)
+            <= opening_weight(rival, wishes, story.manuscript, story.book)
+        }
     }
   } by {
-    choice = choices[if rival.has_spread() { 1 } else { 0 }]
-    pictures_add_no_weight(choice, rival, wishes, story.manuscript, story.book)
+    alike: Opening? = if rival.has_spread() { as_spread } else { by_page }
+    if illustrates(rival, bare, story)
+        and alike is some(opening)
+        and are_wishes_of(wishes, story.manuscript) {
+      pictures_add_no_weight(opening, rival, wishes, story.manuscript, story.book)
+    }
   }
 }
 
