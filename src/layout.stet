@@ -204,10 +204,8 @@ pub fn all_layouts(story: Story) -> List<Layout> {
   var layouts = List<Layout>()
   for at, sides in Sides.all {
     invariant are_usable(layouts, story, wishes)
-    invariant have_runs_before(layouts, story, at, 0, wishes, pins)
 
     for start in 0..story.line_count() + 1 {
-      invariant are_usable(layouts, story, wishes)
       invariant have_runs_before(layouts, story, at, start, wishes, pins)
 
       layouts.append(layouts_from(story, start, sides, wishes, pins))
