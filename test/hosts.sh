@@ -14,6 +14,14 @@ compile() {
 compile tests
 $out/tests
 
+# Prints README.md's first block of code in the given language.
+readme_block() { sed "1,/^\`\`\`$1\$/d" README.md | sed '/^```$/,$d'; }
+
+readme_block cpp | diff - hosts/cpp/example.cpp
+compile example
+$out/example > $out/example.txt
+readme_block text | diff - $out/example.txt
+
 compile demo
 $out/demo > $out/demo.txt
 diff hosts/cpp/demo.txt $out/demo.txt
