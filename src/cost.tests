@@ -1,12 +1,12 @@
 // These figures are worked out by hand.
 
+import /tests/helpers { notes }
 import ./book { Book, Length }
 import ./manuscript { Line, Manuscript, WordCount }
 
 // Four lines and 40 words on four pages, so each opening's share is 20.
 fn story_starting_with(first: Line, min_art_height: Length = 0) -> Story {
-  blank = Line { height: 0, words: 0 }
-  lines = [first, Line { height: 0, words: 40 - first.words }, blank, blank]
+  lines = [first, Line { height: 0, words: 40 - first.words }] + notes(2)
   book = Book { page_count: 4, first_page: 2, page_height: 100, min_art_height }
   Story(Manuscript { lines }, book)
 }

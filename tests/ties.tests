@@ -1,5 +1,5 @@
-// Of the plans that tie in both steps of the ranking, the one that shares the lines most evenly
-// wins.
+// Of the plans that tie in the first two steps of the ranking, the one that shares the lines most
+// evenly wins.
 
 import /pageturns { plan }
 import /src/manuscript { Line, Manuscript, Picture, PictureKind }
